@@ -1,0 +1,29 @@
+// A grouping is a list of moves, made in order, that starts from the pools as they were billed.
+import ./calendar { Month, month_count }
+import ./lines { Line }
+import ./tariff { Pool }
+
+// These lines belong to `pool` from the first day of month `from` until the end of the year.
+pub data Move { line_ids: List<Int>, pool: Pool, from: Month }
+
+pub fn Move.applies_to(self, line: Line, month: Month) -> Bool {
+  @from <= month and @line_ids.has(line.id)
+}
+
+// Where moves disagree, the one that was made last wins.
+pub fn pool_of(line: Line, month: Month, moves: [Move]) -> Pool {
+  decreases moves.size
+
+  latest = moves.last() else return line.pool
+  if latest.applies_to(line, month) { return latest.pool }
+  pool_of(line, month, moves[..moves.size - 1])
+}
+
+// Whether the move would put this line anywhere that it isn't already.
+pub fn Move.changes(self, line: Line, moves: [Move]) -> Bool {
+  for month in 0..month_count {
+    if @applies_to(line, month) and pool_of(line, month, moves) != @pool { return true }
+  }
+
+  false
+}

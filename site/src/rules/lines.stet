@@ -1,0 +1,74 @@
+// A customer's phone lines, and what each one used. No grouping changes any of this.
+import ./calendar { Month, days_before, days_in, month_count }
+import ./tariff { Megabytes, Plan, Pool, Usd, prorate }
+
+pub table Department | label: Str {
+  field_service      | "Field service"
+  sales              | "Sales"
+  engineering        | "Engineering"
+  logistics          | "Logistics"
+  finance            | "Finance"
+  leadership         | "Leadership"
+}
+
+pub data Use { home: Megabytes = 0, roaming: Megabytes = 0 }
+
+// The part of this data that comes out of a pool.
+pub fn Use.drawn_from(self, pool: Pool) -> Megabytes {
+  if pool.covers_roaming { @home + @roaming } else { @home }
+}
+
+// The part that's billed as roaming instead.
+pub fn Use.billed_outside(self, pool: Pool) -> Megabytes {
+  // No data is charged twice, and none is missed.
+  claim result + @drawn_from(pool) == @home + @roaming
+
+  if pool.covers_roaming { 0 } else { @roaming }
+}
+
+// A month of one line's data. A replay reads only the total, which is why that's kept.
+pub type Usage { pub readonly days: List<Use>, pub readonly total: Use }
+  claim @total.home == @days.sum(day => day.home)
+  claim @total.roaming == @days.sum(day => day.roaming)
+
+pub fn Usage.new(take days: List<Use>) -> Usage {
+  total = Use { home: days.sum(day => day.home), roaming: days.sum(day => day.roaming) }
+  Usage { days, total }
+}
+
+// The days of the year on which a line was in service. Both ends are included.
+pub data Service { first: Int = 0, last: Int = 364 } where 0 <= first <= last <= 364
+
+pub fn Service.days_during(self, month: Month) -> Int {
+  claim 0 <= result <= days_in(month)
+
+  start = days_before(month)
+  max(0, min(@last + 1, start + days_in(month)) - max(@first, start))
+}
+
+// `pool` is the one that the line was really billed in.
+pub data Line {
+  key id: Int,
+  name: Text,
+  department: Department,
+  plan: Plan,
+  pool: Pool,
+  service: Service,
+  usage: List<Usage>,
+} where usage.size == month_count
+
+pub fn Line.granted(self, month: Month) -> Megabytes {
+  prorate(@plan.allowance, @service.days_during(month), month)
+}
+
+// The part of a monthly fee that this line owes.
+pub fn Line.owed(self, fee: Usd, month: Month) -> Usd {
+  require fee >= 0
+
+  Usd.units(prorate(fee.units, @service.days_during(month), month))
+}
+
+// All the data that it used in a month, at home and abroad.
+pub fn Line.used(self, month: Month) -> Megabytes {
+  @usage[month].total.home + @usage[month].total.roaming
+}

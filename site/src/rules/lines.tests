@@ -1,0 +1,18 @@
+test "a line is in service on its first day and its last" {
+  // This runs from February 15 to April 10.
+  service = Service { first: 45, last: 99 }
+  expect [0, 1, 2, 3, 4].map(month => service.days_during(month)) == [0, 14, 31, 10, 0]
+}
+
+test "every day of service falls in exactly one month" {
+  (first, last) = each((0, 364), (0, 0), (364, 364), (30, 31), (58, 300))
+  var days = 0
+  for month in 0..month_count { days += Service { first, last }.days_during(month) }
+  expect days == last - first + 1
+}
+
+test "roaming comes out of a pool only if the pool covers it" {
+  use = Use { home: 70, roaming: 5 }
+  expect (use.drawn_from(:global), use.billed_outside(:global)) == (75, 0)
+  expect (use.drawn_from(:office), use.billed_outside(:office)) == (70, 5)
+}
