@@ -68,7 +68,9 @@ pub fn Line.owed(self, fee: Usd, month: Month) -> Usd {
   Usd.units(prorate(fee.units, @service.days_during(month), month))
 }
 
+pub fn Line.home(self, month: Month) -> Megabytes { @usage[month].total.home }
+
+pub fn Line.roaming(self, month: Month) -> Megabytes { @usage[month].total.roaming }
+
 // All the data that it used in a month, at home and abroad.
-pub fn Line.used(self, month: Month) -> Megabytes {
-  @usage[month].total.home + @usage[month].total.roaming
-}
+pub fn Line.used(self, month: Month) -> Megabytes { @home(month) + @roaming(month) }

@@ -1,0 +1,64 @@
+// What a pool's lines put into it and take out of it in one month.
+import ./calendar { Month }
+import ./grouping { Move, pool_of }
+import ./lines { Line, Use }
+import ./tariff { Megabytes, Pool, Usd }
+
+// `demand` is the data to be drawn from the pool, and `roaming` is what's billed outside it.
+pub data Load {
+  granted: Megabytes = 0,
+  demand: Megabytes = 0,
+  roaming: Megabytes = 0,
+  plan_fees: Usd = 0,
+  pool_fees: Usd = 0,
+}
+
+pub spec fn members(lines: [Line], moves: [Move], pool: Pool, month: Month) -> [Line] {
+  lines.filter(line => pool_of(line, month, moves) == pool)
+}
+
+pub fn load_of(lines: [Line], moves: [Move], pool: Pool, month: Month) -> Load {
+  spec pooled = members(lines, moves, pool, month)
+  spec abroad = pooled.sum(line => line.roaming(month))
+  spec covered = if pool.covers_roaming { abroad } else { 0 }
+  claim result.granted == pooled.sum(line => line.granted(month))
+  claim result.demand == pooled.sum(line => line.home(month)) + covered
+  claim result.roaming == abroad - covered
+  claim result.plan_fees == pooled.sum(line => line.owed(line.plan.fee, month))
+  claim result.pool_fees == pooled.sum(line => line.owed(pool.fee, month))
+
+  var load = Load {}, use = Use {}
+  for line in lines {
+    if pool_of(line, month, moves) != pool { continue }
+    use.home += line.home(month)
+    use.roaming += line.roaming(month)
+    load.granted += line.granted(month)
+    load.plan_fees += line.owed(line.plan.fee, month)
+    load.pool_fees += line.owed(pool.fee, month)
+  }
+
+  Load { ..load, demand: use.drawn_from(pool), roaming: use.billed_outside(pool) }
+}
+
+// However the lines are grouped, each is in exactly one pool. So no allowance or usage appears,
+// vanishes or is counted twice.
+pub proof fn each_line_is_in_one_pool(lines: [Line], moves: [Move], month: Month) {
+  claim is_permutation(
+    lines,
+    members(lines, moves, :office, month)
+      + members(lines, moves, :field, month)
+      + members(lines, moves, :global, month)
+      + members(lines, moves, :devices, month),
+  )
+}
+
+pub proof fn earlier_members_stand(lines: [Line], moves: [Move], pool: Pool, month: Month) {
+  require moves.size > 0 and month < moves[moves.size - 1].from
+
+  spec before = moves[..moves.size - 1]
+  claim identical(members(lines, moves, pool, month), members(lines, before, pool, month))
+
+  if lines.size > 0 {
+    earlier_members_stand(lines[..lines.size - 1], moves, pool, month)
+  }
+}
