@@ -1,0 +1,69 @@
+// Prices a replayed year, and compares the overage charges of two groupings.
+import ./calendar { Month, month_count }
+import ./replay { Statement, Year }
+import ./tariff { Pool, Usd, price, roaming_rate }
+
+pub data Bill { plan_fees: Usd, pool_fees: Usd, roaming: Usd, overage: Usd }
+
+pub fn Bill.total(self) -> Usd { @plan_fees + @pool_fees + @roaming + @overage }
+
+pub fn overage_charge(statement: Statement) -> Usd {
+  // A pool is charged exactly when its lines used more than it had.
+  claim (result > 0)
+    == (statement.load.demand > statement.opening.lots.sum() + statement.load.granted)
+  claim result >= 0
+
+  price(statement.overage, statement.pool.overage_rate)
+}
+
+pub fn bill_for(statements: [Statement]) -> Bill {
+  Bill {
+    plan_fees: statements.sum(it => it.load.plan_fees),
+    pool_fees: statements.sum(it => it.load.pool_fees),
+    roaming: statements.sum(it => price(it.load.roaming, roaming_rate)),
+    overage: statements.sum(overage_charge),
+  }
+}
+
+pub fn year_bill(year: Year) -> Bill { bill_for(year.statements) }
+
+pub fn month_bill(year: Year, month: Month) -> Bill {
+  bill_for(year.statements.filter(it => it.month == month))
+}
+
+// One pool's overage charge for one month, under each of the two groupings.
+pub data Charge { pool: Pool, month: Month, billed: Usd, proposed: Usd }
+
+pub table Outcome | label: Str {
+  avoided         | "Avoided"
+  reduced         | "Reduced"
+  unchanged       | "Unchanged"
+  increased       | "Increased"
+  added           | "New"
+}
+
+pub fn Charge.outcome(self) -> Outcome {
+  if @proposed == @billed { return :unchanged }
+  if @proposed == 0 { return :avoided }
+  if @billed == 0 { return :added }
+  if @proposed < @billed { :reduced } else { :increased }
+}
+
+// Every charge that's on either bill, in order of month.
+pub fn compare_charges(billed: Year, proposed: Year) -> List<Charge> {
+  var charges = List<Charge>()
+  for month in 0..month_count {
+    for pool in Pool.all {
+      charge = Charge {
+        pool,
+        month,
+        billed: overage_charge(billed.statement(pool, month)),
+        proposed: overage_charge(proposed.statement(pool, month)),
+      }
+
+      if charge.billed > 0 or charge.proposed > 0 { charges.push(charge) }
+    }
+  }
+
+  charges
+}
