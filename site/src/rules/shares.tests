@@ -1,0 +1,36 @@
+import ../customers/worked_example
+
+fn shares_after(moves: [Move]) -> List<Share> {
+  lines = worked_example.lines()
+  share_out(lines, Year(lines, moves))
+}
+
+expect apportion(10, [1, 0, 1, 1]) == [3, 0, 3, 4]
+expect apportion(0, [0, 0]) == [0, 0]
+
+test "overage falls on the line that went over its own allowance" {
+  shares = shares_after([Move { line_ids: [1], pool: :field, from: 6 }])
+  july = shares.filter(it => it.pool == :field and it.month == 6)
+  expect july.map(it => (it.line_id, it.amounts.overage)) == [(1, 0), (3, 1000)]
+}
+
+test "data that expires after a line has moved is still that line's, in its old pool" {
+  shares = shares_after([Move { line_ids: [3], pool: :office, from: 5 }])
+  july = shares.filter(it => it.pool == :field and it.month == 6)
+  expect july.map(it => (it.line_id, it.amounts.expired)) == [(3, 10_000)]
+}
+
+test "each statement's shares add up to it, after any moves" (drawn: List<Move>) {
+  moves = drawn.map(move => Move { ..move, line_ids: move.line_ids.map(id => id.floor_mod(7)) })
+  shares = shares_after(moves)
+  for it in Year(worked_example.lines(), moves).statements {
+    var total = Amounts {}
+    for part in shares {
+      if part.pool == it.pool and part.month == it.month { total.add(part.amounts) }
+    }
+
+    expect (total.granted, total.used) == (it.load.granted, it.load.demand + it.load.roaming)
+    expect (total.overage, total.charge, total.expired)
+      == (it.overage, overage_charge(it), it.expired)
+  }
+}
