@@ -27,6 +27,9 @@ pub type Statement {
   // No data outlives the pool's rollover.
   claim every i in 0..@closing.lots.size - @pool.rollover { @closing.lots[i] == 0 }
 
+// All that the pool had to spend that month.
+pub fn Statement.supply(self) -> Megabytes { @opening.available() + @load.granted }
+
 fn settle(pool: Pool, month: Month, opening: Balance, load: Load) -> Statement {
   var closing = opening
   closing.grant(load.granted)
