@@ -1,0 +1,24 @@
+.headline { display: grid; gap: 0.75rem; justify-items: start; }
+
+h1 {
+  max-width: 52rem;
+  font-size: clamp(1.6rem, 2.9vw, 2.5rem);
+  font-weight: 500;
+  line-height: 1.18;
+}
+
+h1 em { font-style: normal; font-weight: 700; white-space: nowrap; }
+.overage { color: var(--overage); }
+.expired { color: var(--expired-text); }
+
+.figures {
+  display: grid;
+  grid-template-columns: repeat(auto-fit, minmax(8.5rem, 1fr));
+  gap: 1rem 0;
+  margin: 0;
+}
+
+.figures > div { padding-inline: 0.9rem 0; border-inline-start: 2px solid var(--border); }
+dt, .rest { color: var(--muted-foreground); font-size: 0.8rem; }
+dd { margin: 0; }
+.value { font-size: 1.45rem; font-weight: 650; font-variant-numeric: tabular-nums; }

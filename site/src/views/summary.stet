@@ -1,0 +1,54 @@
+// The review's headline, and the main figures for whatever is being shown.
+import ../review
+import ../rules/bills { year_bill }
+import ../rules/calendar
+import ../wording { dollars, volume }
+
+pub view Headline() {
+  live charged = year_bill(review.billed).overage
+  live expired = review.billed.statements.sum(it => it.expired)
+
+  <header class="headline">
+    <p class="eyebrow">"Annual review {calendar.year} · {review.lines.size} lines"</p>
+    <h1>
+      "{review.customer.label} paid " <em class="overage">{dollars(@charged)}</em>
+      " in overage while " <em class="expired">{volume(@expired)}</em> " expired unused."
+    </h1>
+  </header>
+}
+
+pub view Figures() {
+  live tally = review.filter.tally(review.shares)
+
+  <dl class="figures">
+    (shown, others) = (@tally.shown, @tally.others)
+    <Figure label="Granted" value={volume(shown.granted)} rest={volume(others.granted)}/>
+    <Figure label="Data used" value={volume(shown.used)} rest={volume(others.used)}/>
+    <Figure
+      class="expired"
+      label="Expired"
+      value={volume(shown.expired)}
+      rest={volume(others.expired)}
+    />
+    <Figure
+      class="overage"
+      label="Overage"
+      value={volume(shown.overage)}
+      rest={volume(others.overage)}
+    />
+    <Figure
+      class="overage"
+      label="Overage charges"
+      value={dollars(shown.charge)}
+      rest={dollars(others.charge)}
+    />
+  </dl>
+}
+
+view Figure(label: Str, value: Str, rest: Str, ...div) {
+  <div ...>
+    <dt>{label}</dt>
+    <dd class="value">{value}</dd>
+    if review.filter.narrows_lines() { <dd class="rest">"{rest} elsewhere"</dd> }
+  </div>
+}
