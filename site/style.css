@@ -36,6 +36,36 @@ h1, h2, h3, p { margin: 0; }
   text-transform: uppercase;
 }
 
+.panel {
+  display: grid;
+  grid-template-columns: minmax(0, 1fr);
+  align-content: start;
+  gap: 0.85rem;
+  padding: 1.15rem clamp(0.75rem, 1.6vw, 1.4rem);
+  border: 1px solid var(--border);
+  border-radius: 0.75rem;
+  outline: none;
+  background: var(--card);
+}
+
+.panel h2 { font-size: 1.3rem; }
+.hint { margin-top: 0.15rem; color: var(--muted-foreground); font-size: 0.85rem; }
+
+.pool-office { --pool: light-dark(#3d72b8, #6fa0e2); }
+.pool-field { --pool: light-dark(#2b8a78, #4fb8a3); }
+.pool-global { --pool: light-dark(#7d5fb8, #a98ee0); }
+.pool-devices { --pool: light-dark(#62707f, #97a5b4); }
+
+.pool-name, .key { display: inline-flex; align-items: center; gap: 0.4em; white-space: nowrap; }
+.pool-name::before { content: ""; width: 0.6em; height: 0.6em; border-radius: 50%; background: var(--pool); }
+
+.keys { display: flex; flex-wrap: wrap; gap: 0.2rem 1.1rem; color: var(--muted-foreground); font-size: 0.78rem; }
+.key::before { content: ""; width: 0.9em; height: 0.9em; border-radius: 2px; background: var(--swatch); }
+.key.fresh { --swatch: #3d72b8; }
+.key.rolled { --swatch: #3d72b852; }
+.key.expired { --swatch: var(--expired); }
+.key.overage { --swatch: var(--overage); }
+
 @media (max-width: 62rem) {
   .review { grid-template: "headline" "filters" "report" / minmax(0, 1fr); }
 }

@@ -1,3 +1,5 @@
+import widgets/tooltips
+import ./views/pool_chart { PoolChart }
 import ./views/summary { Figures, Headline }
 import ./views/top_bar { TopBar }
 
@@ -6,7 +8,8 @@ view Page() {
     <TopBar/>
     <main class="review">
       <Headline/>
-      <div class="report"><Figures/></div>
+      <div class="report"><Figures/><PoolChart/></div>
     </main>
+    <tooltips.Tooltips/>
   </div>
 }

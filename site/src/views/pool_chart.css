@@ -1,0 +1,46 @@
+.scroller { overflow-x: auto; }
+
+.lane {
+  display: grid;
+  grid-template-columns: 11.5rem minmax(38rem, 1fr);
+  gap: 0.5rem;
+  padding-block: 0.3rem;
+}
+
+.lane + .lane { border-top: 1px solid var(--border); }
+.about { align-self: center; font-size: 0.8rem; line-height: 1.45; }
+h3 { font: 650 1rem var(--font-sans); }
+.terms { color: var(--muted-foreground); font-size: 0.75rem; }
+.total { font-weight: 600; }
+.overage { color: var(--overage); }
+.expired { color: var(--expired-text); }
+.total.nothing { color: var(--muted-foreground); font-weight: 400; }
+
+.cells { display: flex; gap: 2px; }
+
+.cell {
+  position: relative;
+  display: block;
+  flex: 1 1 0;
+  min-width: 0;
+  min-height: 0;
+  height: 6.1rem;
+  padding: 1.15rem 0 0.15rem;
+  border-radius: 4px;
+}
+
+.cell.dry { background: color-mix(in srgb, var(--overage) 9%, transparent); }
+.months .cell { height: auto; padding: 0.2rem 0; font-size: 0.78rem; text-align: center; }
+
+svg { display: block; width: 100%; height: 100%; }
+line { vector-effect: non-scaling-stroke; }
+polygon.fresh { fill: var(--pool); }
+polygon.rolled { fill: color-mix(in srgb, var(--pool) 32%, transparent); }
+polygon.overage { fill: var(--overage); }
+line.zero { stroke: var(--muted-foreground); stroke-width: 0.75; }
+line.dry-day { stroke: var(--overage); stroke-dasharray: 2 2; }
+
+/* The line is on the drawing's edge, so only half of its width shows. */
+line.expired { stroke: var(--expired); stroke-width: 18; }
+
+.note { position: absolute; top: 0; right: 2px; font-size: 0.72rem; font-weight: 650; white-space: nowrap; }

@@ -1,0 +1,34 @@
+import test_tabs { css }
+import ../helpers { open_example }
+
+with test_tabs
+
+test "each lane says when its pool ran dry and how much expired" {
+  tab = open_example()
+  expect tab.texts(css(".lane.pool-field .note")) == ["Jul 23", "Aug 22"]
+  expect tab.texts(css(".lane.pool-global .note")).join(" ") == "3 3 3 3 3 3 3 Oct 25"
+  expect tab.texts(css(".lane.pool-office .note")).join(" ") == "2 7 6.5 7.5 9 9 9 9 9 9 9"
+  expect tab.texts(css(".lane.pool-global .total")) == ["1 GB over", "21 GB expired"]
+  expect tab.texts(css(".lane.pool-devices .total")) == ["0 GB over", "0 GB expired"]
+}
+
+test "a month's shapes follow its balance" {
+  // Field starts July with 2 GB of rollover and 12 GB of its own, and loses 2 GB a day from the
+  // 16th.
+  tab = open_example()
+  july = ".lane.pool-field .cell:nth-child(7)"
+  rolled = tab.attribute(css("{july} polygon.rolled"), "points") else ""
+  fresh = tab.attribute(css("{july} polygon.fresh"), "points") else ""
+  overage = tab.attribute(css("{july} polygon.overage"), "points") else ""
+  expect rolled.contains("15,-14000 16,-12000 17,-10000")
+  expect fresh.contains("15,-12000 16,-12000 17,-10000")
+  expect overage.contains("22,0 23,2000 24,4000 25,6000 26,6000")
+  expect tab.attribute(css("{july} .dry-day"), "x1") == "22"
+  expect tab.attribute(css("{july} svg"), "viewBox") == "0 -22000 31 30000"
+}
+
+test "what expires is drawn on top of what's kept" {
+  tab = open_example()
+  bar = css(".lane.pool-office .cell:nth-child(3) line.expired")
+  expect tab.attribute(bar, "y1") == "-12000" and tab.attribute(bar, "y2") == "-19000"
+}
