@@ -11,7 +11,12 @@
   --expired: light-dark(#e9a820, #e3ab39);
   --expired-text: light-dark(#946000, #edbd5c);
   --saving: light-dark(#16744a, #62d29b);
+  --ease: 350ms ease;
   scroll-padding-top: 5rem;
+}
+
+@media (prefers-reduced-motion: reduce) {
+  :root { --ease: 0s; }
 }
 
 body { background: var(--paper); }
@@ -65,6 +70,7 @@ h1, h2, h3, p { margin: 0; }
 .key.rolled { --swatch: #3d72b852; }
 .key.expired { --swatch: var(--expired); }
 .key.overage { --swatch: var(--overage); }
+.key.drawn::before { height: 2px; background: var(--foreground); }
 
 @media (max-width: 62rem) {
   .review { grid-template: "headline" "filters" "report" / minmax(0, 1fr); }

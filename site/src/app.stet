@@ -1,6 +1,7 @@
 import widgets/tooltips
+import ./views/filters { Filters }
 import ./views/pool_chart { PoolChart }
-import ./views/summary { Figures, Headline }
+import ./views/summary { Figures, Headline, Showing }
 import ./views/top_bar { TopBar }
 
 view Page() {
@@ -8,7 +9,12 @@ view Page() {
     <TopBar/>
     <main class="review">
       <Headline/>
-      <div class="report"><Figures/><PoolChart/></div>
+      <Filters/>
+      <div class="report">
+        <Showing/>
+        <Figures/>
+        <PoolChart/>
+      </div>
     </main>
     <tooltips.Tooltips/>
   </div>

@@ -24,7 +24,7 @@ pub data Scale { above: Int, below: Int }
 // Both groupings share one scale, so that switching between them compares like with like.
 pub fn scale_for(pool: Pool, billed: Year, proposed: Year) -> Scale {
   statements = (billed.statements + proposed.statements).filter(it => it.pool == pool)
-  above = max(1000, statements.map(it => it.supply()).max() else 0)
+  above = max(1000, statements.map(it => max(it.supply(), it.load.demand)).max() else 0)
   Scale { above, below: max(above / 10, statements.map(it => it.overage).max() else 0) }
 }
 

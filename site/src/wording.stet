@@ -1,4 +1,6 @@
 // How figures are written on the page.
+import ./rules/calendar { month_name }
+import ./rules/filter { Filter }
 import ./rules/tariff { Usd, mb_per_gb }
 
 // Rounds to what's worth reading. The ledger has the exact megabytes.
@@ -29,3 +31,19 @@ pub fn verdict(saving: Usd) -> Text {
   if saving == 0 { return "Costs the same" }
   if saving > 0 { "Saves {dollars(saving)}" } else { "Costs {dollars(-saving)} more" }
 }
+
+// For the length of a bar.
+pub fn percent(part: Int, whole: Int) -> F64 {
+  if whole == 0 { 0.0 } else { F64(part * 1000 / whole) / 10.0 }
+}
+
+pub fn lines_shown(filter: Filter) -> Text {
+  match (filter.department, filter.band) {
+    (some(department), some(band)) => "{department.label}, {band.name} use"
+    (some(department), none) => department.label
+    (none, some(band)) => "{band.label} use"
+    (none, none) => "All lines"
+  }
+}
+
+pub fn period_shown(filter: Filter) -> Text { filter.month.map(month_name) else "Whole year" }

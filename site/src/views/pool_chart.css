@@ -27,13 +27,21 @@ h3 { font: 650 1rem var(--font-sans); }
   height: 6.1rem;
   padding: 1.15rem 0 0.15rem;
   border-radius: 4px;
+  overflow: hidden;
+  transition: flex-grow var(--ease), opacity var(--ease);
 }
 
+.cell:hover { box-shadow: inset 0 0 0 1px var(--muted-foreground); }
+.cell.open { flex-grow: 14; }
+.cell.folded svg { opacity: 0.35; }
+.cell.folded .note { display: none; }
+.unused polygon { opacity: 0.3; }
 .cell.dry { background: color-mix(in srgb, var(--overage) 9%, transparent); }
-.months .cell { height: auto; padding: 0.2rem 0; font-size: 0.78rem; text-align: center; }
+.months .cell { height: 1.6rem; padding: 0; font-size: 0.78rem; text-align: center; }
 
 svg { display: block; width: 100%; height: 100%; }
-line { vector-effect: non-scaling-stroke; }
+polyline { fill: none; stroke: var(--foreground); stroke-width: 1.75; }
+line, polyline { vector-effect: non-scaling-stroke; }
 polygon.fresh { fill: var(--pool); }
 polygon.rolled { fill: color-mix(in srgb, var(--pool) 32%, transparent); }
 polygon.overage { fill: var(--overage); }
@@ -44,3 +52,5 @@ line.dry-day { stroke: var(--overage); stroke-dasharray: 2 2; }
 line.expired { stroke: var(--expired); stroke-width: 18; }
 
 .note { position: absolute; top: 0; right: 2px; font-size: 0.72rem; font-weight: 650; white-space: nowrap; }
+.note.supply { right: auto; left: 4px; color: var(--muted-foreground); font-weight: 400; }
+.tick { position: absolute; bottom: 0.2rem; padding-left: 4px; border-left: 1px solid; font-weight: 650; white-space: nowrap; }

@@ -11,6 +11,10 @@ h1 em { font-style: normal; font-weight: 700; white-space: nowrap; }
 .overage { color: var(--overage); }
 .expired { color: var(--expired-text); }
 
+.showing { display: flex; flex-wrap: wrap; align-items: center; gap: 0.5rem; margin-bottom: -0.6rem; }
+.showing p { font-weight: 650; }
+.play { margin-inline-start: auto; }
+
 .figures {
   display: grid;
   grid-template-columns: repeat(auto-fit, minmax(8.5rem, 1fr));
@@ -18,7 +22,8 @@ h1 em { font-style: normal; font-weight: 700; white-space: nowrap; }
   margin: 0;
 }
 
-.figures > div { padding-inline: 0.9rem 0; border-inline-start: 2px solid var(--border); }
+/* There's room for a third row, so that the charts don't jump when a filter adds it. */
+.figures > div { min-height: 4.4rem; padding-inline: 0.9rem 0; border-inline-start: 2px solid var(--border); }
 dt, .rest { color: var(--muted-foreground); font-size: 0.8rem; }
 dd { margin: 0; }
 .value { font-size: 1.45rem; font-weight: 650; font-variant-numeric: tabular-nums; }

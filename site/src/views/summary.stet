@@ -1,8 +1,10 @@
 // The review's headline, and the main figures for whatever is being shown.
+import icons { Icon }
 import ../review
 import ../rules/bills { year_bill }
 import ../rules/calendar
-import ../wording { dollars, volume }
+import ../rules/filter { Filter }
+import ../wording { dollars, lines_shown, period_shown, volume }
 
 pub view Headline() {
   live charged = year_bill(review.billed).overage
@@ -15,6 +17,24 @@ pub view Headline() {
       " in overage while " <em class="expired">{volume(@expired)}</em> " expired unused."
     </h1>
   </header>
+}
+
+pub view Showing() {
+  <div class="showing">
+    <p>"{lines_shown(review.filter)} · {period_shown(review.filter)}"</p>
+    if review.filter != Filter {} {
+      <button class="ghost small" on.click={review.clear_filters()}>
+        <Icon name={icons.x}/>"Clear filters"
+      </button>
+    }
+    <button class="small play" on.click={review.toggle_playing()}>
+      if review.is_playing {
+        <Icon name={icons.pause}/>"Pause"
+      } else {
+        <Icon name={icons.play}/>"Play the year"
+      }
+    </button>
+  </div>
 }
 
 pub view Figures() {
