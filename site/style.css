@@ -70,6 +70,7 @@ h1, h2, h3, p { margin: 0; }
 .key.rolled { --swatch: #3d72b852; }
 .key.expired { --swatch: var(--expired); }
 .key.overage { --swatch: var(--overage); }
+.key.others { --swatch: color-mix(in srgb, var(--expired) 28%, transparent); }
 .key.drawn::before { height: 2px; background: var(--foreground); }
 
 @media (max-width: 62rem) {

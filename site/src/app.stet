@@ -3,6 +3,7 @@ import ./views/filters { Filters }
 import ./views/pool_chart { PoolChart }
 import ./views/summary { Figures, Headline, Showing }
 import ./views/top_bar { TopBar }
+import ./views/waste_chart { WasteChart }
 
 view Page() {
   <div class="page">
@@ -14,6 +15,7 @@ view Page() {
         <Showing/>
         <Figures/>
         <PoolChart/>
+        <WasteChart/>
       </div>
     </main>
     <tooltips.Tooltips/>
