@@ -55,6 +55,8 @@ h1, h2, h3, p { margin: 0; }
 
 .panel h2 { font-size: 1.3rem; }
 .hint { margin-top: 0.15rem; color: var(--muted-foreground); font-size: 0.85rem; }
+.saving { color: var(--saving); }
+.loss { color: var(--overage); }
 
 .pool-office { --pool: light-dark(#3d72b8, #6fa0e2); }
 .pool-field { --pool: light-dark(#2b8a78, #4fb8a3); }

@@ -1,9 +1,11 @@
 import widgets/tooltips
 import ./views/filters { Filters }
+import ./views/line_table { LineTable }
 import ./views/pool_chart { PoolChart }
 import ./views/summary { Figures, Headline, Showing }
 import ./views/top_bar { TopBar }
 import ./views/waste_chart { WasteChart }
+import ./review
 
 view Page() {
   <div class="page">
@@ -16,6 +18,7 @@ view Page() {
         <Figures/>
         <PoolChart/>
         <WasteChart/>
+        <LineTable key={review.customer}/>
       </div>
     </main>
     <tooltips.Tooltips/>

@@ -1,8 +1,16 @@
-import test_tabs { BrowserTab, open_tab }
+import test_tabs { BrowserTab, css, open_tab }
 
 // Opens the five lines of customers/worked_example.stet, whose figures can be worked out by hand.
 pub fn open_example() -> BrowserTab {
   tab = open_tab("/")
   tab.type("Customer", "Moss & Park (a worked example)")
   tab
+}
+
+pub fn destination(pool: Str) -> Text { css(".destination:has(.pool-{pool})") }
+
+pub fn move_line(tab: BrowserTab, name: Str, pool: Str, month: Str) {
+  tab.click("Select {name}")
+  tab.type("Move from", "{month} 1")
+  tab.click(destination(pool))
 }

@@ -4,6 +4,7 @@ import ./customers/worked_example
 import ./rules/bands { Band }
 import ./rules/calendar { Month, month_count }
 import ./rules/filter { Filter }
+import ./rules/grouping { Move }
 import ./rules/lines { Department }
 import ./rules/replay { Year }
 import ./rules/shares { share_out }
@@ -15,7 +16,11 @@ pub table Customer | label: Str              | description: Str {
   worked_example   | "Moss & Park"           | "a worked example"
 }
 
+pub type Grouping = billed | proposed
+
 pub var customer = Customer.kestrel
+pub var moves: List<Move> = []
+pub var grouping = Grouping.proposed
 pub var filter = Filter {}
 pub var is_playing = false
 
@@ -25,14 +30,24 @@ pub live lines = match @customer {
 }
 
 pub live billed = Year(@lines, [])
+pub live proposed = Year(@lines, @moves)
 
 // The year that the charts show.
-pub live year = @billed
+pub live year = if @grouping == :billed { @billed } else { @proposed }
 pub live shares = share_out(@lines, @year)
 
 pub fn open(chosen: Customer) {
   @customer = chosen
+  @moves = []
   clear_filters()
+}
+
+pub fn make_moves(wanted: [Move]) {
+  for move in wanted {
+    if move.trimmed(@lines, @moves) is some(needed) { @moves.push(needed) }
+  }
+
+  @grouping = :proposed
 }
 
 pub fn toggle_department(department: Department) {

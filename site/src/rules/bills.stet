@@ -1,5 +1,7 @@
 // Prices a replayed year, and compares the overage charges of two groupings.
 import ./calendar { Month, month_count }
+import ./grouping { Move }
+import ./lines { Line }
 import ./replay { Statement, Year }
 import ./tariff { Pool, Usd, price, roaming_rate }
 
@@ -29,6 +31,11 @@ pub fn year_bill(year: Year) -> Bill { bill_for(year.statements) }
 
 pub fn month_bill(year: Year, month: Month) -> Bill {
   bill_for(year.statements.filter(it => it.month == month))
+}
+
+// How much one more move would take off this year's bill. It's negative if the bill would rise.
+pub fn saving_from(move: Move, lines: [Line], year: Year) -> Usd {
+  year_bill(year).total() - year_bill(Year(lines, year.moves + [move])).total()
 }
 
 // One pool's overage charge for one month, under each of the two groupings.

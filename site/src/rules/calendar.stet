@@ -28,3 +28,13 @@ pub fn days_before(month: Month) -> Int {
   for earlier in 0..month { days += days_in(earlier) }
   days
 }
+
+pub fn day_name(day_of_year: Int) -> Text {
+  for month in reverse 0..month_count {
+    if days_before(month) <= day_of_year {
+      return date_name(month, day_of_year - days_before(month))
+    }
+  }
+
+  panic("days count from 0")
+}

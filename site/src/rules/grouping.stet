@@ -20,10 +20,16 @@ pub fn pool_of(line: Line, month: Month, moves: [Move]) -> Pool {
 }
 
 // Whether the move would put this line anywhere that it isn't already.
-pub fn Move.changes(self, line: Line, moves: [Move]) -> Bool {
+fn Move.changes(self, line: Line, moves: [Move]) -> Bool {
   for month in 0..month_count {
     if @applies_to(line, month) and pool_of(line, month, moves) != @pool { return true }
   }
 
   false
+}
+
+// Leaves out the lines that are already where the move would put them. It's none if they all are.
+pub fn Move.trimmed(self, lines: [Line], moves: [Move]) -> Move? {
+  line_ids = lines.filter_map(line => if @changes(line, moves) { some(line.id) } else { none })
+  if line_ids.is_empty() { none } else { Move { ..self, line_ids } }
 }

@@ -24,3 +24,10 @@ test "a move to where a line already is changes nothing" {
   expect not home.changes(cleo, [])
   expect home.changes(cleo, [Move { line_ids: [3], pool: :office, from: 11 }])
 }
+
+test "a move is trimmed to the lines that it changes" {
+  lines = worked_example.lines()
+  expect Move { line_ids: [1, 3, 99], pool: :office, from: 2 }.trimmed(lines, [])
+    == Move { line_ids: [3], pool: :office, from: 2 }
+  expect Move { line_ids: [1, 2], pool: :office, from: 2 }.trimmed(lines, []) is none
+}

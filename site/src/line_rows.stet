@@ -1,0 +1,82 @@
+// The rows of the table of lines.
+import fields
+import ./rules/bands { band_of }
+import ./rules/calendar { day_name, month_count, short_month_name }
+import ./rules/filter { Filter }
+import ./rules/grouping { Move, pool_of }
+import ./rules/lines { Line, Service }
+import ./rules/shares { Amounts, Share }
+import ./rules/tariff { Pool, Usd }
+import ./wording { volume }
+
+pub data MonthUse { granted: Int, used: Int }
+pub MonthUse is fields.Fields
+
+// `pool` is where the line ends the year, and `history` says how it got there if it has moved.
+pub data LineRow {
+  id: Int,
+  name: Text,
+  details: Text,
+  pool: Pool,
+  history: Text,
+  months: List<MonthUse>,
+  granted: Int,
+  used: Int,
+  expired: Int,
+  charge: Usd,
+}
+
+pub LineRow is fields.Fields
+
+pub fn line_rows(lines: [Line], moves: [Move], shares: [Share], filter: Filter) -> List<LineRow> {
+  var totals = Map<Int, Amounts>()
+  for share in shares {
+    if filter.shows_month(share.month) {
+      totals.get_or_insert(share.line_id, Amounts {}).add(share.amounts)
+    }
+  }
+
+  lines
+    .filter(line => filter.shows_line(line.department, band_of(line)))
+    .map(
+      line => row_for(
+        line,
+        moves,
+        totals.get(line.id) else panic("every line has a share of every month"),
+      )
+    )
+}
+
+fn row_for(line: Line, moves: [Move], amounts: Amounts) -> LineRow {
+  LineRow {
+    id: line.id,
+    name: line.name,
+    details: "{line.department.label} · {volume(line.plan.allowance)} plan{service_note(line.service)}",
+    pool: pool_of(line, month_count - 1, moves),
+    history: history(line, moves),
+    months: List.filled_by(month_count, month => MonthUse {
+      granted: line.granted(month),
+      used: line.used(month),
+    }),
+    granted: amounts.granted,
+    used: amounts.used,
+    expired: amounts.expired,
+    charge: amounts.charge,
+  }
+}
+
+fn service_note(service: Service) -> Text {
+  if service == (Service {}) { return "" }
+  " · {day_name(service.first)} to {day_name(service.last)}"
+}
+
+fn history(line: Line, moves: [Move]) -> Text {
+  var steps = List<Text>(), current = line.pool
+  for month in 0..month_count {
+    pool = pool_of(line, month, moves)
+    if pool != current { steps.push("{current.label} in {short_month_name(month)}") }
+    current = pool
+  }
+
+  if steps.is_empty() { "" } else { "Left {steps.join(", ")}" }
+}

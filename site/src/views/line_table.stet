@@ -1,0 +1,101 @@
+// The table of lines, from which they're selected and moved.
+import extra/data_table { Query, column }
+import ../line_rows { LineRow, MonthUse, line_rows }
+import ../review
+import ../wording { dollars, percent, volume }
+import ./move_bar { MoveBar }
+import ./parts { Panel, PoolName }
+
+pub view LineTable() {
+  var query = Query { page_size: 10 }
+  live rows = line_rows(review.lines, review.year.moves, review.shares, review.filter)
+  live columns = [
+    column("name", "Line", also_shows: ["details"]),
+    column("pool", "Pool", filter: true),
+    column("months", "Use against plan", has_data: false),
+    column("granted", "Granted", searchable: false),
+    column("used", "Used", searchable: false),
+    column("expired", "Expired", searchable: false),
+    column("charge", "Overage", searchable: false),
+  ]
+  live table = data_table.table(
+    @rows,
+    row => "{row.id}",
+    @columns,
+    @query,
+    default_sort: "-charge",
+    selectable: true,
+    on.query: @query = value,
+  )
+
+  <Panel
+    id="lines"
+    title="Regroup the lines"
+    hint="Select some lines, and see what each pool would do to the year's bill."
+  >
+    <div class="row">
+      <data_table.Search table={@table} label="Search lines"/>
+      <data_table.Filter table={@table} field="pool"/>
+      <button class="ghost end" disabled={@table.total == 0} on.click={@table.select_all()}>
+        "Select all {@table.total else 0}"
+      </button>
+      <button
+        class="ghost"
+        disabled={@table.selected.is_empty()}
+        on.click={@table.clear_selection()}
+      >
+        "Select none"
+      </button>
+    </div>
+    <MoveBar
+      line_ids={@table.selected_rows().map(row => row.id)}
+      on.move={@table.clear_selection()}
+    />
+    <data_table.Table table={@table} label="Lines" empty="No lines match these filters.">
+      view cell(row, field) { <Cell row={row} field={field}/> }
+    </data_table.Table>
+    <data_table.Footer table={@table}/>
+  </Panel>
+}
+
+view Cell(row: LineRow, field: Str) {
+  match field {
+    "name" => <div>
+      <span class="name">{row.name}</span><small class="details">{row.details}</small>
+    </div>
+    "pool" => <div>
+      <PoolName pool={row.pool}/>
+      if row.history != "" { <small class="history">{row.history}</small> }
+    </div>
+    "months" => <Sparkline months={row.months}/>
+    "granted" => <span class="granted">{volume(row.granted)}</span>
+    "used" => <span class="used">{volume(row.used)}</span>
+    "expired" => <span class="expired" class.nothing={row.expired == 0}>{volume(row.expired)}</span>
+    else => <span class="charge" class.nothing={row.charge == 0}>{dollars(row.charge)}</span>
+  }
+}
+
+// Each month's allowance is a pale bar, with its use in front. Use beyond the allowance is red.
+view Sparkline(months: [MonthUse]) {
+  most = months.map(it => max(it.granted, it.used)).max() else 0
+
+  <svg
+    viewBox="0 0 120 100"
+    preserveAspectRatio="none"
+    role="img"
+    aria-label="Over its plan in {months.count(it => it.used > it.granted)} of 12 months"
+  >
+    for month, it in months key month {
+      <rect class="plan" x={month * 10} width="8" height={percent(it.granted, most)}/>
+      if it.used > it.granted {
+        <rect class="beyond" x={month * 10} width="8" height={percent(it.used, most)}/>
+      }
+      <rect
+        class="within"
+        x={month * 10}
+        width="8"
+        height={percent(min(it.used, it.granted), most)}
+      />
+    }
+  </svg>
+}

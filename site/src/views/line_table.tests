@@ -1,0 +1,85 @@
+import test_tabs { css, open_tab, wait }
+import ../helpers { destination, move_line, open_example }
+
+with test_tabs
+
+test "each line has its own figures, with the largest overage first" {
+  tab = open_example()
+  expect tab.texts(css("#lines .name"))
+    == ["Cleo Park", "Dev Rao", "Ada Moss", "Ben Okoro", "Eli Stone"]
+  expect tab.texts(css("#lines .granted")) == ["144 GB", "72 GB", "72 GB", "72 GB", "25.5 GB"]
+  expect tab.texts(css("#lines .used")) == ["150 GB", "46 GB", "12 GB", "50 GB", "8.5 GB"]
+  expect tab.texts(css("#lines .charge")) == ["$210.00", "$18.00", "$0.00", "$0.00", "$0.00"]
+  expect tab.texts(css("#lines .details"))[4] == "Finance · 3 GB plan · Apr 16 to Dec 31"
+
+  // Cleo was over her plan in three months, and Dev in one.
+  expect tab.count(css("#lines rect.beyond")) == 4
+  expect tab.attribute(css("#lines svg[aria-label*='in 3 of'] .within[x='50']"), "height") == "60"
+}
+
+test "the table follows the filters" {
+  // Of the 9 GB that expired in July, Ada put in two fifths and Eli one fifth.
+  tab = open_example()
+  tab.click("Finance")
+  tab.click("July")
+  expect tab.texts(css("#lines .name")) == ["Ada Moss", "Eli Stone"]
+  expect tab.texts(css("#lines .expired")) == ["3.6 GB", "1.8 GB"]
+  tab.click("Extreme")
+  expect tab.is_visible("No lines match these filters.")
+}
+
+test "each pool's button says what the move would save" {
+  // From June, Office avoids $210 and costs $1 less for seven months. Devices saves $14 in fees,
+  // but has 24 GB of overage at $20.
+  tab = open_example()
+  expect tab.is_disabled(destination("office"))
+  tab.click("Select Cleo Park")
+  tab.type("Move from", "June 1")
+  previews = tab.texts(css(".destination small"))
+  expect (previews[0], previews[1], previews[3])
+    == ("Saves $217.00", "Already there", "Costs $256.00 more")
+  expect tab.is_disabled(destination("field"))
+}
+
+test "a move replays the later months, and clears the selection" {
+  tab = open_example()
+  move_line(tab, "Cleo Park", "office", "June")
+  expect tab.texts(css(".lane.pool-office .note")).join(" ") == "2 7 6.5 7.5 2 11 11 11"
+  expect tab.texts(css(".lane.pool-field .note")) == ["10"]
+  expect tab.texts(css("#lines .history")) == ["Left Field in Jun"]
+  expect not tab.is_checked("Select Cleo Park") and tab.is_disabled(destination("global"))
+}
+
+test "a selected line that a filter hides isn't moved" {
+  tab = open_example()
+  tab.click("Select Cleo Park")
+  tab.click("Select Ada Moss")
+  tab.click("Finance")
+  expect tab.is_visible("Move 1 line from")
+  tab.click(destination("devices"))
+  expect tab.texts(css(".lane.pool-field .note")) == ["Jul 23", "Aug 22"]
+}
+
+test "a search starts the selection afresh, so it can't hide a selected line either" {
+  tab = open_example()
+  tab.click("Select Cleo Park")
+  tab.type("Search lines", "finance")
+  wait(1s)
+  expect tab.texts(css("#lines .name")) == ["Ada Moss", "Eli Stone"]
+  expect tab.is_visible("Move lines from") and tab.is_disabled(destination("devices"))
+}
+
+test "a whole department can be moved, though it fills several pages" {
+  tab = open_tab("/")
+  tab.click("Field service")
+  tab.click("Select all 33")
+  tab.click(destination("office"))
+  expect tab.texts(css(".lane.pool-field .total")) == ["0 GB over", "0 GB expired"]
+}
+
+test "a selection doesn't carry over to another customer" {
+  tab = open_tab("/")
+  tab.click("Select all 124")
+  tab.type("Customer", "Moss & Park (a worked example)")
+  expect tab.is_visible("Move lines from")
+}

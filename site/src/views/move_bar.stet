@@ -1,0 +1,54 @@
+// A button for each pool, which says what moving the selected lines there would save.
+import ../review
+import ../rules/bills { saving_from }
+import ../rules/calendar { Month, month_count, month_name }
+import ../rules/grouping { Move }
+import ../rules/tariff { Pool }
+import ../wording { verdict }
+import ./parts { PoolName }
+
+pub view MoveBar(line_ids: List<Int>, on.move) {
+  var from: Month = 0
+
+  <div class="move-bar" class.ready={not line_ids.is_empty()}>
+    <label>
+      <span>
+        if line_ids.is_empty() {
+          "Move lines from"
+        } else {
+          "Move {line_ids.size.with_noun("line", "lines")} from"
+        }
+      </span>
+      <select aria-label="Move from" value={edit @from}>
+        for month in 0..month_count { <option value={month}>"{month_name(month)} 1"</option> }
+      </select>
+    </label>
+    for pool in Pool.all {
+      <Destination move={Move { line_ids, pool, from: @from }} on.move={on.move()}/>
+    }
+  </div>
+}
+
+view Destination(move: Move, on.move) {
+  live needed = move.trimmed(review.lines, review.moves)
+  live saving = @needed.map(it => saving_from(it, review.lines, review.proposed))
+
+  <button
+    type="button"
+    class="plain destination"
+    disabled={@needed is none}
+    on.click={
+      review.make_moves([move])
+      on.move()
+    }
+  >
+    <span>"To " <PoolName pool={move.pool}/></span>
+    if @saving is some(saving) {
+      <small class.saving={saving > 0} class.loss={saving < 0}>{verdict(saving)}</small>
+    } else {
+      <small>
+        if move.line_ids.is_empty() { "Select lines first" } else { "Already there" }
+      </small>
+    }
+  </button>
+}
