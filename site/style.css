@@ -53,7 +53,13 @@ h1, h2, h3, p { margin: 0; }
   background: var(--card);
 }
 
-.panel h2 { font-size: 1.3rem; }
+.panel h2 { font: 700 1.4rem var(--font-heading); }
+.panel table { --background: var(--card); }
+
+/* A month is a number to the table, but it's shown by name. */
+#charges :is(th, td):first-child { text-align: start; }
+#charges th:first-child button { flex-direction: row; }
+
 .hint { margin-top: 0.15rem; color: var(--muted-foreground); font-size: 0.85rem; }
 .saving { color: var(--saving); }
 .loss { color: var(--overage); }

@@ -4,6 +4,7 @@ import ./views/line_table { LineTable }
 import ./views/pool_chart { PoolChart }
 import ./views/summary { Figures, Headline, Showing }
 import ./views/top_bar { TopBar }
+import ./views/two_bills { TwoBills }
 import ./views/waste_chart { WasteChart }
 import ./review
 
@@ -19,6 +20,7 @@ view Page() {
         <PoolChart/>
         <WasteChart/>
         <LineTable key={review.customer}/>
+        <TwoBills/>
       </div>
     </main>
     <tooltips.Tooltips/>

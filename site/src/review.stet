@@ -2,6 +2,7 @@
 import ./customers/kestrel
 import ./customers/worked_example
 import ./rules/bands { Band }
+import ./rules/bills { year_bill }
 import ./rules/calendar { Month, month_count }
 import ./rules/filter { Filter }
 import ./rules/grouping { Move }
@@ -31,6 +32,7 @@ pub live lines = match @customer {
 
 pub live billed = Year(@lines, [])
 pub live proposed = Year(@lines, @moves)
+pub live saving = year_bill(@billed).total() - year_bill(@proposed).total()
 
 // The year that the charts show.
 pub live year = if @grouping == :billed { @billed } else { @proposed }
@@ -49,6 +51,8 @@ pub fn make_moves(wanted: [Move]) {
 
   @grouping = :proposed
 }
+
+pub fn remove_move(position: Int) { _ = @moves.remove(position) }
 
 pub fn toggle_department(department: Department) {
   @filter.department = if @filter.department == department { none } else { department }

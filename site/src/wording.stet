@@ -1,6 +1,9 @@
 // How figures are written on the page.
+import ./rules/bands { band_of }
 import ./rules/calendar { month_name }
 import ./rules/filter { Filter }
+import ./rules/grouping { Move }
+import ./rules/lines { Line }
 import ./rules/tariff { Usd, mb_per_gb }
 
 // Rounds to what's worth reading. The ledger has the exact megabytes.
@@ -47,3 +50,22 @@ pub fn lines_shown(filter: Filter) -> Text {
 }
 
 pub fn period_shown(filter: Filter) -> Text { filter.month.map(month_name) else "Whole year" }
+
+pub fn describe_move(move: Move, lines: [Line]) -> Text {
+  moved = lines.filter(line => move.line_ids.has(line.id))
+  "{describe_lines(moved)} to {move.pool.label}, from {month_name(move.from)}"
+}
+
+// A few lines are named. More are counted, along with whatever they have in common.
+fn describe_lines(lines: [Line]) -> Text {
+  first = lines.first() else return "No lines"
+  if lines.size <= 2 { return lines.map(line => line.name).join(" and ") }
+  band = band_of(first)
+  var words = "{lines.size}"
+  if lines.all(line => band_of(line) == band) { words.add(" {band.name}-use") }
+  if lines.all(line => line.department == first.department) {
+    words.add(" {first.department.label}")
+  }
+
+  "{words} lines"
+}

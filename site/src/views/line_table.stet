@@ -39,13 +39,6 @@ pub view LineTable() {
       <button class="ghost end" disabled={@table.total == 0} on.click={@table.select_all()}>
         "Select all {@table.total else 0}"
       </button>
-      <button
-        class="ghost"
-        disabled={@table.selected.is_empty()}
-        on.click={@table.clear_selection()}
-      >
-        "Select none"
-      </button>
     </div>
     <MoveBar
       line_ids={@table.selected_rows().map(row => row.id)}

@@ -5,7 +5,7 @@ import ../rules/calendar { Month, month_count, month_name }
 import ../rules/grouping { Move }
 import ../rules/tariff { Pool }
 import ../wording { verdict }
-import ./parts { PoolName }
+import ./parts { PoolName, go_to_panel }
 
 pub view MoveBar(line_ids: List<Int>, on.move) {
   var from: Month = 0
@@ -40,6 +40,7 @@ view Destination(move: Move, on.move) {
     on.click={
       review.make_moves([move])
       on.move()
+      go_to_panel("bills")
     }
   >
     <span>"To " <PoolName pool={move.pool}/></span>

@@ -8,6 +8,11 @@ pub view Panel(title: Str, hint: Str, children: view(), ...section) {
   </section>
 }
 
+pub fn go_to_panel(id: Str) {
+  Window.focus(id)
+  Window.scroll_to(id)
+}
+
 pub view PoolName(pool: Pool) {
   <span class="pool-name pool-{pool.name}">{pool.label}</span>
 }

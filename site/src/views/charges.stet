@@ -1,0 +1,61 @@
+// Each overage charge on either bill, and what the proposed grouping does to it.
+import fields
+import extra/data_table { Query, column }
+import ../review
+import ../rules/bills { Outcome, compare_charges }
+import ../rules/calendar { Month, month_name }
+import ../rules/tariff { Pool, Usd }
+import ../wording { dollars }
+import ./parts { PoolName }
+
+data ChargeRow { month: Month, pool: Pool, billed: Usd, proposed: Usd, outcome: Outcome }
+pub ChargeRow is fields.Fields
+
+pub view Charges() {
+  // One page has room for a charge in every month of every pool.
+  var query = Query { page_size: 50 }
+  live rows = compare_charges(review.billed, review.proposed).map(it => ChargeRow {
+    month: it.month,
+    pool: it.pool,
+    billed: it.billed,
+    proposed: it.proposed,
+    outcome: it.outcome(),
+  })
+
+  live columns = [
+    column("month", "Month"),
+    column("pool", "Pool"),
+    column("billed", "As billed"),
+    column("proposed", "Proposed", hidden: review.moves.is_empty()),
+    column("outcome", "Outcome", hidden: review.moves.is_empty()),
+  ]
+  live table = data_table.table(
+    @rows,
+    row => "{row.month} {row.pool.name}",
+    @columns,
+    @query,
+    on.query: @query = value,
+  )
+
+  <div id="charges" class="stack">
+    <h3 class="eyebrow">"Every overage charge"</h3>
+    <data_table.Table table={@table} label="Overage charges" empty="Neither bill has any overage.">
+      view cell(row, field) {
+        match field {
+          "month" => <span class="entry">{month_name(row.month)}</span>
+          "pool" => <span class="entry"><PoolName pool={row.pool}/></span>
+          "billed" => <span class="entry">{dollars(row.billed)}</span>
+          "proposed" => <span class="entry">{dollars(row.proposed)}</span>
+          else => <span class="entry badge {tone(row.outcome)}">{row.outcome.label}</span>
+        }
+      }
+    </data_table.Table>
+  </div>
+}
+
+table tone(outcome: Outcome) -> Literal {
+  :avoided             => "success"
+  :reduced             => "primary"
+  :unchanged           => ""
+  :increased or :added => "danger"
+}
