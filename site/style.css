@@ -82,5 +82,6 @@ h1, h2, h3, p { margin: 0; }
 .key.drawn::before { height: 2px; background: var(--foreground); }
 
 @media (max-width: 62rem) {
+  :root { scroll-padding-top: 7.5rem; }
   .review { grid-template: "headline" "filters" "report" / minmax(0, 1fr); }
 }

@@ -1,11 +1,11 @@
 // The review that's open: whose it is, and what the page is showing of it.
 import ./customers/kestrel
 import ./customers/worked_example
+import ./proposal
 import ./rules/bands { Band }
 import ./rules/bills { year_bill }
 import ./rules/calendar { Month, month_count }
 import ./rules/filter { Filter }
-import ./rules/grouping { Move }
 import ./rules/lines { Department }
 import ./rules/replay { Year }
 import ./rules/shares { share_out }
@@ -17,13 +17,15 @@ pub table Customer | label: Str              | description: Str {
   worked_example   | "Moss & Park"           | "a worked example"
 }
 
-pub type Grouping = billed | proposed
+pub table Grouping | label: Str {
+  billed           | "As billed"
+  proposed         | "Proposed"
+}
 
 pub var customer = Customer.kestrel
-pub var moves: List<Move> = []
-pub var grouping = Grouping.proposed
 pub var filter = Filter {}
 pub var is_playing = false
+var chosen_grouping = Grouping.proposed
 
 pub live lines = match @customer {
   :kestrel => kestrel.lines()
@@ -31,28 +33,21 @@ pub live lines = match @customer {
 }
 
 pub live billed = Year(@lines, [])
-pub live proposed = Year(@lines, @moves)
+pub live proposed = Year(@lines, proposal.moves)
 pub live saving = year_bill(@billed).total() - year_bill(@proposed).total()
 
-// The year that the charts show.
+// What the charts show.
+pub live grouping = if proposal.moves.is_empty() { Grouping.billed } else { @chosen_grouping }
 pub live year = if @grouping == :billed { @billed } else { @proposed }
 pub live shares = share_out(@lines, @year)
 
 pub fn open(chosen: Customer) {
   @customer = chosen
-  @moves = []
+  proposal.forget_history()
   clear_filters()
 }
 
-pub fn make_moves(wanted: [Move]) {
-  for move in wanted {
-    if move.trimmed(@lines, @moves) is some(needed) { @moves.push(needed) }
-  }
-
-  @grouping = :proposed
-}
-
-pub fn remove_move(position: Int) { _ = @moves.remove(position) }
+pub fn show(wanted: Grouping) { @chosen_grouping = wanted }
 
 pub fn toggle_department(department: Department) {
   @filter.department = if @filter.department == department { none } else { department }

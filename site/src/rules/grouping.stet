@@ -1,10 +1,12 @@
 // A grouping is a list of moves, made in order, that starts from the pools as they were billed.
+import json { Json }
 import ./calendar { Month, month_count }
 import ./lines { Line }
 import ./tariff { Pool }
 
 // These lines belong to `pool` from the first day of month `from` until the end of the year.
 pub data Move { line_ids: List<Int>, pool: Pool, from: Month }
+pub Move is Json
 
 pub fn Move.applies_to(self, line: Line, month: Month) -> Bool {
   @from <= month and @line_ids.has(line.id)

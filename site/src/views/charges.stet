@@ -1,6 +1,7 @@
 // Each overage charge on either bill, and what the proposed grouping does to it.
 import fields
 import extra/data_table { Query, column }
+import ../proposal
 import ../review
 import ../rules/bills { Outcome, compare_charges }
 import ../rules/calendar { Month, month_name }
@@ -26,8 +27,8 @@ pub view Charges() {
     column("month", "Month"),
     column("pool", "Pool"),
     column("billed", "As billed"),
-    column("proposed", "Proposed", hidden: review.moves.is_empty()),
-    column("outcome", "Outcome", hidden: review.moves.is_empty()),
+    column("proposed", "Proposed", hidden: proposal.moves.is_empty()),
+    column("outcome", "Outcome", hidden: proposal.moves.is_empty()),
   ]
   live table = data_table.table(
     @rows,

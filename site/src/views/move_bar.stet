@@ -1,4 +1,5 @@
 // A button for each pool, which says what moving the selected lines there would save.
+import ../proposal
 import ../review
 import ../rules/bills { saving_from }
 import ../rules/calendar { Month, month_count, month_name }
@@ -30,7 +31,7 @@ pub view MoveBar(line_ids: List<Int>, on.move) {
 }
 
 view Destination(move: Move, on.move) {
-  live needed = move.trimmed(review.lines, review.moves)
+  live needed = move.trimmed(review.lines, proposal.moves)
   live saving = @needed.map(it => saving_from(it, review.lines, review.proposed))
 
   <button
@@ -38,7 +39,7 @@ view Destination(move: Move, on.move) {
     class="plain destination"
     disabled={@needed is none}
     on.click={
-      review.make_moves([move])
+      proposal.add([move])
       on.move()
       go_to_panel("bills")
     }

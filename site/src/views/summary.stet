@@ -21,6 +21,7 @@ pub view Headline() {
 
 pub view Showing() {
   <div class="showing">
+    <span class="badge" class.primary={review.grouping == :proposed}>{review.grouping.label}</span>
     <p>"{lines_shown(review.filter)} · {period_shown(review.filter)}"</p>
     if review.filter != Filter {} {
       <button class="ghost small" on.click={review.clear_filters()}>

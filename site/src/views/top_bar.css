@@ -14,6 +14,20 @@
 .product { display: flex; align-items: center; gap: 0.5rem; font-weight: 650; color: var(--primary-text); }
 select { width: auto; max-width: 100%; }
 
+.comparison { display: flex; flex: 1; align-items: center; justify-content: end; gap: 0.9rem; white-space: nowrap; }
+.tools { display: flex; margin-inline-start: auto; }
+
+@media (max-width: 78rem) {
+  .top-bar:has(.comparison) .product span { display: none; }
+}
+
+@media (max-width: 62rem) {
+  .top-bar { gap: 0.4rem 0.5rem; }
+  .product span { display: none; }
+  select { flex: 1 1 0; min-width: 0; text-overflow: ellipsis; }
+  .comparison { order: 1; flex-basis: 100%; justify-content: space-between; }
+}
+
 @media print {
   .top-bar { display: none; }
 }

@@ -1,14 +1,62 @@
-// The bar that stays at the top of the window.
+// The bar that stays at the top of the window, with both totals in sight.
 import icons { Icon }
-import ../review { Customer }
+import ../proposal
+import ../review { Customer, Grouping }
+import ../rules/bills { year_bill }
+import ../rules/replay { Year }
+import ../wording { dollars, verdict }
 
 pub view TopBar() {
   <header class="top-bar">
-    <span class="product"><Icon name={icons.radio_tower}/>"Shared Data Pool Review"</span>
+    <span class="product">
+      <Icon name={icons.radio_tower}/><span>"Shared Data Pool Review"</span>
+    </span>
     <select aria-label="Customer" value={review.customer} on.change={review.open(value)}>
       for customer in Customer.all {
         <option value={customer.name}>"{customer.label} ({customer.description})"</option>
       }
     </select>
+    if not proposal.moves.is_empty() {
+      <div class="comparison">
+        <div class="segmented" role="group" aria-label="Grouping to chart">
+          <GroupingButton grouping={:billed} year={review.billed}/>
+          <GroupingButton grouping={:proposed} year={review.proposed}/>
+        </div>
+        <strong role="status" class.saving={review.saving > 0} class.loss={review.saving < 0}>
+          {verdict(review.saving)}
+        </strong>
+      </div>
+    }
+    <div class="tools">
+      <button
+        class="ghost icon"
+        aria-label="Undo"
+        data-tip="Undo"
+        disabled={not proposal.can_undo}
+        on.click={proposal.step_back()}
+      >
+        <Icon name={icons.undo_2}/>
+      </button>
+      <button
+        class="ghost icon"
+        aria-label="Redo"
+        data-tip="Redo"
+        disabled={not proposal.can_redo}
+        on.click={proposal.step_forward()}
+      >
+        <Icon name={icons.redo_2}/>
+      </button>
+    </div>
   </header>
+}
+
+view GroupingButton(grouping: Grouping, year: Year) {
+  <button
+    aria-label="Chart {grouping.label.lower_ascii()}"
+    aria-pressed={review.grouping == grouping}
+    on.click={review.show(grouping)}
+  >
+    {grouping.label}
+    <b class="wide-only">{dollars(year_bill(year).total())}</b>
+  </button>
 }

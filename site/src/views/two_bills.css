@@ -34,7 +34,7 @@ dt { flex: 1; color: inherit; font: inherit; }
   text-align: center;
 }
 
-.eyebrow { margin-block: 0.5rem -0.5rem; }
+.moves-heading { margin-bottom: -0.75rem; }
 .moves { margin: 0; padding: 0; list-style: none; counter-reset: move; }
 li { display: flex; align-items: center; gap: 0.6rem; margin: 0; padding-block: 0.2rem; border-bottom: 1px solid var(--border); }
 li::before { counter-increment: move; content: counter(move) "."; color: var(--muted-foreground); }

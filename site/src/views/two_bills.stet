@@ -1,5 +1,6 @@
 // The year's bill as it was, beside the bill under the proposed grouping.
 import icons { Icon }
+import ../proposal
 import ../review
 import ../rules/bills { Bill, year_bill }
 import ../rules/calendar
@@ -19,7 +20,7 @@ pub view TwoBills() {
   >
     <div class="pair">
       <Invoice class="billed" title="As billed" bill={@billed}/>
-      if review.moves.is_empty() {
+      if proposal.moves.is_empty() {
         <div class="blank">
           <Icon name={icons.receipt_text}/>
           <p>"Move some lines to another pool, and the replayed bill will appear here."</p>
@@ -28,7 +29,7 @@ pub view TwoBills() {
         <Invoice class="proposed" title="Proposed" bill={@proposed} compared_with={@billed}/>
       }
     </div>
-    if not review.moves.is_empty() {
+    if not proposal.moves.is_empty() {
       <p class="verdict" class.saving={review.saving > 0} class.loss={review.saving < 0}>
         "{verdict(review.saving)} over the year"
       </p>
@@ -66,15 +67,18 @@ view Item(label: Str, amount: Usd, was: Usd, ...div) {
 }
 
 view Moves() {
-  <h3 class="eyebrow">"The moves, in order"</h3>
+  <div class="row moves-heading">
+    <h3 class="eyebrow">"The moves, in order"</h3>
+    <button class="ghost small end" on.click={proposal.start_over()}>"Start over"</button>
+  </div>
   <ol class="moves">
-    for position, move in review.moves key position {
+    for position, move in proposal.moves key position {
       <li>
         <span>{describe_move(move, review.lines)}</span>
         <button
           class="ghost icon small"
           aria-label="Remove move {position + 1}"
-          on.click={review.remove_move(position)}
+          on.click={proposal.remove(position)}
         >
           <Icon name={icons.x}/>
         </button>

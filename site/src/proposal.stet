@@ -1,0 +1,57 @@
+// The moves that are being proposed for the open customer. They're saved in the browser, and each
+// change to them can be undone.
+import json { Json }
+import storage
+import extra/undo
+import ./review
+import ./rules/grouping { Move }
+
+data Saved { moves_by_customer: Map<Text, List<Move>> = Map() }
+Saved is Json
+
+var history = undo.History<List<Move>>.new()
+
+// Undo would erase what another tab has done, so the history ends there.
+live saved = storage.slot("proposals", Saved {}, on.outside_change: forget_history())
+
+pub live moves: List<Move> = @saved.value.moves_by_customer.get(review.customer.name) else []
+pub live can_undo = @history.can_undo()
+pub live can_redo = @history.can_redo()
+
+// Adds these moves as one step.
+pub fn add(wanted: [Move]) {
+  var next = copy @moves
+  for move in wanted {
+    if move.trimmed(review.lines, next) is some(needed) { next.push(needed) }
+  }
+
+  change_to(next)
+}
+
+pub fn remove(position: Int) { change_to(@moves[..position] + @moves[position + 1..]) }
+
+pub fn start_over() { change_to([]) }
+
+pub fn step_back() {
+  var next = copy @moves
+  if @history.undo(edit next) { save(next) }
+}
+
+pub fn step_forward() {
+  var next = copy @moves
+  if @history.redo(edit next) { save(next) }
+}
+
+pub fn forget_history() { @history.clear() }
+
+fn change_to(next: List<Move>) {
+  if next == @moves { return }
+  @history.record(@moves)
+  save(next)
+}
+
+fn save(next: List<Move>) {
+  customer = review.customer
+  @saved.change(it => it.moves_by_customer[customer.name] = next)
+  review.show(:proposed)
+}

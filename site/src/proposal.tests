@@ -1,0 +1,71 @@
+import test_tabs { BrowserTab, css }
+import ./helpers { move_line, open_example }
+
+with test_tabs
+
+fn totals(tab: BrowserTab) -> Text { tab.texts(css(".sum .amount")).join(" ") }
+
+fn open_with_a_move() -> BrowserTab {
+  tab = open_example()
+  move_line(tab, "Cleo Park", "office", "June")
+  tab
+}
+
+test "the charts can show either grouping" {
+  tab = open_with_a_move()
+  expect tab.texts(css(".comparison b, .comparison strong"))
+    == ["$1,890.00", "$1,673.00", "Saves $217.00"]
+  expect tab.texts(css(".showing .badge")) == ["Proposed"]
+  expect tab.texts(css(".figures .value"))[4] == "$18.00"
+  tab.click("Chart as billed")
+  expect tab.texts(css(".showing .badge")) == ["As billed"]
+  expect tab.texts(css(".figures .value"))[4] == "$228.00"
+  expect tab.texts(css(".lane.pool-field .note")) == ["Jul 23", "Aug 22"]
+  expect totals(tab) == "$1,890.00 $1,673.00"
+}
+
+test "a move and a fresh start can each be undone and redone" {
+  tab = open_with_a_move()
+  tab.click("Start over")
+  expect totals(tab) == "$1,890.00"
+  tab.click("Undo")
+  expect totals(tab) == "$1,890.00 $1,673.00"
+  tab.press("ctrl+z")
+  expect totals(tab) == "$1,890.00" and tab.is_disabled("Undo")
+  tab.click("Redo")
+  expect totals(tab) == "$1,890.00 $1,673.00"
+}
+
+test "each customer has its own moves, and they outlast a reload" {
+  tab = open_with_a_move()
+  tab.type("Customer", "Kestrel Wind Services (124 lines)")
+  expect tab.count(css(".moves li")) == 0 and tab.is_disabled("Undo")
+  tab.reload()
+  tab.type("Customer", "Moss & Park (a worked example)")
+  expect totals(tab) == "$1,890.00 $1,673.00"
+}
+
+test "two tabs build one proposal, and neither can undo the other's move" {
+  first = open_with_a_move()
+  second = open_example()
+  move_line(second, "Ada Moss", "global", "October")
+  expect first.texts(css(".moves li"))
+    == ["Cleo Park to Office, from June", "Ada Moss to Global, from October"]
+  expect first.is_disabled("Undo")
+}
+
+test "a damaged save is ignored while the page is open, and leaves the year as billed after that" {
+  tab = open_with_a_move()
+  tab.store(:local, "proposals", (tab.stored(:local, "proposals") else "").replace(":5", ":12"))
+  expect totals(tab) == "$1,890.00 $1,673.00"
+  tab.reload()
+  tab.type("Customer", "Moss & Park (a worked example)")
+  expect totals(tab) == "$1,890.00"
+}
+
+test "a move is still made when it can't be saved" {
+  tab = open_example()
+  tab.set_storage_full(true)
+  move_line(tab, "Cleo Park", "office", "June")
+  expect totals(tab) == "$1,890.00 $1,673.00"
+}
