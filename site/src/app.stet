@@ -1,4 +1,5 @@
 import widgets/shortcuts
+import widgets/toasts
 import widgets/tooltips
 import ./proposal
 import ./views/filters { Filters }
@@ -43,5 +44,6 @@ view Page() {
       </div>
     </main>
     <tooltips.Tooltips/>
+    <toasts.ToastList/>
   </div>
 }

@@ -1,7 +1,9 @@
-.headline { display: grid; gap: 0.75rem; justify-items: start; }
+.headline { display: flex; flex-wrap: wrap; align-items: end; justify-content: space-between; gap: 0.75rem 1.5rem; }
+.eyebrow { flex-basis: 100%; }
 
 h1 {
-  max-width: 52rem;
+  flex: 1 1 28rem;
+  max-width: 48rem;
   font-size: clamp(1.6rem, 2.9vw, 2.5rem);
   font-weight: 500;
   line-height: 1.18;

@@ -5,6 +5,7 @@ import ../rules/bills { year_bill }
 import ../rules/calendar
 import ../rules/filter { Filter }
 import ../wording { dollars, lines_shown, period_shown, volume }
+import ./suggestion { SuggestButton }
 
 pub view Headline() {
   live charged = year_bill(review.billed).overage
@@ -16,6 +17,7 @@ pub view Headline() {
       "{review.customer.label} paid " <em class="overage">{dollars(@charged)}</em>
       " in overage while " <em class="expired">{volume(@expired)}</em> " expired unused."
     </h1>
+    <SuggestButton class="primary"/>
   </header>
 }
 

@@ -8,6 +8,7 @@ import ../rules/tariff { Usd }
 import ../wording { describe_move, dollars, signed_dollars, verdict }
 import ./charges { Charges }
 import ./parts { Panel }
+import ./suggestion { SuggestButton }
 
 pub view TwoBills() {
   live billed = year_bill(review.billed)
@@ -24,6 +25,7 @@ pub view TwoBills() {
         <div class="blank">
           <Icon name={icons.receipt_text}/>
           <p>"Move some lines to another pool, and the replayed bill will appear here."</p>
+          <SuggestButton/>
         </div>
       } else {
         <Invoice class="proposed" title="Proposed" bill={@proposed} compared_with={@billed}/>

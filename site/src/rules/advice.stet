@@ -1,0 +1,53 @@
+// Looks for a few moves that lower the bill. The search is greedy, so it may miss the best
+// grouping.
+import ./bands { Band, band_of }
+import ./bills { saving_from }
+import ./grouping { Move }
+import ./lines { Department, Line }
+import ./replay { Year }
+import ./tariff { Pool, Usd }
+
+const most_moves = 5
+
+// Moving a line is a nuisance, so a move has to save more than this for each line that it takes.
+const worth_per_line: Usd = 25.00
+
+// Returns moves to make after those that have been made already.
+pub fn suggest_moves(lines: [Line], made: [Move]) -> List<Move> {
+  groups = groups_of(lines)
+  var suggested = List<Move>()
+  for _ in 0..most_moves {
+    suggested.push(best_move(lines, made + suggested, groups) else break)
+  }
+
+  suggested
+}
+
+// The groups that are easy to explain to a customer: a department, or one usage band of it.
+fn groups_of(lines: [Line]) -> List<List<Int>> {
+  var groups = List<List<Int>>()
+  for department in Department.all {
+    staff = lines.filter(line => line.department == department)
+    groups.push(staff.map(line => line.id))
+    for band in Band.all {
+      ids = staff.filter(line => band_of(line) == band).map(line => line.id)
+      if 0 < ids.size < staff.size { groups.push(ids) }
+    }
+  }
+
+  groups
+}
+
+fn best_move(lines: [Line], moves: [Move], groups: [List<Int>]) -> Move? {
+  year = Year(lines, moves)
+  var best: Move? = none, best_gain: Usd = 0
+  for line_ids in groups {
+    for pool in Pool.all {
+      move = Move { line_ids, pool, from: 0 }.trimmed(lines, moves) else continue
+      gain = saving_from(move, lines, year) - worth_per_line * move.line_ids.size
+      if gain > best_gain { (best, best_gain) = (move, gain) }
+    }
+  }
+
+  best
+}

@@ -1,0 +1,21 @@
+import test_tabs { css, open_tab }
+import ../helpers { open_example }
+
+with test_tabs
+
+test "asking twice proposes the moves once, and says that there's no more to find" {
+  tab = open_example()
+  tab.click(css(".headline button"))
+  tab.click(css(".headline button"))
+  expect tab.texts(css(".moves li")) == ["Cleo Park to Office, from January"]
+  expect tab.texts(css(".verdict")) == ["Saves $222.00 over the year"]
+  expect tab.has_text(css(".toast"), "No other move")
+}
+
+test "one Undo takes back all the suggested moves" {
+  tab = open_tab("/")
+  tab.click(css("#bills .blank button"))
+  expect tab.count(css(".moves li")) > 1 and tab.count(css(".verdict.saving")) == 1
+  tab.click("Undo")
+  expect tab.count(css(".moves li")) == 0
+}
