@@ -3,6 +3,7 @@ import widgets/toasts
 import widgets/tooltips
 import ./proposal
 import ./views/filters { Filters }
+import ./views/ledger { Ledger }
 import ./views/line_table { LineTable }
 import ./views/pool_chart { PoolChart }
 import ./views/summary { Figures, Headline, Showing }
@@ -41,6 +42,7 @@ view Page() {
         <WasteChart/>
         <LineTable key={review.customer}/>
         <TwoBills/>
+        <Ledger/>
       </div>
     </main>
     <tooltips.Tooltips/>

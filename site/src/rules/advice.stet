@@ -15,12 +15,10 @@ const worth_per_line: Usd = 25.00
 // Returns moves to make after those that have been made already.
 pub fn suggest_moves(lines: [Line], made: [Move]) -> List<Move> {
   groups = groups_of(lines)
-  var suggested = List<Move>()
-  for _ in 0..most_moves {
-    suggested.push(best_move(lines, made + suggested, groups) else break)
-  }
+  var moves: List<Move> = copy made
+  for _ in 0..most_moves { moves.push(best_move(lines, moves, groups) else break) }
 
-  suggested
+  moves[made.size..]
 }
 
 // The groups that are easy to explain to a customer: a department, or one usage band of it.
@@ -43,7 +41,7 @@ fn best_move(lines: [Line], moves: [Move], groups: [List<Int>]) -> Move? {
   var best: Move? = none, best_gain: Usd = 0
   for line_ids in groups {
     for pool in Pool.all {
-      move = Move { line_ids, pool, from: 0 }.trimmed(lines, moves) else continue
+      move = Move { line_ids: copy line_ids, pool, from: 0 }.trimmed(lines, moves) else continue
       gain = saving_from(move, lines, year) - worth_per_line * move.line_ids.size
       if gain > best_gain { (best, best_gain) = (move, gain) }
     }
