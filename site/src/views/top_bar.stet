@@ -5,6 +5,7 @@ import ../review { Customer, Grouping }
 import ../rules/bills { year_bill }
 import ../rules/replay { Year }
 import ../wording { dollars, verdict }
+import ./terms { TermsButton }
 
 pub view TopBar() {
   <header class="top-bar">
@@ -46,6 +47,7 @@ pub view TopBar() {
       >
         <Icon name={icons.redo_2}/>
       </button>
+      <TermsButton/>
     </div>
   </header>
 }

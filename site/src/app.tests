@@ -1,0 +1,31 @@
+import test_tabs { css, open_tab }
+
+with test_tabs
+
+test "the tariff can be read, and put away" {
+  tab = open_tab("/")
+  tab.click("How pools work")
+  expect tab.texts(css("dialog article:has(.pool-field) p")) == [
+    "$2.00 a line each month",
+    "Rolls over for 2 months",
+    "Overage is $15.00/GB",
+    "Roaming is $25.00/GB",
+  ]
+  tab.press("escape")
+  expect tab.count(css("dialog")) == 0
+}
+
+test "the page fits the window, with the bills still side by side" {
+  set_time_limit(120s)
+  tab = open_tab("/")
+  tab.resize(each(360, 820, 1024), 800)
+  tab.click(css(".headline button"))
+  tab.click("Field service")
+  expect not tab.overflows_horizontally(css("html"))
+  expect tab.bounding_box(css(".billed")).y == tab.bounding_box(css(".proposed")).y
+}
+
+test "random use never makes it panic" {
+  set_time_limit(120s)
+  open_tab("/").run_random_steps(60)
+}
