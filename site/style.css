@@ -56,6 +56,9 @@ h1, h2, h3, p { margin: 0; }
 .panel h2 { font: 700 1.4rem var(--font-heading); }
 .panel table { --background: var(--card); }
 
+#charges { --gap: 0.4rem; margin-top: 0.6rem; }
+.outcomes { font-weight: 650; }
+
 /* A month is a number to the table, but it's shown by name. */
 #charges :is(th, td):first-child { text-align: start; }
 #charges th:first-child button { flex-direction: row; }
@@ -78,6 +81,7 @@ h1, h2, h3, p { margin: 0; }
 .key.rolled { --swatch: #3d72b852; }
 .key.expired { --swatch: var(--expired); }
 .key.overage { --swatch: var(--overage); }
+.key.spared { --swatch: color-mix(in srgb, var(--saving) 22%, transparent); }
 .key.others { --swatch: color-mix(in srgb, var(--expired) 28%, transparent); }
 .key.drawn::before { height: 2px; background: var(--foreground); }
 

@@ -1,7 +1,7 @@
 // The rows of the table of lines.
 import fields
 import ./rules/bands { band_of }
-import ./rules/calendar { day_name, month_count, short_month_name }
+import ./rules/calendar { Month, day_name, month_count, short_month_name }
 import ./rules/filter { Filter }
 import ./rules/grouping { Move, pool_of }
 import ./rules/lines { Line, Service }
@@ -12,7 +12,7 @@ import ./wording { volume }
 pub data MonthUse { granted: Int, used: Int }
 pub MonthUse is fields.Fields
 
-// `pool` is where the line ends the year, and `history` says how it got there if it has moved.
+// `pool` is where the line is at the end of the period that's shown, and `history` lists its moves.
 pub data LineRow {
   id: Int,
   name: Text,
@@ -36,23 +36,19 @@ pub fn line_rows(lines: [Line], moves: [Move], shares: [Share], filter: Filter) 
     }
   }
 
-  lines
-    .filter(line => filter.shows_line(line.department, band_of(line)))
-    .map(
-      line => row_for(
-        line,
-        moves,
-        totals.get(line.id) else panic("every line has a share of every month"),
-      )
-    )
+  shown = lines.filter(line => filter.shows_line(line.department, band_of(line)))
+  shown.map(line => {
+    amounts = totals.get(line.id) else panic("every line has a share of every month")
+    row_for(line, moves, filter.last_month(), amounts)
+  })
 }
 
-fn row_for(line: Line, moves: [Move], amounts: Amounts) -> LineRow {
+fn row_for(line: Line, moves: [Move], last_month: Month, amounts: Amounts) -> LineRow {
   LineRow {
     id: line.id,
     name: line.name,
     details: "{line.department.label} · {volume(line.plan.allowance)} plan{service_note(line.service)}",
-    pool: pool_of(line, month_count - 1, moves),
+    pool: pool_of(line, last_month, moves),
     history: history(line, moves),
     months: List.filled_by(month_count, month => MonthUse {
       granted: line.granted(month),

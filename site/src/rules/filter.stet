@@ -1,7 +1,7 @@
 // Chooses which part of a year to show. A filter is applied to a finished replay's shares, and the
 // replay never sees one, so it can't change a balance or a bill.
 import ./bands { Band }
-import ./calendar { Month }
+import ./calendar { Month, month_count }
 import ./lines { Department }
 import ./shares { Amounts, Share }
 import ./tariff { Pool }
@@ -15,6 +15,8 @@ pub fn Filter.shows_line(self, department: Department, band: Band) -> Bool {
 }
 
 pub fn Filter.shows_month(self, month: Month) -> Bool { @month is none or @month == month }
+
+pub fn Filter.last_month(self) -> Month { @month else (month_count - 1) }
 
 // The totals of the lines that a filter shows, and of all the other lines in the same months.
 pub data Tally { shown: Amounts = Amounts {}, others: Amounts = Amounts {} }

@@ -40,6 +40,7 @@ pub view Charges() {
 
   <div id="charges" class="stack">
     <h3 class="eyebrow">"Every overage charge"</h3>
+    if not proposal.moves.is_empty() { <p class="outcomes">{count_outcomes(@rows)}</p> }
     <data_table.Table table={@table} label="Overage charges" empty="Neither bill has any overage.">
       view cell(row, field) {
         match field {
@@ -52,6 +53,16 @@ pub view Charges() {
       }
     </data_table.Table>
   </div>
+}
+
+fn count_outcomes(rows: [ChargeRow]) -> Text {
+  var counts = List<Text>()
+  for outcome in Outcome.all {
+    count = rows.count(row => row.outcome == outcome)
+    if count > 0 { counts.push("{count} {outcome.label.lower_ascii()}") }
+  }
+
+  counts.join(", ")
 }
 
 table tone(outcome: Outcome) -> Literal {

@@ -4,7 +4,7 @@ import fields
 import icons { Icon }
 import extra/data_table { column }
 import ../review
-import ../rules/calendar { Month, month_count, month_name, short_month_name }
+import ../rules/calendar { month_name, short_month_name }
 import ../rules/replay { Statement }
 import ../rules/tariff { Pool }
 import ../statements_csv { statements_csv }
@@ -14,7 +14,7 @@ data LedgerRow { pool: Pool, granted: Int, used: Int, expired: Int, available: I
 pub LedgerRow is fields.Fields
 
 pub view Ledger() {
-  live month: Month = review.filter.month else (month_count - 1)
+  live month = review.filter.last_month()
   live rows = Pool.all.map(pool => row_for(review.year.statement(pool, @month)))
   live columns = [
     column("pool", "Pool"),

@@ -40,6 +40,11 @@ pub view LineTable() {
         "Select all {@table.total else 0}"
       </button>
     </div>
+    if review.grouping == :billed and not review.proposed.moves.is_empty() {
+      <p class="alert">
+        "The table shows the lines as billed. A new move is added to your proposal."
+      </p>
+    }
     <MoveBar
       line_ids={@table.selected_rows().map(row => row.id)}
       on.move={@table.clear_selection()}

@@ -46,8 +46,19 @@ test "a move replays the later months, and clears the selection" {
   move_line(tab, "Cleo Park", "office", "June")
   expect tab.texts(css(".lane.pool-office .note")).join(" ") == "2 7 6.5 7.5 2 11 11 11"
   expect tab.texts(css(".lane.pool-field .note")) == ["10"]
+  expect tab.count(css(".cell.spared")) == 2
+    and tab.count(css(".pool-field .spared:nth-child(7)")) == 1
   expect tab.texts(css("#lines .history")) == ["Left Field in Jun"]
   expect not tab.is_checked("Select Cleo Park") and tab.is_disabled(destination("global"))
+}
+
+test "a moved line is listed in the pool that it was in during the chosen month" {
+  tab = open_example()
+  move_line(tab, "Cleo Park", "office", "June")
+  tab.click("Field service")
+  expect tab.texts(css("#lines tbody .pool-name")) == ["Office"]
+  tab.click("April")
+  expect tab.texts(css("#lines tbody .pool-name")) == ["Field"]
 }
 
 test "a selected line that a filter hides isn't moved" {

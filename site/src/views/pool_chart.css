@@ -37,6 +37,7 @@ h3 { font: 650 1rem var(--font-sans); }
 .cell.folded .note { display: none; }
 .unused polygon { opacity: 0.3; }
 .cell.dry { background: color-mix(in srgb, var(--overage) 9%, transparent); }
+.cell.spared { background: color-mix(in srgb, var(--saving) 16%, transparent); }
 .months .cell { height: 1.6rem; padding: 0; font-size: 0.78rem; text-align: center; }
 
 svg { display: block; width: 100%; height: 100%; }

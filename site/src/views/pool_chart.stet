@@ -21,7 +21,8 @@ pub view PoolChart() {
       <Key class="fresh">"The month's grant"</Key>
       <Key class="rolled">"Rollover, spent first"</Key>
       <Key class="expired">"Expired (GB)"</Key>
-      <Key class="overage">"Overage"</Key>
+      <Key class="overage">"Overage, from the day it ran dry"</Key>
+      if review.grouping == :proposed { <Key class="spared">"No longer runs dry"</Key> }
       if review.filter.narrows_lines() {
         <Key class="drawn">"Used so far by the chosen lines"</Key>
       }
@@ -110,9 +111,12 @@ view Total(noun: Str, shown: Int, whole: Int, ...p) {
 }
 
 view Cell(stretch: Stretch, scale: Scale) {
+  was_dry = review.billed.statement(stretch.statement.pool, stretch.statement.month).overage > 0
+
   <MonthButton
     month={stretch.statement.month}
     class.dry={stretch.dry_day is not none}
+    class.spared={was_dry and stretch.dry_day is none}
     aria-label={story(stretch)}
     data-tip={story(stretch)}
   >

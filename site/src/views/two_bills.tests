@@ -25,6 +25,7 @@ test "a move sets the two bills side by side, and names the charges that it avoi
   expect tab.texts(css(".proposed .change")) == ["−$7.00", "−$210.00", "−$217.00"]
   expect tab.texts(css(".verdict")) == ["Saves $217.00 over the year"]
   expect tab.texts(css(".moves li")) == ["Cleo Park to Office, from June"]
+  expect tab.texts(css(".outcomes")) == ["2 avoided, 1 unchanged"]
   expect charges(tab, 5) == [
     "July Field $90.00 $0.00 Avoided",
     "August Field $120.00 $0.00 Avoided",
