@@ -42,6 +42,7 @@ h1, h2, h3, p { margin: 0; }
 }
 
 .panel {
+  --background: var(--card);
   display: grid;
   grid-template-columns: minmax(0, 1fr);
   align-content: start;
@@ -54,7 +55,6 @@ h1, h2, h3, p { margin: 0; }
 }
 
 .panel h2 { font: 700 1.4rem var(--font-heading); }
-.panel table { --background: var(--card); }
 
 #charges { --gap: 0.4rem; margin-top: 0.6rem; }
 .outcomes { font-weight: 650; }
@@ -87,5 +87,18 @@ h1, h2, h3, p { margin: 0; }
 
 @media (max-width: 62rem) {
   :root { scroll-padding-top: 7.5rem; }
-  .review { grid-template: "headline" "filters" "report" / minmax(0, 1fr); }
+  .review { grid-template: "headline" "filters" "report" / minmax(0, 1fr); row-gap: 1rem; }
+}
+
+@media (max-width: 40rem) {
+  #charges :is(th, td) { padding-inline: 0.2rem; font-size: 0.75rem; }
+  #charges .badge { font-size: inherit; }
+  #charges th svg { display: none; }
+}
+
+@media print {
+  body { background: none; print-color-adjust: exact; }
+  .review { display: block; }
+  .panel { break-inside: avoid; }
+  #lines, .headline button, .play { display: none; }
 }

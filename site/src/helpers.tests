@@ -11,6 +11,6 @@ pub fn destination(pool: Str) -> Text { css(".destination:has(.pool-{pool})") }
 
 pub fn move_line(tab: BrowserTab, name: Str, pool: Str, month: Str) {
   tab.click("Select {name}")
-  tab.type("Move from", "{month} 1")
+  tab.type("Starting month", "{month} 1")
   tab.click(destination(pool))
 }

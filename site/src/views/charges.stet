@@ -41,7 +41,12 @@ pub view Charges() {
   <div id="charges" class="stack">
     <h3 class="eyebrow">"Every overage charge"</h3>
     if not proposal.moves.is_empty() { <p class="outcomes">{count_outcomes(@rows)}</p> }
-    <data_table.Table table={@table} label="Overage charges" empty="Neither bill has any overage.">
+    <data_table.Table
+      table={@table}
+      label="Overage charges"
+      cards={false}
+      empty="Neither bill has any overage."
+    >
       view cell(row, field) {
         match field {
           "month" => <span class="entry">{month_name(row.month)}</span>

@@ -34,7 +34,7 @@ test "each pool's button says what the move would save" {
   tab = open_example()
   expect tab.is_disabled(destination("office"))
   tab.click("Select Cleo Park")
-  tab.type("Move from", "June 1")
+  tab.type("Starting month", "June 1")
   previews = tab.texts(css(".destination small"))
   expect (previews[0], previews[1], previews[3])
     == ("Saves $217.00", "Already there", "Costs $256.00 more")
@@ -66,7 +66,7 @@ test "a selected line that a filter hides isn't moved" {
   tab.click("Select Cleo Park")
   tab.click("Select Ada Moss")
   tab.click("Finance")
-  expect tab.is_visible("Move 1 line from")
+  expect tab.is_visible("Move 1 line, starting")
   tab.click(destination("devices"))
   expect tab.texts(css(".lane.pool-field .note")) == ["Jul 23", "Aug 22"]
 }
@@ -77,7 +77,7 @@ test "a search starts the selection afresh, so it can't hide a selected line eit
   tab.type("Search lines", "finance")
   wait(1s)
   expect tab.texts(css("#lines .name")) == ["Ada Moss", "Eli Stone"]
-  expect tab.is_visible("Move lines from") and tab.is_disabled(destination("devices"))
+  expect tab.is_visible("Move lines, starting") and tab.is_disabled(destination("devices"))
 }
 
 test "a whole department can be moved, though it fills several pages" {
@@ -92,5 +92,5 @@ test "a selection doesn't carry over to another customer" {
   tab = open_tab("/")
   tab.click("Select all 124")
   tab.type("Customer", "Moss & Park (a worked example)")
-  expect tab.is_visible("Move lines from")
+  expect tab.is_visible("Move lines, starting")
 }

@@ -15,12 +15,12 @@ pub view MoveBar(line_ids: List<Int>, on.move) {
     <label>
       <span>
         if line_ids.is_empty() {
-          "Move lines from"
+          "Move lines, starting"
         } else {
-          "Move {line_ids.size.with_noun("line", "lines")} from"
+          "Move {line_ids.size.with_noun("line", "lines")}, starting"
         }
       </span>
-      <select aria-label="Move from" value={edit @from}>
+      <select aria-label="Starting month" value={edit @from}>
         for month in 0..month_count { <option value={month}>"{month_name(month)} 1"</option> }
       </select>
     </label>

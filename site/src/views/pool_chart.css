@@ -1,8 +1,8 @@
-.scroller { overflow-x: auto; }
+.lanes { container-type: inline-size; }
 
 .lane {
   display: grid;
-  grid-template-columns: 11.5rem minmax(38rem, 1fr);
+  grid-template-columns: 11.5rem minmax(0, 1fr);
   gap: 0.5rem;
   padding-block: 0.3rem;
 }
@@ -55,3 +55,17 @@ line.expired { stroke: var(--expired); stroke-width: 18; }
 .note { position: absolute; top: 0; right: 2px; font-size: 0.72rem; font-weight: 650; white-space: nowrap; }
 .note.supply { right: auto; left: 4px; color: var(--muted-foreground); font-weight: 400; }
 .tick { position: absolute; bottom: 0.2rem; padding-left: 4px; border-left: 1px solid; font-weight: 650; white-space: nowrap; }
+
+/* Where it's narrow, a pool's name goes above its lane, so that the whole year still fits. */
+@container (max-width: 48rem) {
+  .lane { grid-template-columns: minmax(0, 1fr); gap: 0.2rem; }
+  .about { display: flex; flex-wrap: wrap; align-items: baseline; gap: 0 0.6rem; }
+  .terms { flex: 1 0 60%; }
+  .cells { gap: 1px; }
+  .cell { padding-top: 1.6rem; }
+  .cell.open { flex-grow: 36; }
+  .note { font-size: 0.65rem; line-height: 1.1; text-align: end; white-space: normal; }
+  .note.supply { max-width: 55%; text-align: start; }
+  .months .cell { font-size: 0.68rem; }
+  .months .folded { color: transparent; }
+}

@@ -27,7 +27,7 @@ pub view PoolChart() {
         <Key class="drawn">"Used so far by the chosen lines"</Key>
       }
     </div>
-    <div class="scroller">
+    <div class="lanes">
       <div class="lane months">
         <span></span>
         <div class="cells">

@@ -29,3 +29,10 @@ h1 em { font-style: normal; font-weight: 700; white-space: nowrap; }
 dt, .rest { color: var(--muted-foreground); font-size: 0.8rem; }
 dd { margin: 0; }
 .value { font-size: 1.45rem; font-weight: 650; font-variant-numeric: tabular-nums; }
+
+@media (max-width: 40rem) {
+  .figures { grid-template-columns: repeat(3, 1fr); gap: 0.6rem 0; }
+  .figures > div { min-height: 0; padding-inline-start: 0.5rem; }
+  .value { font-size: 1.1rem; }
+  dt, .rest { font-size: 0.72rem; }
+}

@@ -17,9 +17,13 @@ pub view TermsButton() {
       <div class="stack">
         <div class="row">
           <h2>"How pools work"</h2>
-          <button class="ghost icon end" aria-label="Close" on.click={@is_open = false}><Icon name={icons.x}/></button>
+          <button class="ghost icon end" aria-label="Close" on.click={@is_open = false}>
+            <Icon name={icons.x}/>
+          </button>
         </div>
-        <div class="pools">for pool in Pool.all { <PoolTerms pool={pool}/> }</div>
+        <div class="pools">
+          for pool in Pool.all { <PoolTerms pool={pool}/> }
+        </div>
         <Rules/>
       </div>
     </dialog.Dialog>
@@ -30,9 +34,21 @@ view PoolTerms(pool: Pool) {
   <article>
     <h3><PoolName pool={pool}/></h3>
     <p>"{dollars(pool.fee)} a line each month"</p>
-    <p>if pool.rollover == 0 { "No rollover" } else { "Rolls over for {pool.rollover.with_noun("month", "months")}" }</p>
+    <p>
+      if pool.rollover == 0 {
+        "No rollover"
+      } else {
+        "Rolls over for {pool.rollover.with_noun("month", "months")}"
+      }
+    </p>
     <p>"Overage is {dollars(pool.overage_rate)}/GB"</p>
-    <p>if pool.covers_roaming { "Roaming uses the pool" } else { "Roaming is {dollars(roaming_rate)}/GB" }</p>
+    <p>
+      if pool.covers_roaming {
+        "Roaming uses the pool"
+      } else {
+        "Roaming is {dollars(roaming_rate)}/GB"
+      }
+    </p>
   </article>
 }
 

@@ -20,11 +20,11 @@ h3:not(.eyebrow) { font: 700 1.3rem var(--font-heading); }
 dl, dd { margin: 0; }
 dt { flex: 1; color: inherit; font: inherit; }
 
-.item { display: flex; align-items: baseline; gap: 0 0.75rem; padding-block: 0.35rem; font-variant-numeric: tabular-nums; }
+.item { display: flex; align-items: center; gap: 0 0.75rem; padding-block: 0.35rem; font-variant-numeric: tabular-nums; }
 .item + .item { border-top: 1px dotted var(--border); }
 .item.sum { margin-top: 0.2rem; padding-bottom: 0; border-top: 2px solid; font-size: 1.15rem; font-weight: 700; }
 .amount { min-width: 6.5rem; text-align: end; }
-.change { font-size: 0.82rem; font-weight: 600; }
+.change { line-height: 1; font-size: 0.82rem; font-weight: 600; }
 
 .verdict {
   padding: 0.6rem;

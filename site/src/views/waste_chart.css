@@ -1,4 +1,4 @@
-.bars { display: grid; grid-template-columns: repeat(12, minmax(1.6rem, 1fr)); overflow-x: auto; }
+.bars { display: grid; grid-template-columns: repeat(12, minmax(0, 1fr)); container-type: inline-size; }
 
 .column {
   display: flex;
@@ -30,4 +30,10 @@
 .amount small { color: inherit; font-size: inherit; font-weight: 400; }
 .expired .amount { bottom: 100%; }
 .overage .amount { top: 100%; }
-.bars:has(small) { grid-template-columns: repeat(12, minmax(4.4rem, 1fr)); }
+
+@container (max-width: 54rem) {
+  .column { padding-block: 1.9rem; }
+  .amount { line-height: 1.2; text-align: center; }
+  .amount small { display: block; font-size: 0.52rem; }
+  .amount, .name { font-size: 0.66rem; }
+}

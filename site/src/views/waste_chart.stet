@@ -15,7 +15,7 @@ pub view WasteChart() {
     <div class="keys">
       <Key class="expired">"Expired (GB)"</Key>
       <Key class="overage">"Overage (GB)"</Key>
-      if review.filter.narrows_lines() { <Key class="others">"Paler: other lines"</Key> }
+      if review.filter.narrows_lines() { <Key class="others">"Faded: other lines"</Key> }
     </div>
     <div class="bars">
       for month in 0..month_count {
