@@ -1,5 +1,5 @@
 import test_tabs { css }
-import ../helpers { open_example }
+import ../helpers { move_line, open_example }
 
 with test_tabs
 
@@ -31,4 +31,13 @@ test "what expires is drawn on top of what's kept" {
   tab = open_example()
   bar = css(".lane.pool-office .cell:nth-child(3) line.expired")
   expect tab.attribute(bar, "y1") == "-12000" and tab.attribute(bar, "y2") == "-19000"
+}
+
+test "a lane keeps its scale when the grouping is switched" {
+  tab = open_example()
+  move_line(tab, "Cleo Park", "office", "June")
+  january = css(".lane.pool-office .cell:first-child svg")
+  proposed = tab.attribute(january, "viewBox")
+  tab.click("Chart as billed")
+  expect tab.attribute(january, "viewBox") == proposed
 }
