@@ -50,6 +50,9 @@ pub table Outcome | label: Str {
 }
 
 pub fn Charge.outcome(self) -> Outcome {
+  // A customer is told that a charge is avoided only if there was one, and none of it is left.
+  claim (result == :avoided) == (@billed != 0 and @proposed == 0)
+
   if @proposed == @billed { return :unchanged }
   if @proposed == 0 { return :avoided }
   if @billed == 0 { return :added }

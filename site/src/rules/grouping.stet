@@ -14,6 +14,16 @@ pub fn Move.applies_to(self, line: Line, month: Month) -> Bool {
 
 // Where moves disagree, the one that was made last wins.
 pub fn pool_of(line: Line, month: Month, moves: [Move]) -> Pool {
+  // A line stays where it was billed until a move names it, and the latest move always takes
+  // effect.
+  claim if every move in moves { month < move.from or not move.line_ids.has(line.id) } {
+    result == line.pool
+  }
+
+  claim if moves.last() is some(move) and move.from <= month and move.line_ids.has(line.id) {
+    result == move.pool
+  }
+
   decreases moves.size
 
   latest = moves.last() else return line.pool

@@ -24,6 +24,12 @@ pub type Statement {
   claim @closing.used == @opening.used + @used and @closing.expired == @opening.expired + @expired
   // Nobody pays overage in a month in which the same pool has data left, or lets any expire.
   claim @overage == 0 or (@expired == 0 and @closing.lots.sum() == 0)
+  // Data expires only if everything that's kept is untouched, so newer data was never spent first.
+  claim @closing.lots.size == @opening.lots.size + 1
+  claim @expired == 0
+    or every i in max(0, @closing.lots.size - @pool.rollover)..@closing.lots.size {
+      @closing.lots[i] == (@opening.lots + [@load.granted])[i]
+    }
   // No data outlives the pool's rollover.
   claim every i in 0..@closing.lots.size - @pool.rollover { @closing.lots[i] == 0 }
 
