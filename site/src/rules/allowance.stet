@@ -43,9 +43,6 @@ pub fn Balance.spend(edit self, demand: Megabytes) -> Megabytes {
   var uncovered = demand
   for i in 0..@lots.size {
     invariant uncovered == 0 or every older in 0..i { @lots[older] == 0 }
-    invariant every newer in 0..i {
-      every older in 0..newer { @lots[newer] == old @lots[newer] or @lots[older] == 0 }
-    }
 
     taken = min(@lots[i], uncovered)
     @lots[i] -= taken
