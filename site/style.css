@@ -42,7 +42,6 @@ h1, h2, h3, p { margin: 0; }
 }
 
 .panel {
-  --background: var(--card);
   display: grid;
   grid-template-columns: minmax(0, 1fr);
   align-content: start;
@@ -72,11 +71,11 @@ h1, h2, h3, p { margin: 0; }
 .pool-global { --pool: light-dark(#7d5fb8, #a98ee0); }
 .pool-devices { --pool: light-dark(#62707f, #97a5b4); }
 
-.pool-name, .key { display: inline-flex; align-items: center; gap: 0.4em; white-space: nowrap; }
+.pool-name, .key { display: inline-flex; align-items: baseline; gap: 0.4em; white-space: nowrap; }
 .pool-name::before { content: ""; width: 0.6em; height: 0.6em; border-radius: 50%; background: var(--pool); }
 
 .keys { display: flex; flex-wrap: wrap; gap: 0.2rem 1.1rem; color: var(--muted-foreground); font-size: 0.78rem; }
-.key::before { content: ""; width: 0.9em; height: 0.9em; border-radius: 2px; background: var(--swatch); }
+.key::before { content: ""; align-self: center; width: 0.9em; height: 0.9em; border-radius: 2px; background: var(--swatch); }
 .key.fresh { --swatch: #3d72b8; }
 .key.rolled { --swatch: #3d72b852; }
 .key.expired { --swatch: var(--expired); }
@@ -92,7 +91,7 @@ h1, h2, h3, p { margin: 0; }
 
 @media (max-width: 40rem) {
   #charges :is(th, td) { padding-inline: 0.2rem; font-size: 0.75rem; }
-  #charges .badge { font-size: inherit; }
+  #charges .badge { margin: 0; font-size: inherit; }
   #charges th svg { display: none; }
 }
 

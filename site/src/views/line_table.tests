@@ -94,3 +94,10 @@ test "a selection doesn't carry over to another customer" {
   tab.type("Customer", "Moss & Park (a worked example)")
   expect tab.is_visible("Move lines, starting")
 }
+
+test "a filter that leaves fewer pages doesn't leave the table blank" {
+  tab = open_tab("/")
+  tab.click(css("#lines nav button", text: "13"))
+  tab.click("Leadership")
+  expect tab.count(css("#lines .name")) == 7
+}
