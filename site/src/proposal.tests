@@ -17,6 +17,7 @@ test "the charts can show either grouping" {
     == ["$1,890.00", "$1,673.00", "Saves $217.00"]
   expect tab.texts(css(".showing .badge")) == ["Proposed"]
   expect tab.texts(css(".figures .value"))[4] == "$18.00"
+  expect tab.texts(css("h1 em")) == ["$228.00", "107 GB"]
   tab.click("Chart as billed")
   expect tab.texts(css(".showing .badge")) == ["As billed"]
   expect tab.texts(css(".figures .value"))[4] == "$228.00"

@@ -8,6 +8,7 @@ test "a department shows its own figures, and what happened elsewhere" {
   tab.click("Field service")
   expect tab.texts(css(".showing p")) == ["Field service · Whole year"]
   expect tab.texts(css(".figures .value")) == ["144 GB", "150 GB", "0 GB", "14 GB", "$210.00"]
+  expect tab.texts(css(".figures .rest"))[..2] == ["242 GB elsewhere", "117 GB elsewhere"]
   expect tab.texts(css(".figures .rest"))[2..]
     == ["107 GB elsewhere", "1 GB elsewhere", "$18.00 elsewhere"]
   expect tab.texts(css(".lane.pool-global .total"))
@@ -39,6 +40,9 @@ test "each choice is counted within the other choices" {
   expect tab.texts(css(".departments .used")) == ["0 GB", "4 GB", "0 GB", "0 GB", "0 GB", "13 GB"]
   expect tab.texts(css(".departments .charge")).join("") == "$18.00"
   expect tab.texts(css(".bands .used")) == ["2 GB", "17 GB", "0 GB", "10 GB"]
+
+  // Ben used 4 of those 17 GB.
+  expect (tab.attribute(css("[aria-label=Sales] .track span"), "style") else "").contains("23.5%")
   tab.click("Clear filters")
   expect tab.texts(css(".figures .value"))[1] == "267 GB"
 }

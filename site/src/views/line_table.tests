@@ -101,3 +101,10 @@ test "a filter that leaves fewer pages doesn't leave the table blank" {
   tab.click("Leadership")
   expect tab.count(css("#lines .name")) == 7
 }
+
+test "a second move is priced against the first" {
+  tab = open_example()
+  move_line(tab, "Cleo Park", "office", "June")
+  tab.click("Select Cleo Park")
+  expect tab.texts(css(".destination small"))[..2] == ["Already there", "Costs $217.00 more"]
+}

@@ -41,3 +41,13 @@ test "a lane keeps its scale when the grouping is switched" {
   tab.click("Chart as billed")
   expect tab.attribute(january, "viewBox") == proposed
 }
+
+test "a month's tooltip gives its account" {
+  tab = open_example()
+  expect tab.attribute(css(".lane.pool-field .cell:nth-child(7)"), "data-tip")
+    == "Field in July: 2 GB rolled in, 12 GB granted, 20 GB needed. "
+      + "Ran dry on Jul 23, and went 6 GB over."
+  expect tab.attribute(css(".lane.pool-office .cell:nth-child(2)"), "data-tip")
+    == "Office in February: 7 GB rolled in, 12 GB granted, 5 GB needed. "
+      + "2 GB expired, 12 GB rolled on."
+}
