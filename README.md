@@ -29,7 +29,7 @@ The rules are in site/src/rules, which has no vars or views. These are proved fo
 
 **Filtering only changes what is shown** because the replay and the bills are never given a filter. That the page keeps it so is only tested.
 
-These are only tested too: the days of a partial month, adding up and comparing the bills, the daily totals behind a dry date, usage bands, the search for savings, saving and undo, and everything that's drawn. The replay is compared with a separate day-by-day model under generated moves, and page tests read the figures and shapes back against answers worked out by hand. The print styles aren't tested.
+These are only tested too: the calendar and the days of a partial month, which lines and months a filter picks, adding up and comparing the bills, the daily totals behind a dry date, usage bands, the search for savings, saving and undo, and everything that's drawn. The replay is compared with a separate day-by-day model under generated moves, and page tests read the figures and shapes back against answers worked out by hand. The print styles aren't tested.
 
 ## What I decided where the brief is silent
 
