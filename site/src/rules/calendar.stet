@@ -24,6 +24,8 @@ pub fn date_name(month: Month, day: Int) -> Text { "{short_month_name(month)} {d
 
 // The number of days in the year before this month begins.
 pub fn days_before(month: Month) -> Int {
+  claim result == [0, 31, 59, 90, 120, 151, 181, 212, 243, 273, 304, 334][month]
+
   var days = 0
   for earlier in 0..month { days += days_in(earlier) }
   days

@@ -39,8 +39,18 @@ pub fn Usage.new(take days: List<Use>) -> Usage {
 // The days of the year on which a line was in service. Both ends are included.
 pub data Service { first: Int = 0, last: Int = 364 } where 0 <= first <= last <= 364
 
+// Dry dates are worked out from daily use, so a month has to have each of its days. And a line
+// can't use data before it joins or after it leaves.
+fn Service.allows(self, usage: Usage, month: Month) -> Bool {
+  start = days_before(month)
+  usage.days.size == days_in(month)
+    and every day, use in usage.days { @first <= start + day <= @last or use == Use {} }
+}
+
 pub fn Service.days_during(self, month: Month) -> Int {
   claim 0 <= result <= days_in(month)
+  claim result
+    == range_list(0, days_in(month)).count(day => @first <= days_before(month) + day <= @last)
 
   start = days_before(month)
   max(0, min(@last + 1, start + days_in(month)) - max(@first, start))
@@ -55,15 +65,20 @@ pub data Line {
   pool: Pool,
   service: Service,
   usage: List<Usage>,
-} where usage.size == month_count
+}
+  where usage.size == month_count,
+    every month in 0..month_count { service.allows(usage[month], month) }
 
 pub fn Line.granted(self, month: Month) -> Megabytes {
+  claim result == @plan.allowance * @service.days_during(month) / days_in(month)
+
   prorate(@plan.allowance, @service.days_during(month), month)
 }
 
 // The part of a monthly fee that this line owes.
 pub fn Line.owed(self, fee: Usd, month: Month) -> Usd {
   require fee >= 0
+  claim result.units == fee.units * @service.days_during(month) / days_in(month)
 
   Usd.units(prorate(fee.units, @service.days_during(month), month))
 }
@@ -74,3 +89,13 @@ pub fn Line.roaming(self, month: Month) -> Megabytes { @usage[month].total.roami
 
 // All the data that it used in a month, at home and abroad.
 pub fn Line.used(self, month: Month) -> Megabytes { @home(month) + @roaming(month) }
+
+// Nobody pays for a line in a month that it had no service in, and it neither adds to a pool nor
+// takes from one.
+pub proof fn an_absent_line_costs_nothing(line: Line, month: Month, fee: Usd) {
+  require fee >= 0
+  require line.service.last < days_before(month)
+    or days_before(month) + days_in(month) <= line.service.first
+  claim line.granted(month) == 0 and line.owed(fee, month) == 0
+  claim line.used(month) == 0
+}

@@ -28,7 +28,15 @@ pub fn load_of(lines: [Line], moves: [Move], pool: Pool, month: Month) -> Load {
   claim result.pool_fees == pooled.sum(line => line.owed(pool.fee, month))
 
   var load = Load {}, use = Use {}
-  for line in lines {
+  for at, line in lines {
+    spec done = members(lines[..at], moves, pool, month)
+
+    invariant load.granted == done.sum(it => it.granted(month))
+    invariant use.home == done.sum(it => it.home(month))
+    invariant use.roaming == done.sum(it => it.roaming(month))
+    invariant load.plan_fees == done.sum(it => it.owed(it.plan.fee, month))
+    invariant load.pool_fees == done.sum(it => it.owed(pool.fee, month))
+
     if pool_of(line, month, moves) != pool { continue }
     use.home += line.home(month)
     use.roaming += line.roaming(month)
