@@ -4,7 +4,7 @@ import json { Json }
 import storage
 import extra/undo
 import ./review
-import ./rules/grouping { Move }
+import ./rules/grouping { Move, with_moves }
 
 data Saved { moves_by_customer: Map<Text, List<Move>> = Map() }
 Saved is Json
@@ -19,14 +19,7 @@ pub live can_undo = @history.can_undo()
 pub live can_redo = @history.can_redo()
 
 // Adds these moves as one step.
-pub fn add(wanted: [Move]) {
-  var next = copy @moves
-  for move in wanted {
-    if move.trimmed(review.lines, next) is some(needed) { next.push(needed) }
-  }
-
-  change_to(next)
-}
+pub fn add(wanted: [Move]) { change_to(with_moves(review.lines, @moves, wanted)) }
 
 pub fn remove(position: Int) { change_to(@moves[..position] + @moves[position + 1..]) }
 
