@@ -18,6 +18,15 @@ pub fn Balance.available(self) -> Megabytes {
   @lots.sum()
 }
 
+// Each lot is part of its own month's grant, and a grant is whole while any older data is left.
+pub spec fn Balance.is_left_from(self, grants: [Int]) -> Bool {
+  @lots.size == grants.size
+    and (every i in 0..grants.size { @lots[i] <= grants[i] })
+    and every newer in 0..grants.size {
+      every older in 0..newer { @lots[older] == 0 or @lots[newer] == grants[newer] }
+    }
+}
+
 // Opens a month by adding its grant as the newest lot.
 pub fn Balance.grant(edit self, amount: Megabytes) {
   claim @lots == old @lots + [amount]

@@ -1,4 +1,5 @@
 // What a pool's lines put into it and take out of it in one month.
+import ./accounts { Account, members }
 import ./calendar { Month }
 import ./grouping { Move, pool_of }
 import ./lines { Line, Use }
@@ -13,19 +14,16 @@ pub data Load {
   pool_fees: Usd = 0,
 }
 
-pub spec fn members(lines: [Line], moves: [Move], pool: Pool, month: Month) -> [Line] {
-  lines.filter(line => pool_of(line, month, moves) == pool)
+pub spec fn Load.agrees_with(self, account: Account, month: Month) -> Bool {
+  @granted == account.granted(month)
+    and @demand == account.demand(month)
+    and @roaming == account.roaming(month)
+    and @plan_fees.units == account.plan_fees(month)
+    and @pool_fees.units == account.pool_fees(month)
 }
 
 pub fn load_of(lines: [Line], moves: [Move], pool: Pool, month: Month) -> Load {
-  spec pooled = members(lines, moves, pool, month)
-  spec abroad = pooled.sum(line => line.roaming(month))
-  spec covered = if pool.covers_roaming { abroad } else { 0 }
-  claim result.granted == pooled.sum(line => line.granted(month))
-  claim result.demand == pooled.sum(line => line.home(month)) + covered
-  claim result.roaming == abroad - covered
-  claim result.plan_fees == pooled.sum(line => line.owed(line.plan.fee, month))
-  claim result.pool_fees == pooled.sum(line => line.owed(pool.fee, month))
+  claim result.agrees_with(Account { lines, moves, pool }, month)
 
   var load = Load {}, use = Use {}
   for at, line in lines {
@@ -34,8 +32,8 @@ pub fn load_of(lines: [Line], moves: [Move], pool: Pool, month: Month) -> Load {
     invariant load.granted == done.sum(it => it.granted(month))
     invariant use.home == done.sum(it => it.home(month))
     invariant use.roaming == done.sum(it => it.roaming(month))
-    invariant load.plan_fees == done.sum(it => it.owed(it.plan.fee, month))
-    invariant load.pool_fees == done.sum(it => it.owed(pool.fee, month))
+    invariant load.plan_fees.units == done.sum(it => it.owed(it.plan.fee, month).units)
+    invariant load.pool_fees.units == done.sum(it => it.owed(pool.fee, month).units)
 
     if pool_of(line, month, moves) != pool { continue }
     use.home += line.home(month)

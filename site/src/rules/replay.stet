@@ -1,4 +1,5 @@
 // Replays a year of one grouping, a month at a time.
+import ./accounts { Account }
 import ./allowance { Balance }
 import ./calendar { Month, month_count }
 import ./grouping { Move, pool_of }
@@ -30,13 +31,52 @@ pub type Statement {
     or every i in max(0, @closing.lots.size - @pool.rollover)..@closing.lots.size {
       @closing.lots[i] == (@opening.lots + [@load.granted])[i]
     }
+  // No lot grows, and one is touched only if nothing older is left.
+  claim every newer in 0..@closing.lots.size {
+    had = (@opening.lots + [@load.granted])[newer]
+    @closing.lots[newer] <= had
+      and every older in 0..newer { @closing.lots[newer] == had or @closing.lots[older] == 0 }
+  }
   // No data outlives the pool's rollover.
   claim every i in 0..@closing.lots.size - @pool.rollover { @closing.lots[i] == 0 }
 
 // All that the pool had to spend that month.
 pub fn Statement.supply(self) -> Megabytes { @opening.available() + @load.granted }
 
+// Whether these are the figures that the account should have in the statement's month. With the
+// type's own claims, that leaves just one answer for what was used and what expired.
+pub spec fn Statement.agrees_with(self, account: Account) -> Bool {
+  @pool == account.pool
+    and @load.agrees_with(account, @month)
+    and @opening.lots.sum() == account.kept_after(@month)
+    and @overage == account.overage(@month)
+    and @closing.lots.sum() == account.kept_after(@month + 1)
+    and @closing.is_left_from(account.grants(@month + 1))
+}
+
+proof fn keeps_the_newest(it: Statement, grants: [Int]) {
+  require grants.size > 0 and it.opening.is_left_from(grants[..grants.size - 1])
+  require it.load.granted == grants[grants.size - 1]
+
+  spec first_kept = max(0, grants.size - it.pool.rollover)
+  claim it.closing.is_left_from(grants)
+  claim it.closing.lots.sum() <= grants[first_kept..].sum()
+  claim it.expired == 0 or it.closing.lots.sum() == grants[first_kept..].sum()
+}
+
+proof fn a_month_that_starts_right_ends_right(it: Statement, account: Account) {
+  require it.pool == account.pool and it.load.agrees_with(account, it.month)
+  require it.opening.lots.sum() == account.kept_after(it.month)
+  require it.opening.is_left_from(account.grants(it.month))
+  claim it.agrees_with(account)
+
+  keeps_the_newest(it, account.grants(it.month + 1))
+}
+
 fn settle(pool: Pool, month: Month, opening: Balance, load: Load) -> Statement {
+  claim result.pool == pool and result.month == month
+  claim result.load == load and identical(result.opening, opening)
+
   var closing = opening
   closing.grant(load.granted)
   overage = closing.spend(load.demand)
@@ -46,7 +86,9 @@ fn settle(pool: Pool, month: Month, opening: Balance, load: Load) -> Statement {
 
 // Each month starts from what the one before it left, which is how a move reaches every later one.
 pub fn replay_pool(lines: [Line], moves: [Move], pool: Pool) -> List<Statement> {
+  spec account = Account { lines, moves, pool }
   claim result.size == month_count
+  claim every month, it in result { it.month == month and it.agrees_with(account) }
   claim every month in 0..month_count {
     opening = if month == 0 { Balance() } else { result[month - 1].closing }
     load_of(lines, moves, pool, month) returns _
@@ -57,8 +99,13 @@ pub fn replay_pool(lines: [Line], moves: [Move], pool: Pool) -> List<Statement> 
 
   var statements = List<Statement>()
   for month in 0..month_count {
+    invariant statements.size == month
+    invariant every done, it in statements { it.month == done and it.agrees_with(account) }
+
     opening = statements.last()?.closing else Balance()
-    statements.push(settle(pool, month, opening, load_of(lines, moves, pool, month)))
+    statement = settle(pool, month, opening, load_of(lines, moves, pool, month))
+    proof a_month_that_starts_right_ends_right(statement, account)
+    statements.push(statement)
   }
 
   statements

@@ -1,0 +1,64 @@
+// What a pool's monthly figures should be, worked out straight from the lines and the moves. Only
+// claims use this. It keeps no lots, so it shares none of the replay's spending or expiry.
+import ./calendar { Month, month_count }
+import ./grouping { Move, pool_under }
+import ./lines { Line }
+import ./tariff { Pool }
+
+pub spec fn members(lines: [Line], moves: [Move], pool: Pool, month: Month) -> [Line] {
+  lines.filter(line => pool_under(line, month, moves) == pool)
+}
+
+// One pool under one grouping.
+pub spec data Account { lines: List<Line>, moves: List<Move>, pool: Pool }
+
+pub spec fn Account.members(self, month: Month) -> [Line] { members(@lines, @moves, @pool, month) }
+
+pub spec fn Account.granted(self, month: Month) -> Int {
+  claim result >= 0
+
+  @members(month).sum(line => line.granted(month))
+}
+
+// The data that's drawn from the pool.
+pub spec fn Account.demand(self, month: Month) -> Int {
+  @members(month).sum(line => line.home(month))
+    + if @pool.covers_roaming { @members(month).sum(line => line.roaming(month)) } else { 0 }
+}
+
+// The data that's billed outside it.
+pub spec fn Account.roaming(self, month: Month) -> Int {
+  if @pool.covers_roaming { 0 } else { @members(month).sum(line => line.roaming(month)) }
+}
+
+// The fees are in cents.
+pub spec fn Account.plan_fees(self, month: Month) -> Int {
+  @members(month).sum(line => line.owed(line.plan.fee, month).units)
+}
+
+pub spec fn Account.pool_fees(self, month: Month) -> Int {
+  @members(month).sum(line => line.owed(@pool.fee, month).units)
+}
+
+// The grants of the year's first few months.
+pub spec fn Account.grants(self, months: Int) -> [Int] {
+  require 0 <= months <= month_count
+
+  range_list(0, months).map(month => @granted(month))
+}
+
+// What's still available after the year's first few months. Since the oldest data goes first,
+// what's unspent is the newest. So it's all kept, up to the sum of the grants that can still roll
+// over.
+pub spec fn Account.kept_after(self, months: Int) -> Int {
+  require 0 <= months <= month_count
+  decreases months
+
+  if months == 0 { return 0 }
+  unspent = max(0, @kept_after(months - 1) + @granted(months - 1) - @demand(months - 1))
+  min(unspent, @grants(months)[max(0, months - @pool.rollover)..].sum())
+}
+
+pub spec fn Account.overage(self, month: Month) -> Int {
+  max(0, @demand(month) - @kept_after(month) - @granted(month))
+}
