@@ -2,17 +2,16 @@
 // up from zero, and the view stretches them to fit.
 import ./rules/calendar { month_count }
 import ./rules/daily { Level, dry_day, level_after, running_demand }
-import ./rules/lines { Line }
 import ./rules/replay { Statement, Year }
 import ./rules/tariff { Pool }
 
 // `levels` begins at the start of the month, and then has one for the end of each day.
 pub data Stretch { statement: Statement, levels: List<Level>, dry_day: Int? }
 
-pub fn stretches(lines: [Line], year: Year, pool: Pool) -> List<Stretch> {
+pub fn stretches(year: Year, pool: Pool) -> List<Stretch> {
   List.filled_by(month_count, month => {
     statement = year.statement(pool, month)
-    running = running_demand(lines, year.moves, statement)
+    running = running_demand(year.lines.value, year.moves, statement)
     levels = [level_after(statement, 0)] + running.map(drawn => level_after(statement, drawn))
     Stretch { statement, levels, dry_day: dry_day(statement.supply(), running) }
   })

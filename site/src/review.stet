@@ -33,13 +33,13 @@ pub live lines = match @customer {
 }
 
 pub live billed = Year(@lines, [])
-pub live proposed = Year(@lines, proposal.moves)
+pub live proposed = @billed.regrouped(proposal.moves)
 pub live saving = year_bill(@billed).total() - year_bill(@proposed).total()
 
 // What the charts show.
 pub live grouping = if proposal.moves.is_empty() { Grouping.billed } else { @chosen_grouping }
 pub live year = if @grouping == :billed { @billed } else { @proposed }
-pub live shares = share_out(@lines, @year)
+pub live shares = share_out(@year)
 
 pub fn open(chosen: Customer) {
   @customer = chosen

@@ -62,3 +62,14 @@ pub spec fn Account.kept_after(self, months: Int) -> Int {
 pub spec fn Account.overage(self, month: Month) -> Int {
   max(0, @demand(month) - @kept_after(month) - @granted(month))
 }
+
+pub proof fn same_members_keep_the_same(a: Account, b: Account, months: Int) {
+  require 0 <= months <= month_count and a.pool == b.pool
+  require every month in 0..months { identical(a.members(month), b.members(month)) }
+  claim a.kept_after(months) == b.kept_after(months)
+  decreases months
+
+  prove a.grants(months) == b.grants(months)
+
+  if months > 0 { same_members_keep_the_same(a, b, months - 1) }
+}

@@ -13,12 +13,14 @@ const most_moves = 5
 const worth_per_line: Usd = 25.00
 
 // Returns moves to make after those that have been made already.
-pub fn suggest_moves(lines: [Line], made: [Move]) -> List<Move> {
-  groups = groups_of(lines)
-  var moves: List<Move> = copy made
-  for _ in 0..most_moves { moves.push(best_move(lines, moves, groups) else break) }
+pub fn suggest_moves(year: Year) -> List<Move> {
+  groups = groups_of(year.lines.value)
+  var moves = copy year.moves
+  for _ in 0..most_moves {
+    moves.push(best_move(year.regrouped(moves), groups) else break)
+  }
 
-  moves[made.size..]
+  moves[year.moves.size..]
 }
 
 // The groups that are easy to explain to a customer: a department, or one usage band of it.
@@ -36,13 +38,13 @@ fn groups_of(lines: [Line]) -> List<List<Int>> {
   groups
 }
 
-fn best_move(lines: [Line], moves: [Move], groups: [List<Int>]) -> Move? {
-  year = Year(lines, moves)
+fn best_move(year: Year, groups: [List<Int>]) -> Move? {
   var best: Move? = none, best_gain: Usd = 0
   for line_ids in groups {
     for pool in Pool.all {
-      move = Move { line_ids: copy line_ids, pool, from: 0 }.trimmed(lines, moves) else continue
-      gain = saving_from(move, lines, year) - worth_per_line * move.line_ids.size
+      wanted = Move { line_ids: copy line_ids, pool, from: 0 }
+      move = wanted.trimmed(year.lines.value, year.moves) else continue
+      gain = saving_from(move, year) - worth_per_line * move.line_ids.size
       if gain > best_gain { (best, best_gain) = (move, gain) }
     }
   }

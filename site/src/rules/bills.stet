@@ -1,7 +1,6 @@
 // Prices a replayed year, and compares the overage charges of two groupings.
 import ./calendar { Month, month_count }
 import ./grouping { Move }
-import ./lines { Line }
 import ./replay { Statement, Year }
 import ./tariff { Pool, Usd, price, roaming_rate }
 
@@ -34,8 +33,8 @@ pub fn month_bill(year: Year, month: Month) -> Bill {
 }
 
 // How much one more move would take off this year's bill. It's negative if the bill would rise.
-pub fn saving_from(move: Move, lines: [Line], year: Year) -> Usd {
-  year_bill(year).total() - year_bill(Year(lines, year.moves + [move])).total()
+pub fn saving_from(move: Move, year: Year) -> Usd {
+  year_bill(year).total() - year_bill(year.regrouped(year.moves + [move])).total()
 }
 
 // One pool's overage charge for one month, under each of the two groupings.

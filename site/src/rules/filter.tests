@@ -4,7 +4,7 @@ import ./shares { share_out }
 
 fn tally_for(filter: Filter, pool: Pool? = none) -> Tally {
   lines = worked_example.lines()
-  filter.tally(share_out(lines, Year(lines, [])), pool: pool)
+  filter.tally(share_out(Year(lines, [])), pool: pool)
 }
 
 test "with no filter, everything is shown" {

@@ -1,5 +1,5 @@
 // Replays a year of one grouping, a month at a time.
-import ./accounts { Account }
+import ./accounts { Account, same_members_keep_the_same }
 import ./allowance { Balance }
 import ./calendar { Month, month_count }
 import ./grouping { Move, pool_of }
@@ -131,13 +131,85 @@ pub proof fn earlier_months_stand(
   }
 }
 
-// Every pool's statements under one grouping.
-pub type Year { pub readonly moves: List<Move>, pub readonly statements: List<Statement> }
+// Every pool's statements under one grouping. It holds its `lines`, so that nothing can read it
+// against any others, such as those that a filter shows.
+pub type Year {
+  pub readonly lines: Frozen<List<Line>>,
+  pub readonly moves: List<Move>,
+  pub readonly statements: List<Statement>,
+}
+  // There's one statement for each month of each pool, and it has that month's true figures.
+  claim @statements.size == Pool.all.size * month_count
+  claim every at, it in @statements { at == Int(it.pool) * month_count + it.month }
+  claim every it in @statements {
+    it.agrees_with(Account { lines: @lines.value, moves: @moves, pool: it.pool })
+  }
+  // A pool starts the year with nothing, and each later month with what the one before it left.
+  claim every at, it in @statements {
+    identical(it.opening, if it.month == 0 { Balance() } else { @statements[at - 1].closing })
+  }
 
-pub fn Year.new(lines: [Line], moves: [Move]) -> Year {
-  Year { moves, statements: Pool.all.flat_map(pool => replay_pool(lines, moves, pool)) }
+pub fn Year.new(take lines: List<Line>, moves: [Move]) -> Year {
+  claim identical(result.lines.value, lines) and identical(result.moves, moves)
+
+  replay_year(Frozen.of(lines), moves)
+}
+
+// The same lines' year under other moves.
+pub fn Year.regrouped(self, moves: [Move]) -> Year {
+  claim identical(result.lines, @lines) and identical(result.moves, moves)
+
+  replay_year(@lines, moves)
+}
+
+fn replay_year(shared_lines: Frozen<List<Line>>, moves: [Move]) -> Year {
+  claim identical(result.lines, shared_lines) and identical(result.moves, moves)
+
+  lines = shared_lines.value
+  var statements = List<Statement>()
+  for done, pool in Pool.all {
+    invariant statements.size == done * month_count
+    invariant every at, it in statements { at == Int(it.pool) * month_count + it.month }
+    invariant every it in statements { it.agrees_with(Account { lines, moves, pool: it.pool }) }
+    invariant every at, it in statements {
+      identical(it.opening, if it.month == 0 { Balance() } else { statements[at - 1].closing })
+    }
+
+    statements.append(replay_pool(lines, moves, pool))
+  }
+
+  Year { lines: shared_lines, moves, statements }
+}
+
+pub spec fn Year.account(self, pool: Pool) -> Account {
+  Account { lines: @lines.value, moves: @moves, pool }
 }
 
 pub fn Year.statement(self, pool: Pool, month: Month) -> read Statement {
+  claim result.pool == pool and result.month == month
+  claim result.agrees_with(@account(pool))
+  claim never panics
+
   @statements[Int(pool) * month_count + month]
+}
+
+// A month's figures depend only on who has been in the pool so far. So however the moves are
+// changed, every month stands until the first in which the pool has other lines.
+pub proof fn a_month_stands_until_its_pool_changes(
+  before: Year,
+  after: Year,
+  pool: Pool,
+  month: Month,
+) {
+  require every so_far in 0..=month {
+    identical(before.account(pool).members(so_far), after.account(pool).members(so_far))
+  }
+
+  spec was = before.statement(pool, month)
+  spec now = after.statement(pool, month)
+  claim now.load == was.load and now.closing.lots.sum() == was.closing.lots.sum()
+  claim (now.used, now.overage, now.expired) == (was.used, was.overage, was.expired)
+
+  same_members_keep_the_same(before.account(pool), after.account(pool), month)
+  same_members_keep_the_same(before.account(pool), after.account(pool), month + 1)
 }

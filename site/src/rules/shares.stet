@@ -97,7 +97,8 @@ fn expiry_shares(lines: [Line], moves: [Move], statement: Statement) -> List<Sha
   List.filled_by(givers.size, i => share(givers[i], statement, Amounts { expired: expired[i] }))
 }
 
-pub fn share_out(lines: [Line], year: Year) -> List<Share> {
+pub fn share_out(year: Year) -> List<Share> {
+  lines = year.lines.value
   year.statements.flat_map(statement => {
     usage_shares(lines, year.moves, statement) + expiry_shares(lines, year.moves, statement)
   })

@@ -2,7 +2,7 @@ import ../customers/worked_example
 
 fn shares_after(moves: [Move]) -> List<Share> {
   lines = worked_example.lines()
-  share_out(lines, Year(lines, moves))
+  share_out(Year(lines, moves))
 }
 
 expect apportion(10, [1, 0, 1, 1]) == [3, 0, 3, 4]

@@ -32,7 +32,7 @@ pub view MoveBar(line_ids: List<Int>, on.move) {
 
 view Destination(move: Move, on.move) {
   live needed = move.trimmed(review.lines, proposal.moves)
-  live saving = @needed.map(it => saving_from(it, review.lines, review.proposed))
+  live saving = @needed.map(it => saving_from(it, review.proposed))
 
   <button
     type="button"

@@ -69,7 +69,7 @@ view MonthHeading(month: Month) {
 }
 
 view Lane(pool: Pool) {
-  live months = stretches(review.lines, review.year, pool)
+  live months = stretches(review.year, pool)
   live scale = scale_for(pool, review.billed, review.proposed)
   live tally = review.filter.tally(review.shares, pool: pool)
 

@@ -11,7 +11,7 @@ pub view SuggestButton(...button) {
 }
 
 fn suggest() {
-  moves = suggest_moves(review.lines, proposal.moves)
+  moves = suggest_moves(review.proposed)
   if moves.is_empty() {
     toasts.show("No other move of a department or a band saves enough to be worth making.")
     return
