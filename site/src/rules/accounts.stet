@@ -1,9 +1,9 @@
 // What a pool's monthly figures should be, worked out straight from the lines and the moves. Only
 // claims use this. It keeps no lots, so it shares none of the replay's spending or expiry.
 import ./calendar { Month, month_count }
-import ./grouping { Move, pool_under }
+import ./grouping { Move, pool_under, same_grouping }
 import ./lines { Line }
-import ./tariff { Pool }
+import ./tariff { Pool, cents_for, roaming_rate }
 
 pub spec fn members(lines: [Line], moves: [Move], pool: Pool, month: Month) -> [Line] {
   lines.filter(line => pool_under(line, month, moves) == pool)
@@ -61,6 +61,66 @@ pub spec fn Account.kept_after(self, months: Int) -> Int {
 
 pub spec fn Account.overage(self, month: Month) -> Int {
   max(0, @demand(month) - @kept_after(month) - @granted(month))
+}
+
+// Data is charged to the nearest cent, for each pool and month.
+pub spec fn Account.overage_charge(self, month: Month) -> Int {
+  cents_for(@overage(month), @pool.overage_rate)
+}
+
+pub spec fn Account.roaming_charge(self, month: Month) -> Int {
+  cents_for(@roaming(month), roaming_rate)
+}
+
+pub spec fn Account.cost(self, month: Month) -> Int {
+  @plan_fees(month) + @pool_fees(month) + @roaming_charge(month) + @overage_charge(month)
+}
+
+// A figure's total over every month of every pool.
+pub spec fn year_sum(figure: fn(Pool, Month) -> Int) -> Int {
+  Pool.all.sum(pool => range_list(0, month_count).sum(month => figure(pool, month)))
+}
+
+// What the customer owes for the year under a grouping, in cents.
+pub spec fn year_cost(lines: [Line], moves: [Move]) -> Int {
+  opaque
+
+  year_sum((pool, month) => Account { lines, moves, pool }.cost(month))
+}
+
+// A grouping costs the same whichever moves led to it.
+pub proof fn same_grouping_costs_the_same(lines: [Line], these: [Move], those: [Move]) {
+  require same_grouping(lines, these, those)
+  claim year_cost(lines, these) == year_cost(lines, those)
+
+  prove every pool in Pool.all {
+    every month in 0..month_count {
+      Account { lines, moves: these, pool }.cost(month)
+        == Account { lines, moves: those, pool }.cost(month)
+    }
+  } by {
+    pool_costs_the_same(lines, these, those, pool)
+  }
+}
+
+proof fn pool_costs_the_same(lines: [Line], these: [Move], those: [Move], pool: Pool) {
+  require same_grouping(lines, these, those)
+
+  spec a = Account { lines, moves: these, pool }
+  spec b = Account { lines, moves: those, pool }
+  claim every month in 0..month_count { a.cost(month) == b.cost(month) }
+
+  prove every month in 0..month_count { identical(a.members(month), b.members(month)) } by {
+    filter_same(
+      lines,
+      it => pool_under(it, month, these) == pool,
+      it => pool_under(it, month, those) == pool,
+    )
+  }
+
+  prove every month in 0..month_count { a.kept_after(month) == b.kept_after(month) } by {
+    same_members_keep_the_same(a, b, month)
+  }
 }
 
 pub proof fn same_members_keep_the_same(a: Account, b: Account, months: Int) {

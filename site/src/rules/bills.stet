@@ -1,8 +1,11 @@
 // Prices a replayed year, and compares the overage charges of two groupings.
+import ./accounts { Account, year_cost, year_sum }
 import ./calendar { Month, month_count }
 import ./grouping { Move }
 import ./replay { Statement, Year }
-import ./tariff { Pool, Usd, price, roaming_rate }
+import ./tariff { Pool, Usd, cents_for, price, roaming_rate }
+
+part proofs/bills
 
 pub data Bill { plan_fees: Usd, pool_fees: Usd, roaming: Usd, overage: Usd }
 
@@ -13,11 +16,18 @@ pub fn overage_charge(statement: Statement) -> Usd {
   claim (result > 0)
     == (statement.load.demand > statement.opening.lots.sum() + statement.load.granted)
   claim result >= 0
+  claim result.units == cents_for(statement.overage, statement.pool.overage_rate)
 
   price(statement.overage, statement.pool.overage_rate)
 }
 
 pub fn bill_for(statements: [Statement]) -> Bill {
+  // Each item on a bill is the sum of that item on its statements.
+  claim result.plan_fees.units == statements.sum(it => it.load.plan_fees.units)
+  claim result.pool_fees.units == statements.sum(it => it.load.pool_fees.units)
+  claim result.roaming.units == statements.sum(it => cents_for(it.load.roaming, roaming_rate))
+  claim result.overage.units == statements.sum(it => cents_for(it.overage, it.pool.overage_rate))
+
   Bill {
     plan_fees: statements.sum(it => it.load.plan_fees),
     pool_fees: statements.sum(it => it.load.pool_fees),
@@ -26,7 +36,18 @@ pub fn bill_for(statements: [Statement]) -> Bill {
   }
 }
 
-pub fn year_bill(year: Year) -> Bill { bill_for(year.statements) }
+pub fn year_bill(year: Year) -> Bill {
+  // Every month of every pool is on the bill, once.
+  claim result.plan_fees.units == year_sum((pool, month) => year.account(pool).plan_fees(month))
+  claim result.pool_fees.units == year_sum((pool, month) => year.account(pool).pool_fees(month))
+  claim result.roaming.units == year_sum((pool, month) => year.account(pool).roaming_charge(month))
+  claim result.overage.units == year_sum((pool, month) => year.account(pool).overage_charge(month))
+  claim result.total().units == year_cost(year.lines.value, year.moves)
+
+  proof items_add_up(year)
+  proof total_adds_up(year)
+  bill_for(year.statements)
+}
 
 pub fn month_bill(year: Year, month: Month) -> Bill {
   bill_for(year.statements.filter(it => it.month == month))

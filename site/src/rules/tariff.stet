@@ -37,9 +37,12 @@ pub fn prorate(amount: Int, days: Int, month: Month) -> Int {
 }
 
 // Data is charged by the megabyte, to the nearest cent. Half a cent rounds up.
+pub spec fn cents_for(volume: Int, rate: Usd) -> Int { (volume * rate.units + 500) / 1000 }
+
 pub fn price(volume: Megabytes, rate: Usd) -> Usd {
   require rate >= 0
   claim -500 < result.units * 1000 - volume * rate.units <= 500
+  claim result.units == cents_for(volume, rate)
 
   Usd.units((volume * rate.units + mb_per_gb / 2) / mb_per_gb)
 }
