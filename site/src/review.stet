@@ -3,7 +3,7 @@ import ./customers/kestrel
 import ./customers/worked_example
 import ./proposal
 import ./rules/bands { Band }
-import ./rules/bills { year_bill }
+import ./rules/bills { saving_between }
 import ./rules/calendar { Month, month_count }
 import ./rules/filter { Filter }
 import ./rules/lines { Department }
@@ -34,7 +34,7 @@ pub live lines = match @customer {
 
 pub live billed = Year(@lines, [])
 pub live proposed = @billed.regrouped(proposal.moves)
-pub live saving = year_bill(@billed).total() - year_bill(@proposed).total()
+pub live saving = saving_between(@billed, @proposed)
 
 // What the charts show.
 pub live grouping = if proposal.moves.is_empty() { Grouping.billed } else { @chosen_grouping }

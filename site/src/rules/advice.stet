@@ -1,8 +1,9 @@
 // Looks for a few moves that lower the bill. The search is greedy, so it may miss the best
 // grouping.
+import ./accounts { year_cost }
 import ./bands { Band, band_of }
-import ./bills { saving_from }
-import ./grouping { Move }
+import ./bills { saving_from, trimming_costs_nothing }
+import ./grouping { Move, with_moves }
 import ./lines { Department, Line }
 import ./replay { Year }
 import ./tariff { Pool, Usd }
@@ -14,13 +15,41 @@ const worth_per_line: Usd = 25.00
 
 // Returns moves to make after those that have been made already.
 pub fn suggest_moves(year: Year) -> List<Move> {
+  spec lines = year.lines.value
+  claim result.size <= 5
+  claim every at, move in result { is_worth_making(move, lines, year.moves + result[..at]) }
+
+  // A customer who takes the advice pays less, once it has been added to the proposal.
+  claim if not result.is_empty() and with_moves(lines, year.moves, result) returns made {
+    year_cost(lines, made) < year_cost(lines, year.moves)
+  }
+
   groups = groups_of(year.lines.value)
   var moves = copy year.moves
   for _ in 0..most_moves {
+    invariant year.moves.is_prefix_of(moves)
+    invariant every at in year.moves.size..moves.size {
+      is_worth_making(moves[at], lines, moves[..at])
+    }
+
+    invariant moves.size == year.moves.size
+      or year_cost(lines, moves) < year_cost(lines, year.moves)
+
     moves.push(best_move(year.regrouped(moves), groups) else break)
   }
 
-  moves[year.moves.size..]
+  suggested = moves[year.moves.size..]
+  prove every at in 0..=suggested.size {
+    identical(year.moves + suggested[..at], moves[..year.moves.size + at])
+  }
+
+  proof trimming_costs_nothing(lines, year.moves, suggested)
+  suggested
+}
+
+// It saves more than $25 for each line that it takes.
+spec fn is_worth_making(move: Move, lines: [Line], made: [Move]) -> Bool {
+  year_cost(lines, made) - year_cost(lines, made + [move]) > 2500 * move.line_ids.size
 }
 
 // The groups that are easy to explain to a customer: a department, or one usage band of it.
@@ -39,6 +68,8 @@ fn groups_of(lines: [Line]) -> List<List<Int>> {
 }
 
 fn best_move(year: Year, groups: [List<Int>]) -> Move? {
+  claim if result is some(move) { is_worth_making(move, year.lines.value, year.moves) }
+
   var best: Move? = none, best_gain: Usd = 0
   for line_ids in groups {
     for pool in Pool.all {

@@ -1,7 +1,8 @@
 // Prices a replayed year, and compares the overage charges of two groupings.
-import ./accounts { Account, year_cost, year_sum }
+import ./accounts { Account, same_grouping_costs_the_same, year_cost, year_sum }
 import ./calendar { Month, month_count }
-import ./grouping { Move }
+import ./grouping { Move, same_grouping, with_moves }
+import ./lines { Line }
 import ./replay { Statement, Year }
 import ./tariff { Pool, Usd, cents_for, price, roaming_rate }
 
@@ -53,9 +54,44 @@ pub fn month_bill(year: Year, month: Month) -> Bill {
   bill_for(year.statements.filter(it => it.month == month))
 }
 
-// How much one more move would take off this year's bill. It's negative if the bill would rise.
+// How much less the second year's bill is. It's negative if that bill is the larger.
+pub fn saving_between(before: Year, after: Year) -> Usd {
+  claim result.units
+    == year_cost(before.lines.value, before.moves) - year_cost(after.lines.value, after.moves)
+
+  year_bill(before).total() - year_bill(after).total()
+}
+
+// How much one more move would take off this year's bill.
 pub fn saving_from(move: Move, year: Year) -> Usd {
-  year_bill(year).total() - year_bill(year.regrouped(year.moves + [move])).total()
+  spec lines = year.lines.value
+  claim result.units == year_cost(lines, year.moves) - year_cost(lines, year.moves + [move])
+
+  saving_between(year, year.regrouped(year.moves + [move]))
+}
+
+// The saving that a move's button promises. It's none if its lines are all there already.
+pub fn preview(move: Move, year: Year) -> Usd? {
+  spec lines = year.lines.value
+  claim (result is none) == same_grouping(lines, year.moves, year.moves + [move])
+
+  // It's what the bill falls by, once the move has been added to the proposal.
+  claim if result is some(saving) and with_moves(lines, year.moves, [move]) returns made {
+    saving.units == year_cost(lines, year.moves) - year_cost(lines, made)
+  }
+
+  needed = try move.trimmed(year.lines.value, year.moves)
+  proof same_grouping_costs_the_same(lines, year.moves + [needed], year.moves + [move])
+  proof trimming_costs_nothing(lines, year.moves, [move])
+  saving_from(needed, year)
+}
+
+pub proof fn trimming_costs_nothing(lines: [Line], made: [Move], wanted: [Move]) {
+  claim if with_moves(lines, made, wanted) returns moves {
+    year_cost(lines, moves) == year_cost(lines, made + wanted)
+  } by {
+    same_grouping_costs_the_same(lines, with_moves(lines, made, wanted), made + wanted)
+  }
 }
 
 // One pool's overage charge for one month, under each of the two groupings.

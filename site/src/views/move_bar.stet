@@ -1,7 +1,7 @@
 // A button for each pool, which says what moving the selected lines there would save.
 import ../proposal
 import ../review
-import ../rules/bills { saving_from }
+import ../rules/bills { preview }
 import ../rules/calendar { Month, month_count, month_name }
 import ../rules/grouping { Move }
 import ../rules/tariff { Pool }
@@ -31,13 +31,12 @@ pub view MoveBar(line_ids: List<Int>, on.move) {
 }
 
 view Destination(move: Move, on.move) {
-  live needed = move.trimmed(review.lines, proposal.moves)
-  live saving = @needed.map(it => saving_from(it, review.proposed))
+  live saving = preview(move, review.proposed)
 
   <button
     type="button"
     class="plain destination"
-    disabled={@needed is none}
+    disabled={@saving is none}
     on.click={
       proposal.add([move])
       on.move()
