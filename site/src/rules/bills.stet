@@ -108,6 +108,13 @@ pub table Outcome | label: Str {
 pub fn Charge.outcome(self) -> Outcome {
   // A customer is told that a charge is avoided only if there was one, and none of it is left.
   claim (result == :avoided) == (@billed != 0 and @proposed == 0)
+  claim (result == :added) == (@billed == 0 and @proposed != 0)
+  claim (result == :unchanged) == (@billed == @proposed)
+
+  // A charge that has gone up is never shown as good news.
+  claim if @billed >= 0 and @proposed >= 0 {
+    (result is :avoided | :reduced) == (@proposed < @billed)
+  }
 
   if @proposed == @billed { return :unchanged }
   if @proposed == 0 { return :avoided }
@@ -115,21 +122,75 @@ pub fn Charge.outcome(self) -> Outcome {
   if @proposed < @billed { :reduced } else { :increased }
 }
 
+// Where a charge comes in the list, which goes by month and then by pool.
+spec fn turn_of(pool: Pool, month: Int) -> Int { month * Pool.all.size + Int(pool) }
+
+spec fn cents_charged(year: Year, pool: Pool, month: Month) -> Int {
+  opaque
+
+  claim result >= 0
+
+  year.account(pool).overage_charge(month)
+}
+
+spec fn Charge.is_true_of(self, billed: Year, proposed: Year) -> Bool {
+  @billed.units == cents_charged(billed, @pool, @month)
+    and @proposed.units == cents_charged(proposed, @pool, @month)
+}
+
 // Every charge that's on either bill, in order of month.
 pub fn compare_charges(billed: Year, proposed: Year) -> List<Charge> {
+  // Each one is real, none comes twice, and none is missing.
+  claim every it in result {
+    it.is_true_of(billed, proposed) and (it.billed > 0 or it.proposed > 0)
+  }
+
+  claim every at in 1..result.size {
+    turn_of(result[at - 1].pool, result[at - 1].month) < turn_of(result[at].pool, result[at].month)
+  }
+
+  claim every month in 0..month_count {
+    every pool: Pool {
+      if cents_charged(billed, pool, month) > 0 or cents_charged(proposed, pool, month) > 0 {
+        any it in result { it.pool == pool and it.month == month }
+      }
+    }
+  }
+
+  // The two columns add up to the overage on the two bills.
+  claim result.sum(it => it.billed.units) == year_bill(billed).overage.units
+  claim result.sum(it => it.proposed.units) == year_bill(proposed).overage.units
+
   var charges = List<Charge>()
   for month in 0..month_count {
-    for pool in Pool.all {
-      charge = Charge {
-        pool,
-        month,
-        billed: overage_charge(billed.statement(pool, month)),
-        proposed: overage_charge(proposed.statement(pool, month)),
-      }
+    invariant is_listed_up_to(charges, billed, proposed, month * Pool.all.size)
+    invariant charges.sum(it => it.billed.units) == charged_before(billed, month)
+    invariant charges.sum(it => it.proposed.units) == charged_before(proposed, month)
 
+    for done, pool in Pool.all {
+      invariant is_listed_up_to(charges, billed, proposed, month * Pool.all.size + done)
+      invariant charges.sum(it => it.billed.units)
+        == charged_before(billed, month) + charged_in(billed, Pool.all[..done], month)
+      invariant charges.sum(it => it.proposed.units)
+        == charged_before(proposed, month) + charged_in(proposed, Pool.all[..done], month)
+
+      charge = charge_for(billed, proposed, pool, month)
       if charge.billed > 0 or charge.proposed > 0 { charges.push(charge) }
     }
   }
 
+  proof months_add_up(billed)
+  proof months_add_up(proposed)
   charges
+}
+
+fn charge_for(billed: Year, proposed: Year, pool: Pool, month: Month) -> Charge {
+  claim result.pool == pool and result.month == month and result.is_true_of(billed, proposed)
+
+  Charge {
+    pool,
+    month,
+    billed: overage_charge(billed.statement(pool, month)),
+    proposed: overage_charge(proposed.statement(pool, month)),
+  }
 }

@@ -90,3 +90,41 @@ proof fn first_pools_add_up(
     prove its.sum(stated) == range_list(0, month_count).sum(month => figure(latest, month))
   }
 }
+
+// What `compare_charges` claims of its list, for the months and pools that have had their turn.
+spec fn is_listed_up_to(charges: [Charge], billed: Year, proposed: Year, turn: Int) -> Bool {
+  (every it in charges {
+    turn_of(it.pool, it.month) < turn
+      and it.is_true_of(billed, proposed)
+      and (it.billed > 0 or it.proposed > 0)
+  })
+    and (every at in 1..charges.size {
+      turn_of(charges[at - 1].pool, charges[at - 1].month)
+        < turn_of(charges[at].pool, charges[at].month)
+    })
+    and every month in 0..month_count {
+      every pool: Pool {
+        if turn_of(pool, month) < turn
+            and (cents_charged(billed, pool, month) > 0
+              or cents_charged(proposed, pool, month) > 0) {
+          any it in charges { it.pool == pool and it.month == month }
+        }
+      }
+    }
+}
+
+spec fn charged_in(year: Year, pools: [Pool], month: Month) -> Int {
+  pools.sum(pool => cents_charged(year, pool, month))
+}
+
+spec fn charged_before(year: Year, months: Int) -> Int {
+  require 0 <= months <= month_count
+
+  range_list(0, months).sum(month => charged_in(year, Pool.all, month))
+}
+
+// A bill goes by pool and then by month, and the list of charges goes the other way.
+proof fn months_add_up(year: Year) {
+  claim charged_before(year, month_count)
+    == year_sum((pool, month) => year.account(pool).overage_charge(month))
+}
