@@ -19,8 +19,21 @@ fn band_for(monthly: Megabytes) -> Band {
   }
 }
 
+// The bands as their labels give them. At its pace, a line would use `used * 365 / days` in a year.
+pub spec fn band_by_pace(line: Line) -> Band {
+  opaque
+
+  used = line.usage.sum(it => it.total.home + it.total.roaming)
+  days = line.service.last - line.service.first + 1
+  if used * 365 < 12 * 2000 * days { return :light }
+  if used * 365 < 12 * 5000 * days { return :moderate }
+  if used * 365 < 12 * 10_000 * days { :heavy } else { :extreme }
+}
+
 // A line that was in service for only part of the year is judged by its pace on those days.
 pub fn band_of(line: Line) -> Band {
+  claim result == band_by_pace(line)
+
   used = line.usage.sum(it => it.total.home + it.total.roaming)
   days = line.service.last - line.service.first + 1
   band_for(used * 365 / (days * month_count))

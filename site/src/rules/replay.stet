@@ -73,6 +73,18 @@ proof fn a_month_that_starts_right_ends_right(it: Statement, account: Account) {
   keeps_the_newest(it, account.grants(it.month + 1))
 }
 
+// Nothing expires early: what's lost is at most the one grant whose rollover has just run out.
+pub proof fn only_the_oldest_grant_expires(it: Statement, account: Account) {
+  require it.agrees_with(account) and it.expired > 0
+  claim it.month >= it.pool.rollover and it.expired <= account.granted(it.month - it.pool.rollover)
+
+  grants = account.grants(it.month + 1)
+  oldest = max(0, it.month - it.pool.rollover)
+  prove grants[oldest..] == account.grants(it.month)[oldest..] + [account.granted(it.month)]
+  prove it.opening.lots.sum() + it.load.granted <= grants[oldest..].sum()
+  prove it.closing.lots.sum() == grants[max(0, it.month + 1 - it.pool.rollover)..].sum()
+}
+
 fn settle(pool: Pool, month: Month, opening: Balance, load: Load) -> Statement {
   claim result.pool == pool and result.month == month
   claim result.load == load and identical(result.opening, opening)

@@ -1,12 +1,15 @@
 // Overage and expiry happen to a pool. To filter by department or band, they're shared out here
 // among its lines, in whole megabytes and cents.
-import ./bands { Band, band_of }
+import ./accounts { Account }
+import ./bands { Band, band_by_pace, band_of }
 import ./bills { overage_charge }
-import ./calendar { Month }
-import ./grouping { Move, pool_of }
+import ./calendar { Month, month_count }
+import ./grouping { Move, pool_of, pool_under }
 import ./lines { Department, Line }
-import ./replay { Statement, Year }
-import ./tariff { Pool, Usd }
+import ./replay { Statement, Year, only_the_oldest_grant_expires }
+import ./tariff { Pool, Usd, cents_for }
+
+part proofs/shares
 
 // `used` is all the data that was used, whether from the allowance, as overage or as roaming.
 pub data Amounts {
@@ -35,17 +38,49 @@ pub data Share {
   amounts: Amounts,
 }
 
+pub spec fn shares_in(shares: [Share], statement: Statement) -> [Share] {
+  shares.filter(it => it.pool == statement.pool and it.month == statement.month)
+}
+
+// The shares of one month of one pool add up to its statement, in every figure.
+pub spec fn add_up_to(shares: [Share], statement: Statement) -> Bool {
+  shares.sum(it => it.amounts.granted) == statement.load.granted
+    and shares.sum(it => it.amounts.used) == statement.load.demand + statement.load.roaming
+    and shares.sum(it => it.amounts.overage) == statement.overage
+    and shares.sum(it => it.amounts.charge.units)
+      == cents_for(statement.overage, statement.pool.overage_rate)
+    and shares.sum(it => it.amounts.expired) == statement.expired
+}
+
 // Divides an amount in proportion to the weights, and carries each remainder on to the next part.
 fn apportion(amount: Int, weights: [Int]) -> List<Int> {
   require amount >= 0 and every weight in weights { weight >= 0 }
   require amount == 0 or weights.sum() > 0
+
+  // There's always a line for overage or expired data to fall on.
+  proved require amount == 0 or weights.sum() > 0
   claim result.size == weights.size and result.sum() == amount
   claim every i in 0..weights.size { result[i] >= 0 and (weights[i] > 0 or result[i] == 0) }
+
+  // Each part is less than one away from its exact proportion.
+  claim amount == 0 or every i in 0..weights.size {
+    -weights.sum() < result[i] * weights.sum() - amount * weights[i] < weights.sum()
+  }
+
+  claim if amount <= weights.sum() {
+    every i in 0..weights.size { result[i] <= weights[i] }
+  }
 
   whole = max(1, weights.sum())
   var parts = List<Int>(), remainder = 0
   for at, weight in weights {
     invariant 0 <= remainder < whole
+    invariant parts.size == at
+    invariant every i in 0..at { -whole < parts[i] * whole - amount * weights[i] < whole }
+    invariant if amount <= whole {
+      every i in 0..at { parts[i] <= weights[i] }
+    }
+
     invariant parts.sum() * whole + remainder == amount * weights[..at].sum()
 
     due = amount * weight + remainder
@@ -67,15 +102,65 @@ fn share(line: Line, statement: Statement, amounts: Amounts) -> Share {
   }
 }
 
+spec fn Share.belongs_to(self, line: Line, statement: Statement) -> Bool {
+  (@line_id, @department) == (line.id, line.department)
+    and @band == band_by_pace(line)
+    and (@pool, @month) == (statement.pool, statement.month)
+}
+
+spec fn drawn_by(line: Line, pool: Pool, month: Month) -> Int {
+  line.home(month) + if pool.covers_roaming { line.roaming(month) } else { 0 }
+}
+
+// A line is never blamed for more overage than it drew beyond its own allowance, and one with no
+// overage has no charge.
+spec fn Share.is_use_by(self, line: Line, statement: Statement) -> Bool {
+  @belongs_to(line, statement)
+    and @amounts.granted == line.granted(@month)
+    and @amounts.used == line.home(@month) + line.roaming(@month)
+    and 0 <= @amounts.overage <= max(0, drawn_by(line, @pool, @month) - line.granted(@month))
+    and @amounts.charge >= 0
+    and (@amounts.overage > 0 or @amounts.charge == 0)
+    and @amounts.expired == 0
+}
+
+// A line never loses more than it put into this pool, in the month whose grant is expiring.
+spec fn Share.is_expiry_of(self, line: Line, moves: [Move], statement: Statement) -> Bool {
+  granted_in = @month - @pool.rollover
+  @belongs_to(line, statement)
+    and granted_in >= 0
+    and pool_under(line, granted_in, moves) == @pool
+    and 0 <= @amounts.expired <= line.granted(granted_in)
+    and @amounts == Amounts { expired: @amounts.expired }
+}
+
+fn lines_in(lines: [Line], moves: [Move], pool: Pool, month: Month) -> List<Line> {
+  claim identical(result, Account { lines, moves, pool }.members(month))
+
+  lines.filter(line => pool_of(line, month, moves) == pool)
+}
+
 // Overage falls on the lines that drew more than they put in, in proportion to how much more.
 fn usage_shares(lines: [Line], moves: [Move], statement: Statement) -> List<Share> {
+  spec account = Account { lines, moves, pool: statement.pool }
+  proved require statement.agrees_with(account)
+  claim result.size == account.members(statement.month).size
+  claim every i, line in account.members(statement.month) { result[i].is_use_by(line, statement) }
+  claim result.sum(it => it.amounts.granted) == statement.load.granted
+  claim result.sum(it => it.amounts.used) == statement.load.demand + statement.load.roaming
+  claim result.sum(it => it.amounts.overage) == statement.overage
+  claim result.sum(it => it.amounts.charge.units)
+    == cents_for(statement.overage, statement.pool.overage_rate)
+  claim result.sum(it => it.amounts.expired) == 0
+
   (pool, month) = (statement.pool, statement.month)
-  members = lines.filter(line => pool_of(line, month, moves) == pool)
+  members = lines_in(lines, moves, pool, month)
   excess =
     members.map(line => max(0, line.usage[month].total.drawn_from(pool) - line.granted(month)))
+  proof excess_covers_the_overage(statement, account, excess)
   overage = apportion(statement.overage, excess)
   cents = apportion(overage_charge(statement).units, overage)
-  List.filled_by(members.size, i => {
+  shares = List.filled_by(members.size, i => {
     line = members[i]
     amounts = Amounts {
       granted: line.granted(month),
@@ -86,20 +171,67 @@ fn usage_shares(lines: [Line], moves: [Move], statement: Statement) -> List<Shar
 
     share(line, statement, amounts)
   })
+
+  prove shares.map(it => it.amounts.granted) == members.map(line => Int(line.granted(month)))
+  prove shares.map(it => it.amounts.used)
+    == members.map(line => line.home(month) + line.roaming(month))
+  prove shares.sum(it => it.amounts.used)
+    == members.sum(line => line.home(month) + line.roaming(month))
+  proof all_use_is_on_the_statement(statement, account)
+  prove shares.map(it => it.amounts.overage) == overage
+  prove shares.map(it => it.amounts.charge.units) == cents
+  shares
 }
 
 // Expired data belongs to the lines that put it in, even if they've since moved or left.
 fn expiry_shares(lines: [Line], moves: [Move], statement: Statement) -> List<Share> {
+  spec account = Account { lines, moves, pool: statement.pool }
+  proved require statement.agrees_with(account)
+  claim every it in result {
+    any line in lines { it.is_expiry_of(line, moves, statement) }
+  }
+
+  claim result.sum(it => it.amounts.expired) == statement.expired
+  claim result.sum(it => it.amounts.granted) == 0 and result.sum(it => it.amounts.used) == 0
+  claim result.sum(it => it.amounts.overage) == 0 and result.sum(it => it.amounts.charge.units) == 0
+
   if statement.expired == 0 { return [] }
+  proof only_the_oldest_grant_expires(statement, account)
   granted_in: Month = statement.month - statement.pool.rollover
-  givers = lines.filter(line => pool_of(line, granted_in, moves) == statement.pool)
+  givers = lines_in(lines, moves, statement.pool, granted_in)
   expired = apportion(statement.expired, givers.map(line => line.granted(granted_in)))
   List.filled_by(givers.size, i => share(givers[i], statement, Amounts { expired: expired[i] }))
 }
 
-pub fn share_out(year: Year) -> List<Share> {
+spec fn Share.is_fair(self, year: Year, statement: Statement) -> Bool {
+  any line in year.lines.value {
+    @is_use_by(line, statement) or @is_expiry_of(line, year.moves, statement)
+  }
+}
+
+fn shares_of(year: Year, statement: Statement) -> List<Share> {
+  proved require statement.agrees_with(year.account(statement.pool))
+  claim every it in result { it.pool == statement.pool and it.month == statement.month }
+  claim every it in result { it.is_fair(year, statement) }
+  claim add_up_to(result, statement)
+
   lines = year.lines.value
-  year.statements.flat_map(statement => {
-    usage_shares(lines, year.moves, statement) + expiry_shares(lines, year.moves, statement)
-  })
+  usage_shares(lines, year.moves, statement) + expiry_shares(lines, year.moves, statement)
+}
+
+pub fn share_out(year: Year) -> List<Share> {
+  claim every it in result { it.is_fair(year, year.statement(it.pool, it.month)) }
+  claim every statement in year.statements { add_up_to(shares_in(result, statement), statement) }
+
+  var shares = List<Share>()
+  for done, statement in year.statements {
+    invariant every it in shares { it.is_fair(year, year.statement(it.pool, it.month)) }
+    invariant are_shared_up_to(shares, year, done)
+
+    more = shares_of(year, statement)
+    proof one_more_is_shared(shares, more, year, done)
+    shares.append(more)
+  }
+
+  shares
 }
