@@ -1,6 +1,4 @@
 import ../customers/worked_example
-import ./replay { Year }
-import ./shares { share_out }
 
 fn tally_for(filter: Filter, pool: Pool? = none) -> Tally {
   lines = worked_example.lines()

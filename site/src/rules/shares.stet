@@ -38,6 +38,14 @@ pub data Share {
   amounts: Amounts,
 }
 
+pub spec fn Amounts.is_total_of(self, shares: [Share]) -> Bool {
+  @granted == shares.sum(it => it.amounts.granted)
+    and @used == shares.sum(it => it.amounts.used)
+    and @overage == shares.sum(it => it.amounts.overage)
+    and @charge.units == shares.sum(it => it.amounts.charge.units)
+    and @expired == shares.sum(it => it.amounts.expired)
+}
+
 pub spec fn shares_in(shares: [Share], statement: Statement) -> [Share] {
   shares.filter(it => it.pool == statement.pool and it.month == statement.month)
 }
