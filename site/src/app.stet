@@ -5,12 +5,27 @@ import ./proposal
 import ./views/filters { Filters }
 import ./views/ledger { Ledger }
 import ./views/line_table { LineTable }
+import ./views/move_bar
+import ./views/suggestion
 import ./views/pool_chart { PoolChart }
 import ./views/summary { Figures, Headline, Showing }
 import ./views/top_bar { TopBar }
 import ./views/two_bills { TwoBills }
 import ./views/waste_chart { WasteChart }
 import ./review
+
+// Only these controls can change the moves or the customer. So no filter does, wherever on the page
+// it's chosen, and nor does playing the year.
+claim never uses proposal.save except [
+  move_bar.Destination,
+  suggestion.SuggestButton,
+  two_bills.Moves,
+  top_bar.UndoButtons,
+  take_step,
+]
+
+claim never uses Storage.set except [proposal.save]
+claim never uses review.open except [top_bar.CustomerSelect]
 
 type Step = back | forward
 
@@ -19,18 +34,18 @@ const commands = [
   shortcuts.Command { id: Step.forward, label: "Redo", keys: "mod+shift+z" },
 ]
 
+fn take_step(step: Step?) {
+  match step {
+    some(:back) => proposal.step_back()
+    some(:forward) => proposal.step_forward()
+    none => {}
+  }
+}
+
 view Page() {
   var listener = shortcuts.Listener()
 
-  fn press(key: KeyEvent) {
-    match @listener.press(key, commands) {
-      some(:back) => proposal.step_back()
-      some(:forward) => proposal.step_forward()
-      none => {}
-    }
-  }
-
-  <div on.keydown={press(event)}>
+  <div on.keydown={take_step(@listener.press(event, commands))}>
     <TopBar/>
     <main class="review">
       <Headline/>

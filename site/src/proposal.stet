@@ -3,6 +3,7 @@
 import json { Json }
 import storage
 import extra/undo
+import ./filtering
 import ./review
 import ./rules/grouping { Move, with_moves }
 
@@ -19,7 +20,13 @@ pub live can_undo = @history.can_undo()
 pub live can_redo = @history.can_redo()
 
 // Adds these moves as one step.
-pub fn add(wanted: [Move]) { change_to(with_moves(review.lines, @moves, wanted)) }
+pub fn add(wanted: [Move]) {
+  // A move takes the lines and months that it names, whatever is being shown.
+  claim never uses filtering.filter
+  claim never uses filtering.is_playing
+
+  change_to(with_moves(review.lines, @moves, wanted))
+}
 
 pub fn remove(position: Int) { change_to(@moves[..position] + @moves[position + 1..]) }
 

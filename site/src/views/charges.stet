@@ -8,21 +8,29 @@ import ../rules/calendar { Month, month_name }
 import ../rules/tariff { Pool, Usd }
 import ../wording { dollars }
 import ./parts { PoolName }
+import ../filtering
 
 data ChargeRow { month: Month, pool: Pool, billed: Usd, proposed: Usd, outcome: Outcome }
 pub ChargeRow is fields.Fields
 
-pub view Charges() {
-  // One page has room for a charge in every month of every pool.
-  var query = Query { page_size: 50 }
-  live rows = compare_charges(review.billed, review.proposed).map(it => ChargeRow {
+fn charge_rows() -> List<ChargeRow> {
+  // No filter changes a charge, or leaves one out.
+  claim never uses filtering.filter
+  claim never uses filtering.is_playing
+
+  compare_charges(review.billed, review.proposed).map(it => ChargeRow {
     month: it.month,
     pool: it.pool,
     billed: it.billed,
     proposed: it.proposed,
     outcome: it.outcome(),
   })
+}
 
+pub view Charges() {
+  // One page has room for a charge in every month of every pool.
+  var query = Query { page_size: 50 }
+  live rows = charge_rows()
   live columns = [
     column("month", "Month"),
     column("pool", "Pool"),

@@ -1,5 +1,6 @@
 // The buttons that choose a department, a usage band or a month. Each shows what you'd get by
 // clicking it, given the other two choices.
+import ../filtering
 import ../review
 import ../rules/bands { Band }
 import ../rules/calendar { month_count, month_name, short_month_name }
@@ -14,10 +15,10 @@ pub view Filters() {
       for department in Department.all {
         <Choice
           label={department.label}
-          narrowed={Filter { ..review.filter, department }}
-          among={Filter { ..review.filter, department: none }}
-          aria-pressed={review.filter.department == department}
-          on.click={review.toggle_department(department)}
+          narrowed={Filter { ..filtering.filter(), department }}
+          among={Filter { ..filtering.filter(), department: none }}
+          aria-pressed={filtering.filter().department == department}
+          on.click={filtering.toggle_department(department)}
         />
       }
     </fieldset>
@@ -27,10 +28,10 @@ pub view Filters() {
         <Choice
           label={band.label}
           detail={band.range}
-          narrowed={Filter { ..review.filter, band }}
-          among={Filter { ..review.filter, band: none }}
-          aria-pressed={review.filter.band == band}
-          on.click={review.toggle_band(band)}
+          narrowed={Filter { ..filtering.filter(), band }}
+          among={Filter { ..filtering.filter(), band: none }}
+          aria-pressed={filtering.filter().band == band}
+          on.click={filtering.toggle_band(band)}
         />
       }
     </fieldset>
@@ -60,10 +61,10 @@ view Months() {
       <button
         type="button"
         class="plain month"
-        class.charged={Filter { ..review.filter, month }.tally(review.shares).shown.charge > 0}
+        class.charged={Filter { ..filtering.filter(), month }.tally(review.shares).shown.charge > 0}
         aria-label={month_name(month)}
-        aria-pressed={review.filter.month == month}
-        on.click={review.toggle_month(month)}
+        aria-pressed={filtering.filter().month == month}
+        on.click={filtering.toggle_month(month)}
       >
         {short_month_name(month)}
       </button>

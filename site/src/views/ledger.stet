@@ -3,6 +3,7 @@ import browser
 import fields
 import icons { Icon }
 import extra/data_table { column }
+import ../filtering
 import ../review
 import ../rules/calendar { month_name, short_month_name }
 import ../rules/replay { Statement }
@@ -14,7 +15,7 @@ data LedgerRow { pool: Pool, granted: Int, used: Int, expired: Int, available: I
 pub LedgerRow is fields.Fields
 
 pub view Ledger() {
-  live month = review.filter.last_month()
+  live month = filtering.filter().last_month()
   live rows = Pool.all.map(pool => row_for(review.year.statement(pool, @month)))
   live columns = [
     column("pool", "Pool"),

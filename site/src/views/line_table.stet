@@ -1,5 +1,6 @@
 // The table of lines, from which they're selected and moved.
 import extra/data_table { Query, column }
+import ../filtering
 import ../line_rows { LineRow, MonthUse, line_rows }
 import ../review
 import ../wording { dollars, percent, volume }
@@ -8,7 +9,7 @@ import ./parts { Panel, PoolName }
 
 pub view LineTable() {
   var query = Query { page_size: 10 }
-  live rows = line_rows(review.lines, review.year.moves, review.shares, review.filter)
+  live rows = line_rows(review.lines, review.year.moves, review.shares, filtering.filter())
   live columns = [
     column("name", "Line", also_shows: ["details"]),
     column("pool", "Pool", filter: true),

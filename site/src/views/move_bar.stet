@@ -1,10 +1,11 @@
 // A button for each pool, which says what moving the selected lines there would save.
+import ../filtering
 import ../proposal
 import ../review
 import ../rules/bills { preview }
 import ../rules/calendar { Month, month_count, month_name }
 import ../rules/grouping { Move }
-import ../rules/tariff { Pool }
+import ../rules/tariff { Pool, Usd }
 import ../wording { verdict }
 import ./parts { PoolName, go_to_panel }
 
@@ -30,8 +31,16 @@ pub view MoveBar(line_ids: List<Int>, on.move) {
   </div>
 }
 
+fn saving_of(move: Move) -> Usd? {
+  // A filter helps to select lines, but has no part in pricing their move.
+  claim never uses filtering.filter
+  claim never uses filtering.is_playing
+
+  preview(move, review.proposed)
+}
+
 view Destination(move: Move, on.move) {
-  live saving = preview(move, review.proposed)
+  live saving = saving_of(move)
 
   <button
     type="button"

@@ -1,4 +1,5 @@
 // The chart of when each pool ran dry, with a lane for each pool and a cell for each month.
+import ../filtering
 import ../lanes { Scale, Stretch, area_points, line_points, scale_for, stretches }
 import ../review
 import ../rules/bands { band_of }
@@ -9,7 +10,7 @@ import ../wording { dollars, gigabytes, percent, volume }
 import ./parts { Key, Panel, PoolName }
 
 live shown_lines =
-  review.lines.filter(line => review.filter.shows_line(line.department, band_of(line)))
+  review.lines.filter(line => filtering.filter().shows_line(line.department, band_of(line)))
 
 pub view PoolChart() {
   <Panel
@@ -23,7 +24,7 @@ pub view PoolChart() {
       <Key class="expired">"Expired (GB)"</Key>
       <Key class="overage">"Overage, from the day it ran dry"</Key>
       if review.grouping == :proposed { <Key class="spared">"No longer runs dry"</Key> }
-      if review.filter.narrows_lines() {
+      if filtering.filter().narrows_lines() {
         <Key class="drawn">"Used so far by the chosen lines"</Key>
       }
     </div>
@@ -44,10 +45,10 @@ view MonthButton(month: Month, children: view(), ...button) {
   <button
     type="button"
     class="plain cell"
-    class.open={review.filter.month == month}
-    class.folded={not review.filter.shows_month(month)}
+    class.open={filtering.filter().month == month}
+    class.folded={not filtering.filter().shows_month(month)}
     tabindex="-1"
-    on.click={review.toggle_month(month)}
+    on.click={filtering.toggle_month(month)}
     ...
   >
     children()
@@ -56,7 +57,7 @@ view MonthButton(month: Month, children: view(), ...button) {
 
 view MonthHeading(month: Month) {
   <MonthButton month={month}>
-    if review.filter.month == month {
+    if filtering.filter().month == month {
       for day in 0..days_in(month) - 3 by 7 {
         <span class="tick" style.left="{percent(day, days_in(month))}%">
           {date_name(month, day)}
@@ -71,11 +72,11 @@ view MonthHeading(month: Month) {
 view Lane(pool: Pool) {
   live months = stretches(review.year, pool)
   live scale = scale_for(pool, review.billed, review.proposed)
-  live tally = review.filter.tally(review.shares, pool: pool)
+  live tally = filtering.filter().tally(review.shares, pool: pool)
 
   <div
     class="lane pool-{pool.name}"
-    class.unused={review.filter.narrows_lines() and @tally.shown.granted == 0}
+    class.unused={filtering.filter().narrows_lines() and @tally.shown.granted == 0}
   >
     <div class="about">
       <h3><PoolName pool={pool}/></h3>
@@ -105,7 +106,7 @@ fn rollover_terms(pool: Pool) -> Text {
 
 view Total(noun: Str, shown: Int, whole: Int, ...p) {
   <p class="total" class.nothing={whole == 0} ...>
-    if review.filter.narrows_lines() and whole > 0 { "{volume(shown)} of " }
+    if filtering.filter().narrows_lines() and whole > 0 { "{volume(shown)} of " }
     "{volume(whole)} {noun}"
   </p>
 }
@@ -143,7 +144,7 @@ view Drawing(stretch: Stretch, scale: Scale) {
     if stretch.dry_day is some(day) {
       <line class="dry-day" x1={day} x2={day} y1={-scale.above} y2={scale.below}/>
     }
-    if review.filter.narrows_lines() {
+    if filtering.filter().narrows_lines() {
       drawn = running_demand(@shown_lines, review.year.moves, statement)
       if drawn.any(it => it > 0) {
         <polyline points={line_points([0] + drawn.map(it => Int(it)))}/>
@@ -154,7 +155,7 @@ view Drawing(stretch: Stretch, scale: Scale) {
 
 view Notes(stretch: Stretch) {
   statement = stretch.statement
-  is_open = review.filter.month == statement.month
+  is_open = filtering.filter().month == statement.month
 
   if is_open {
     <span class="note supply">

@@ -1,5 +1,6 @@
 // The review's headline, and the main figures for whatever is being shown.
 import icons { Icon }
+import ../filtering
 import ../review
 import ../rules/bills { year_bill }
 import ../rules/calendar
@@ -24,14 +25,14 @@ pub view Headline() {
 pub view Showing() {
   <div class="showing">
     <span class="badge" class.primary={review.grouping == :proposed}>{review.grouping.label}</span>
-    <p>"{lines_shown(review.filter)} · {period_shown(review.filter)}"</p>
-    if review.filter != Filter {} {
-      <button class="ghost small" on.click={review.clear_filters()}>
+    <p>"{lines_shown(filtering.filter())} · {period_shown(filtering.filter())}"</p>
+    if filtering.filter() != Filter {} {
+      <button class="ghost small" on.click={filtering.clear_filters()}>
         <Icon name={icons.x}/>"Clear filters"
       </button>
     }
-    <button class="small play" on.click={review.toggle_playing()}>
-      if review.is_playing {
+    <button class="small play" on.click={filtering.toggle_playing()}>
+      if filtering.is_playing() {
         <Icon name={icons.pause}/>"Pause"
       } else {
         <Icon name={icons.play}/>"Play the year"
@@ -41,7 +42,7 @@ pub view Showing() {
 }
 
 pub view Figures() {
-  live tally = review.filter.tally(review.shares)
+  live tally = filtering.filter().tally(review.shares)
 
   <dl class="figures">
     (shown, others) = (@tally.shown, @tally.others)
@@ -72,6 +73,6 @@ view Figure(label: Str, value: Str, rest: Str, ...div) {
   <div ...>
     <dt>{label}</dt>
     <dd class="value">{value}</dd>
-    if review.filter.narrows_lines() { <dd class="rest">"{rest} elsewhere"</dd> }
+    if filtering.filter().narrows_lines() { <dd class="rest">"{rest} elsewhere"</dd> }
   </div>
 }

@@ -1,5 +1,6 @@
 // The bar that stays at the top of the window, with both totals in sight.
 import icons { Icon }
+import ../filtering
 import ../proposal
 import ../review { Customer, Grouping }
 import ../rules/bills { year_bill }
@@ -12,44 +13,58 @@ pub view TopBar() {
     <span class="product">
       <Icon name={icons.radio_tower}/><span>"Shared Data Pool Review"</span>
     </span>
-    <select aria-label="Customer" value={review.customer} on.change={review.open(value)}>
-      for customer in Customer.all {
-        <option value={customer.name}>"{customer.label} ({customer.description})"</option>
-      }
-    </select>
-    if not proposal.moves.is_empty() {
-      <div class="comparison">
-        <div class="segmented" role="group" aria-label="Grouping to chart">
-          <GroupingButton grouping={:billed} year={review.billed}/>
-          <GroupingButton grouping={:proposed} year={review.proposed}/>
-        </div>
-        <strong role="status" class.saving={review.saving > 0} class.loss={review.saving < 0}>
-          {verdict(review.saving)}
-        </strong>
-      </div>
-    }
+    <CustomerSelect/>
+    if not proposal.moves.is_empty() { <Comparison/> }
     <div class="tools">
-      <button
-        class="ghost icon"
-        aria-label="Undo"
-        data-tip="Undo"
-        disabled={not proposal.can_undo}
-        on.click={proposal.step_back()}
-      >
-        <Icon name={icons.undo_2}/>
-      </button>
-      <button
-        class="ghost icon"
-        aria-label="Redo"
-        data-tip="Redo"
-        disabled={not proposal.can_redo}
-        on.click={proposal.step_forward()}
-      >
-        <Icon name={icons.redo_2}/>
-      </button>
+      <UndoButtons/>
       <TermsButton/>
     </div>
   </header>
+}
+
+view CustomerSelect() {
+  <select aria-label="Customer" value={review.customer} on.change={review.open(value)}>
+    for customer in Customer.all {
+      <option value={customer.name}>"{customer.label} ({customer.description})"</option>
+    }
+  </select>
+}
+
+view UndoButtons() {
+  <button
+    class="ghost icon"
+    aria-label="Undo"
+    data-tip="Undo"
+    disabled={not proposal.can_undo}
+    on.click={proposal.step_back()}
+  >
+    <Icon name={icons.undo_2}/>
+  </button>
+  <button
+    class="ghost icon"
+    aria-label="Redo"
+    data-tip="Redo"
+    disabled={not proposal.can_redo}
+    on.click={proposal.step_forward()}
+  >
+    <Icon name={icons.redo_2}/>
+  </button>
+}
+
+view Comparison() {
+  // The totals don't depend on what's being shown.
+  claim never uses filtering.filter
+  claim never uses filtering.is_playing
+
+  <div class="comparison">
+    <div class="segmented" role="group" aria-label="Grouping to chart">
+      <GroupingButton grouping={:billed} year={review.billed}/>
+      <GroupingButton grouping={:proposed} year={review.proposed}/>
+    </div>
+    <strong role="status" class.saving={review.saving > 0} class.loss={review.saving < 0}>
+      {verdict(review.saving)}
+    </strong>
+  </div>
 }
 
 view GroupingButton(grouping: Grouping, year: Year) {

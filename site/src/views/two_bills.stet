@@ -1,5 +1,6 @@
 // The year's bill as it was, beside the bill under the proposed grouping.
 import icons { Icon }
+import ../filtering
 import ../proposal
 import ../review
 import ../rules/bills { Bill, year_bill }
@@ -10,9 +11,16 @@ import ./charges { Charges }
 import ./parts { Panel }
 import ./suggestion { SuggestButton }
 
+fn both_bills() -> (Bill, Bill) {
+  // Neither bill depends on what's being shown.
+  claim never uses filtering.filter
+  claim never uses filtering.is_playing
+
+  (year_bill(review.billed), year_bill(review.proposed))
+}
+
 pub view TwoBills() {
-  live billed = year_bill(review.billed)
-  live proposed = year_bill(review.proposed)
+  live (billed, proposed) = both_bills()
 
   <Panel
     id="bills"

@@ -1,4 +1,4 @@
-import test_tabs { BrowserTab, css }
+import test_tabs { BrowserTab, css, wait }
 import ../helpers { move_line, open_example }
 
 with test_tabs
@@ -49,6 +49,22 @@ test "no filter changes either bill" {
     tab.click(choice)
     expect tab.texts(css("#bills")) == bills
   }
+}
+
+test "playing the year changes neither bill, nor the saved moves, nor a preview" {
+  tab = open_example()
+  move_line(tab, "Ada Moss", "field", "July")
+  tab.click("Select Dev Rao")
+  money = css("#bills, .comparison, h1, .destination")
+  (shown, saved) = (tab.texts(money), tab.stored(:local, "proposals"))
+  tab.click("Leadership")
+  tab.click("Play the year")
+  while tab.is_visible("Pause") {
+    expect tab.texts(money) == shown
+    wait(1.5s)
+  }
+
+  expect tab.texts(money) == shown and tab.stored(:local, "proposals") == saved
 }
 
 test "a move that's made under a filter still replays every line and month" {

@@ -1,4 +1,5 @@
 // The chart that sets each month's overage against the data that expired in the same month.
+import ../filtering
 import ../review
 import ../rules/calendar { Month, month_count, short_month_name }
 import ../rules/filter { Filter, Tally }
@@ -6,16 +7,18 @@ import ../wording { gigabytes, percent, volume }
 import ./parts { Key, Panel }
 
 pub view WasteChart() {
-  live months =
-    List.filled_by(month_count, month => Filter { ..review.filter, month }.tally(review.shares))
+  live months = List.filled_by(
+    month_count,
+    month => Filter { ..filtering.filter(), month }.tally(review.shares),
+  )
   live most_expired = @months.map(it => it.whole().expired).max() else 0
   live most_overage = @months.map(it => it.whole().overage).max() else 0
 
-  <Panel id="waste" title="How much expired elsewhere" hint={finding(@months, review.filter)}>
+  <Panel id="waste" title="How much expired elsewhere" hint={finding(@months, filtering.filter())}>
     <div class="keys">
       <Key class="expired">"Expired (GB)"</Key>
       <Key class="overage">"Overage (GB)"</Key>
-      if review.filter.narrows_lines() { <Key class="others">"Faded: other lines"</Key> }
+      if filtering.filter().narrows_lines() { <Key class="others">"Faded: other lines"</Key> }
     </div>
     <div class="bars">
       for month in 0..month_count {
@@ -42,9 +45,9 @@ view Column(month: Month, tally: Tally, above: Int, below: Int) {
   <button
     type="button"
     class="plain column"
-    class.faded={not review.filter.shows_month(month)}
+    class.faded={not filtering.filter().shows_month(month)}
     tabindex="-1"
-    on.click={review.toggle_month(month)}
+    on.click={filtering.toggle_month(month)}
   >
     <Bar class="expired" shown={tally.shown.expired} whole={tally.whole().expired} most={above}/>
     <span class="name">{short_month_name(month)}</span>
@@ -59,7 +62,7 @@ view Bar(shown: Int, whole: Int, most: Int, ...span) {
       <span class="part" style.height="{percent(shown, whole)}%"></span>
       if whole > 0 {
         <span class="amount">
-          if review.filter.narrows_lines() {
+          if filtering.filter().narrows_lines() {
             <span>{gigabytes(shown)}</span> " " <small>"of {gigabytes(whole)}"</small>
           } else {
             {gigabytes(whole)}
