@@ -1,9 +1,9 @@
 // The rows of the table of lines.
 import fields
-import ./rules/bands { band_of }
+import ./rules/bands { band_by_pace, band_of }
 import ./rules/calendar { Month, day_name, month_count, short_month_name }
 import ./rules/filter { Filter }
-import ./rules/grouping { Move, pool_of }
+import ./rules/grouping { Move, pool_of, pool_under }
 import ./rules/lines { Line, Service }
 import ./rules/shares { Amounts, Share }
 import ./rules/tariff { Pool, Usd }
@@ -28,19 +28,70 @@ pub data LineRow {
 
 pub LineRow is fields.Fields
 
+// Whether a row has its own line's pool and figures, for the months that are shown.
+spec fn LineRow.is_true_of(
+  self,
+  line: Line,
+  moves: [Move],
+  shares: [Share],
+  filter: Filter,
+) -> Bool {
+  own = own_shares(shares, line.id, filter)
+  (@id, @name) == (line.id, line.name)
+    and @pool == pool_under(line, filter.month else 11, moves)
+    and @granted == own.sum(it => it.amounts.granted)
+    and @used == own.sum(it => it.amounts.used)
+    and @expired == own.sum(it => it.amounts.expired)
+    and @charge.units == own.sum(it => it.amounts.charge.units)
+}
+
+spec fn own_shares(shares: [Share], line_id: Int, filter: Filter) -> [Share] {
+  shares.filter(it => it.line_id == line_id and it.month == (filter.month else it.month))
+}
+
 pub fn line_rows(lines: [Line], moves: [Move], shares: [Share], filter: Filter) -> List<LineRow> {
+  spec picked = lines.filter(line => filter.picks(line.department, band_by_pace(line)))
+  claim result.size == picked.size
+  claim every at, line in picked { result[at].is_true_of(line, moves, shares, filter) }
+
+  totals = totals_by_line(shares, filter)
+  shown = lines.filter(line => filter.shows_line(line.department, band_of(line)))
+  prove identical(shown, picked)
+  shown.map(line => {
+    amounts = totals.get(line.id) else panic("every line has a share of every month")
+    row_for(line, moves, filter.last_month(), amounts)
+  })
+}
+
+fn totals_by_line(shares: [Share], filter: Filter) -> Map<Int, Amounts> {
+  claim every id: Int {
+    (result.get(id) else Amounts {}).is_total_of(own_shares(shares, id, filter))
+  }
+
   var totals = Map<Int, Amounts>()
-  for share in shares {
+  for at, share in shares {
+    invariant every id: Int {
+      (totals.get(id) else Amounts {}).is_total_of(own_shares(shares[..at], id, filter))
+    }
+
+    prove every id: Int {
+      before = own_shares(shares[..at], id, filter)
+      identical(
+        own_shares(shares[..at + 1], id, filter),
+        if id == share.line_id and filter.shows_month(share.month) {
+          before + [share]
+        } else {
+          before
+        },
+      )
+    }
+
     if filter.shows_month(share.month) {
       totals.get_or_insert(share.line_id, Amounts {}).add(share.amounts)
     }
   }
 
-  shown = lines.filter(line => filter.shows_line(line.department, band_of(line)))
-  shown.map(line => {
-    amounts = totals.get(line.id) else panic("every line has a share of every month")
-    row_for(line, moves, filter.last_month(), amounts)
-  })
+  totals
 }
 
 fn row_for(line: Line, moves: [Move], last_month: Month, amounts: Amounts) -> LineRow {

@@ -36,9 +36,9 @@ pub fn Tally.whole(self) -> Amounts {
 
 // The claims have their own words for what a filter picks, so that they'd notice a slip in the
 // code's.
-spec fn Filter.picks(self, share: Share) -> Bool {
-  if @department is some(wanted) and share.department != wanted { return false }
-  if @band is some(wanted) and share.band != wanted { return false }
+pub spec fn Filter.picks(self, department: Department, band: Band) -> Bool {
+  if @department is some(wanted) and department != wanted { return false }
+  if @band is some(wanted) and band != wanted { return false }
   true
 }
 
@@ -48,7 +48,9 @@ spec fn Filter.counts(self, pool: Pool, month: Month, only: Pool?) -> Bool {
 
 // The shares that are counted, of the lines that the filter picks or else of those that it doesn't.
 spec fn Filter.side(self, shares: [Share], pool: Pool?, is_picked: Bool) -> [Share] {
-  shares.filter(it => @counts(it.pool, it.month, pool) and @picks(it) == is_picked)
+  shares.filter(
+    it => @counts(it.pool, it.month, pool) and @picks(it.department, it.band) == is_picked
+  )
 }
 
 spec fn Tally.adds_up_to(self, shares: [Share]) -> Bool {

@@ -12,7 +12,8 @@ proof fn a_share_joins_its_side(
 
   spec share = shares[at]
   spec before = filter.side(shares[..at], pool, is_picked)
-  spec joins = filter.counts(share.pool, share.month, pool) and filter.picks(share) == is_picked
+  spec joins = filter.counts(share.pool, share.month, pool)
+    and filter.picks(share.department, share.band) == is_picked
   claim identical(
     filter.side(shares[..at + 1], pool, is_picked),
     if joins { before + [share] } else { before },
