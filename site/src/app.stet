@@ -6,8 +6,8 @@ import ./views/filters { Filters }
 import ./views/ledger { Ledger }
 import ./views/line_table { LineTable }
 import ./views/move_bar
-import ./views/suggestion
 import ./views/pool_chart { PoolChart }
+import ./views/suggestion
 import ./views/summary { Figures, Headline, Showing }
 import ./views/top_bar { TopBar }
 import ./views/two_bills { TwoBills }

@@ -1,5 +1,5 @@
 // Prices a replayed year, and compares the overage charges of two groupings.
-import ./accounts { Account, same_grouping_costs_the_same, year_cost, year_sum }
+import ./accounts { Account, members, same_grouping_costs_the_same, year_cost, year_sum }
 import ./calendar { Month, month_count }
 import ./grouping { Move, same_grouping, with_moves }
 import ./lines { Line }
@@ -193,4 +193,23 @@ fn charge_for(billed: Year, proposed: Year, pool: Pool, month: Month) -> Charge 
     billed: overage_charge(billed.statement(pool, month)),
     proposed: overage_charge(proposed.statement(pool, month)),
   }
+}
+
+// A saving never comes from losing a line. Whatever the moves, a month's statements have all the
+// lines' plan fees, all their allowance and all the data that they used.
+pub proof fn no_move_loses_a_line(year: Year, month: Month) {
+  spec lines = year.lines.value
+  spec loads = Pool.all.map(pool => year.statement(pool, month).load)
+  claim loads.sum(it => it.plan_fees.units)
+    == lines.sum(line => line.owed(line.plan.fee, month).units)
+  claim loads.sum(it => Int(it.granted)) == lines.sum(line => line.granted(month))
+  claim loads.sum(it => it.demand + it.roaming)
+    == lines.sum(line => line.home(month)) + lines.sum(line => line.roaming(month))
+
+  prove loads.sum(it => it.plan_fees.units)
+    == Pool.all.sum(pool => year.account(pool).plan_fees(month))
+  prove loads.sum(it => Int(it.granted)) == Pool.all.sum(pool => year.account(pool).granted(month))
+  prove loads.sum(it => it.demand + it.roaming)
+    == Pool.all.sum(pool => year.account(pool).demand(month) + year.account(pool).roaming(month))
+  the_accounts_have_every_line(year, month)
 }

@@ -2,7 +2,7 @@
 import ./accounts { Account, same_members_keep_the_same }
 import ./allowance { Balance }
 import ./calendar { Month, month_count }
-import ./grouping { Move, pool_of }
+import ./grouping { Move, pool_under, with_moves }
 import ./lines { Line }
 import ./loads { Load, earlier_members_stand, load_of }
 import ./tariff { Megabytes, Pool }
@@ -205,6 +205,12 @@ pub fn Year.statement(self, pool: Pool, month: Month) -> read Statement {
   @statements[Int(pool) * month_count + month]
 }
 
+spec fn Statement.has_figures_of(self, other: Statement) -> Bool {
+  @load == other.load
+    and (@used, @overage, @expired) == (other.used, other.overage, other.expired)
+    and @closing.lots.sum() == other.closing.lots.sum()
+}
+
 // A month's figures depend only on who has been in the pool so far. So however the moves are
 // changed, every month stands until the first in which the pool has other lines.
 pub proof fn a_month_stands_until_its_pool_changes(
@@ -217,11 +223,36 @@ pub proof fn a_month_stands_until_its_pool_changes(
     identical(before.account(pool).members(so_far), after.account(pool).members(so_far))
   }
 
-  spec was = before.statement(pool, month)
-  spec now = after.statement(pool, month)
-  claim now.load == was.load and now.closing.lots.sum() == was.closing.lots.sum()
-  claim (now.used, now.overage, now.expired) == (was.used, was.overage, was.expired)
+  claim after.statement(pool, month).has_figures_of(before.statement(pool, month))
 
   same_members_keep_the_same(before.account(pool), after.account(pool), month)
   same_members_keep_the_same(before.account(pool), after.account(pool), month + 1)
+}
+
+// A move that's added to the proposal changes no figure of an earlier month, in any pool.
+pub proof fn an_added_move_spares_earlier_months(
+  before: Year,
+  after: Year,
+  move: Move,
+  pool: Pool,
+  month: Month,
+) {
+  spec lines = before.lines.value
+
+  require month < move.from and identical(after.lines, before.lines)
+  require identical(after.moves, with_moves(lines, before.moves, [move]))
+
+  claim after.statement(pool, month).has_figures_of(before.statement(pool, month))
+
+  prove every so_far in 0..=month {
+    identical(before.account(pool).members(so_far), after.account(pool).members(so_far))
+  } by {
+    filter_same(
+      lines,
+      it => pool_under(it, so_far, before.moves) == pool,
+      it => pool_under(it, so_far, after.moves) == pool,
+    )
+  }
+
+  a_month_stands_until_its_pool_changes(before, after, pool, month)
 }

@@ -128,3 +128,26 @@ proof fn months_add_up(year: Year) {
   claim charged_before(year, month_count)
     == year_sum((pool, month) => year.account(pool).overage_charge(month))
 }
+
+proof fn the_accounts_have_every_line(year: Year, month: Month) {
+  spec lines = year.lines.value
+  claim Pool.all.sum(pool => year.account(pool).plan_fees(month))
+    == lines.sum(line => line.owed(line.plan.fee, month).units)
+  claim Pool.all.sum(pool => year.account(pool).granted(month))
+    == lines.sum(line => line.granted(month))
+  claim Pool.all.sum(pool => year.account(pool).demand(month) + year.account(pool).roaming(month))
+    == lines.sum(line => line.home(month)) + lines.sum(line => line.roaming(month))
+
+  sum_by_pools(lines, year.moves, month, line => line.owed(line.plan.fee, month).units)
+  sum_by_pools(lines, year.moves, month, line => line.granted(month))
+  sum_by_pools(lines, year.moves, month, line => line.home(month))
+  sum_by_pools(lines, year.moves, month, line => line.roaming(month))
+}
+
+proof fn sum_by_pools(lines: [Line], moves: [Move], month: Month, figure: fn(Line) -> Int) {
+  claim lines.sum(figure)
+    == members(lines, moves, :office, month).sum(figure)
+      + members(lines, moves, :field, month).sum(figure)
+      + members(lines, moves, :global, month).sum(figure)
+      + members(lines, moves, :devices, month).sum(figure)
+}
