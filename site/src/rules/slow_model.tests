@@ -2,14 +2,24 @@
 // shares no arithmetic with the replay.
 import ../customers/kestrel
 import ../customers/worked_example
+import ../lanes { stretches }
+import ./bills { bill_for }
 import ./calendar { days_in }
 import ./grouping { Move }
 import ./lines { Line }
 import ./replay { Year }
+import ./samples { Sample }
 import ./tariff { Pool }
 
 data Grant { last_month: Int, left: Int }
-data Result { overage: Int = 0, expired: Int = 0, available: Int = 0 }
+
+data Result {
+  overage: Int = 0,
+  expired: Int = 0,
+  available: Int = 0,
+  dry_day: Int? = none,
+  cents: Int = 0,
+}
 
 fn is_member(line: Line, moves: [Move], pool: Pool, month: Int) -> Bool {
   var current = line.pool
@@ -25,15 +35,16 @@ fn slow_replay(lines: [Line], moves: [Move], pool: Pool) -> List<Result> {
   for month in 0..12 {
     members = lines.filter(line => is_member(line, moves, pool, month))
     days = List.filled_by(days_in(month), day => first_day + day)
+    var outcome = Result {}, abroad = 0
     for line in members {
       served = days.count(day => line.service.first <= day <= line.service.last)
+      for fee in [line.plan.fee, pool.fee] { outcome.cents += fee.units * served / days.size }
       grants.push(Grant {
         last_month: month + pool.rollover,
         left: line.plan.allowance * served / days.size,
       })
     }
 
-    var outcome = Result {}
     for day in 0..days.size {
       for line in members {
         use = line.usage[month].days[day]
@@ -41,9 +52,14 @@ fn slow_replay(lines: [Line], moves: [Move], pool: Pool) -> List<Result> {
           edit grants,
           use.home + if pool == :global { use.roaming } else { 0 },
         )
+        if pool != :global { abroad += use.roaming }
       }
+
+      if outcome.overage > 0 and outcome.dry_day is none { outcome.dry_day = day }
     }
 
+    outcome.cents += nearest_cent(outcome.overage, pool.overage_rate.units)
+      + nearest_cent(abroad, 2500)
     outcome.expired = grants.filter(it => it.last_month == month).sum(it => it.left)
     grants.retain(it => it.last_month > month)
     outcome.available = grants.sum(it => it.left)
@@ -52,6 +68,11 @@ fn slow_replay(lines: [Line], moves: [Move], pool: Pool) -> List<Result> {
   }
 
   results
+}
+
+fn nearest_cent(megabytes: Int, cents_a_gigabyte: Int) -> Int {
+  thousandths = megabytes * cents_a_gigabyte
+  thousandths / 1000 + if thousandths % 1000 >= 500 { 1 } else { 0 }
 }
 
 fn draw(edit grants: List<Grant>, wanted: Int) -> Int {
@@ -67,12 +88,24 @@ fn expect_agreement(lines: [Line], moves: [Move]) {
   year = Year(lines, moves)
   for pool in Pool.all {
     expected = slow_replay(lines, moves, pool)
-    for month in 0..12 {
-      it = year.statement(pool, month)
-      expect Result { overage: it.overage, expired: it.expired, available: it.closing.available() }
-        == expected[month]
+    for month, stretch in stretches(year, pool) {
+      it = stretch.statement
+      expect expected[month] == Result {
+        overage: it.overage,
+        expired: it.expired,
+        available: it.closing.available(),
+        dry_day: stretch.dry_day,
+        cents: bill_for([it]).total().units,
+      }
     }
   }
+}
+
+test "the figures, dry dates and bills agree with the slow model's, for any lines" (
+  sample: Sample,
+) {
+  year = sample.year()
+  expect_agreement(year.lines.value, year.moves)
 }
 
 test "the replay agrees with the slow model, after any moves" (drawn: List<Move>) {

@@ -1,0 +1,15 @@
+import ./rules/bills { year_bill }
+import ./rules/samples { Sample }
+import ./rules/shares { share_out }
+
+// The proofs cover only calls that return, so this also shows that sharing out doesn't panic.
+test "the table's columns add up to the year, for any lines and moves" (sample: Sample) {
+  year = sample.year()
+  rows = line_rows(year.lines.value, year.moves, share_out(year), Filter {})
+  expect rows.sum(row => row.charge) == year_bill(year).overage
+  expect rows.sum(row => row.expired) == year.statements.sum(it => it.expired)
+  for row in rows {
+    expect row.granted == row.months.sum(it => it.granted)
+    expect row.used == row.months.sum(it => it.used)
+  }
+}
