@@ -60,6 +60,13 @@ pub spec fn add_up_to(shares: [Share], statement: Statement) -> Bool {
     and shares.sum(it => it.amounts.expired) == statement.expired
 }
 
+// The part is less than one away from `amount * weight / whole`.
+spec fn is_in_proportion(part: Int, amount: Int, weight: Int, whole: Int) -> Bool {
+  opaque
+
+  if whole == 0 { part == 0 } else { -whole < part * whole - amount * weight < whole }
+}
+
 // Divides an amount in proportion to the weights, and carries each remainder on to the next part.
 fn apportion(amount: Int, weights: [Int]) -> List<Int> {
   require amount >= 0 and every weight in weights { weight >= 0 }
@@ -70,9 +77,8 @@ fn apportion(amount: Int, weights: [Int]) -> List<Int> {
   claim result.size == weights.size and result.sum() == amount
   claim every i in 0..weights.size { result[i] >= 0 and (weights[i] > 0 or result[i] == 0) }
 
-  // Each part is less than one away from its exact proportion.
-  claim amount == 0 or every i in 0..weights.size {
-    -weights.sum() < result[i] * weights.sum() - amount * weights[i] < weights.sum()
+  claim every i in 0..weights.size {
+    is_in_proportion(result[i], amount, weights[i], weights.sum())
   }
 
   claim if amount <= weights.sum() {
@@ -120,25 +126,41 @@ spec fn drawn_by(line: Line, pool: Pool, month: Month) -> Int {
   line.home(month) + if pool.covers_roaming { line.roaming(month) } else { 0 }
 }
 
-// A line is never blamed for more overage than it drew beyond its own allowance, and one with no
-// overage has no charge.
-spec fn Share.is_use_by(self, line: Line, statement: Statement) -> Bool {
+spec fn excess_of(line: Line, pool: Pool, month: Month) -> Int {
+  max(0, drawn_by(line, pool, month) - line.granted(month))
+}
+
+// A line's overage is in proportion to what it drew beyond its own allowance, and is never more
+// than that. Its charge is in proportion to its overage.
+spec fn Share.is_use_by(self, line: Line, account: Account, statement: Statement) -> Bool {
+  (pool, month) = (statement.pool, statement.month)
+  excess = excess_of(line, pool, month)
+  all_excess = account.members(month).sum(it => excess_of(it, pool, month))
+  cents = cents_for(statement.overage, pool.overage_rate)
   @belongs_to(line, statement)
-    and @amounts.granted == line.granted(@month)
-    and @amounts.used == line.home(@month) + line.roaming(@month)
-    and 0 <= @amounts.overage <= max(0, drawn_by(line, @pool, @month) - line.granted(@month))
+    and @amounts.granted == line.granted(month)
+    and @amounts.used == line.home(month) + line.roaming(month)
+    and 0 <= @amounts.overage <= excess
+    and is_in_proportion(@amounts.overage, statement.overage, excess, all_excess)
+    and is_in_proportion(@amounts.charge.units, cents, @amounts.overage, statement.overage)
     and @amounts.charge >= 0
     and (@amounts.overage > 0 or @amounts.charge == 0)
     and @amounts.expired == 0
 }
 
-// A line never loses more than it put into this pool, in the month whose grant is expiring.
-spec fn Share.is_expiry_of(self, line: Line, moves: [Move], statement: Statement) -> Bool {
+// A line's loss is in proportion to what it put into the grant that's expiring, and is never more.
+spec fn Share.is_expiry_of(self, line: Line, account: Account, statement: Statement) -> Bool {
   granted_in = @month - @pool.rollover
   @belongs_to(line, statement)
     and granted_in >= 0
-    and pool_under(line, granted_in, moves) == @pool
+    and pool_under(line, granted_in, account.moves) == @pool
     and 0 <= @amounts.expired <= line.granted(granted_in)
+    and is_in_proportion(
+      @amounts.expired,
+      statement.expired,
+      line.granted(granted_in),
+      account.granted(granted_in),
+    )
     and @amounts == Amounts { expired: @amounts.expired }
 }
 
@@ -153,7 +175,10 @@ fn usage_shares(lines: [Line], moves: [Move], statement: Statement) -> List<Shar
   spec account = Account { lines, moves, pool: statement.pool }
   proved require statement.agrees_with(account)
   claim result.size == account.members(statement.month).size
-  claim every i, line in account.members(statement.month) { result[i].is_use_by(line, statement) }
+  claim every i, line in account.members(statement.month) {
+    result[i].is_use_by(line, account, statement)
+  }
+
   claim result.sum(it => it.amounts.granted) == statement.load.granted
   claim result.sum(it => it.amounts.used) == statement.load.demand + statement.load.roaming
   claim result.sum(it => it.amounts.overage) == statement.overage
@@ -165,6 +190,8 @@ fn usage_shares(lines: [Line], moves: [Move], statement: Statement) -> List<Shar
   members = lines_in(lines, moves, pool, month)
   excess =
     members.map(line => max(0, line.usage[month].total.drawn_from(pool) - line.granted(month)))
+  prove excess == members.map(it => excess_of(it, pool, month))
+  prove excess.sum() == account.members(month).sum(it => excess_of(it, pool, month))
   proof excess_covers_the_overage(statement, account, excess)
   overage = apportion(statement.overage, excess)
   cents = apportion(overage_charge(statement).units, overage)
@@ -196,7 +223,7 @@ fn expiry_shares(lines: [Line], moves: [Move], statement: Statement) -> List<Sha
   spec account = Account { lines, moves, pool: statement.pool }
   proved require statement.agrees_with(account)
   claim every it in result {
-    any line in lines { it.is_expiry_of(line, moves, statement) }
+    any line in lines { it.is_expiry_of(line, account, statement) }
   }
 
   claim result.sum(it => it.amounts.expired) == statement.expired
@@ -212,8 +239,11 @@ fn expiry_shares(lines: [Line], moves: [Move], statement: Statement) -> List<Sha
 }
 
 spec fn Share.is_fair(self, year: Year, statement: Statement) -> Bool {
+  opaque
+
+  account = year.account(statement.pool)
   any line in year.lines.value {
-    @is_use_by(line, statement) or @is_expiry_of(line, year.moves, statement)
+    @is_use_by(line, account, statement) or @is_expiry_of(line, account, statement)
   }
 }
 
