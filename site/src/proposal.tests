@@ -1,5 +1,5 @@
 import test_tabs { BrowserTab, css }
-import ./helpers { move_line, open_example }
+import ./helpers { destination, move_line, open_example }
 
 with test_tabs
 
@@ -13,7 +13,7 @@ fn open_with_a_move() -> BrowserTab {
 
 test "the charts can show either grouping" {
   tab = open_with_a_move()
-  expect tab.texts(css(".comparison b, .comparison strong"))
+  expect tab.texts(css(".comparison b, .comparison strong.saving"))
     == ["$1,890.00", "$1,673.00", "Saves $217.00"]
   expect tab.texts(css(".showing .badge")) == ["Proposed"]
   expect tab.texts(css(".figures .value"))[4] == "$18.00"
@@ -23,6 +23,37 @@ test "the charts can show either grouping" {
   expect tab.texts(css(".figures .value"))[4] == "$228.00"
   expect tab.texts(css(".lane.pool-field .note")) == ["Jul 23", "Aug 22"]
   expect totals(tab) == "$1,890.00 $1,673.00"
+}
+
+test "the ledger and the table of lines follow the grouping that's charted" {
+  tab = open_with_a_move()
+  expect tab.texts(css("#ledger .entry"))[6..8] == ["Field", "60,000"]
+  tab.click("Chart as billed")
+  expect tab.texts(css("#ledger .entry"))[6..8] == ["Field", "144,000"]
+  tab.click("Field service")
+  expect tab.texts(css("#lines tbody .pool-name")) == ["Field"]
+}
+
+test "charting the year as billed changes no bill, preview, download or suggestion" {
+  tab = open_example()
+  move_line(tab, "Cleo Park", "office", "January")
+  tab.click("Select Cleo Park")
+  money = css("#bills, .comparison, .destination")
+  shown = tab.texts(money)
+  tab.click("Download the monthly statements")
+  tab.click("Chart as billed")
+  expect tab.texts(money) == shown
+  tab.click("Download the monthly statements")
+  expect tab.downloads()[1].text() == tab.downloads()[0].text()
+  tab.click(css(".headline button"))
+  expect tab.has_text(css(".toast"), "No other move")
+}
+
+test "a new move brings the proposal back to the charts" {
+  tab = open_with_a_move()
+  tab.click("Chart as billed")
+  move_line(tab, "Dev Rao", "office", "January")
+  expect tab.texts(css(".showing .badge")) == ["Proposed"]
 }
 
 test "a move and a fresh start can each be undone and redone" {
@@ -41,7 +72,10 @@ test "each customer has its own moves, and they outlast a reload" {
   tab = open_with_a_move()
   tab.type("Customer", "Kestrel Wind Services (124 lines)")
   expect tab.count(css(".moves li")) == 0 and tab.is_disabled("Undo")
+  tab.click("Select all 124")
+  tab.click(destination("office"))
   tab.reload()
+  expect tab.count(css(".moves li")) == 1
   tab.type("Customer", "Moss & Park (a worked example)")
   expect totals(tab) == "$1,890.00 $1,673.00"
 }

@@ -1,5 +1,5 @@
 import test_tabs { css, wait }
-import ../helpers { open_example }
+import ../helpers { move_line, open_example }
 
 with test_tabs
 
@@ -28,6 +28,14 @@ test "a filter draws its lines' use over the pool, and moves no dry date" {
   // Ben's 2 GB of roaming in May isn't drawn from Office.
   points = tab.attribute(css(".lane.pool-office .cell:nth-child(5) polyline"), "points") else ""
   expect points.contains("15,0 16,-400 ") and points.ends_with("31,-4000")
+}
+
+test "a band's use is drawn in whichever pool its lines are in that month" {
+  tab = open_example()
+  move_line(tab, "Cleo Park", "office", "June")
+  tab.click("Extreme")
+  expect ["field", "office", "global"].map(pool => tab.count(css(".lane.pool-{pool} polyline")))
+    == [5, 7, 0]
 }
 
 test "each choice is counted within the other choices" {
@@ -78,4 +86,16 @@ test "playing stops when someone takes over" {
   tab.click(button)
   wait(5s)
   expect tab.texts(css(".showing p")) == ["All lines · {month}"]
+}
+
+test "playing starts from the chosen month, and another customer starts with no filter" {
+  tab = open_example()
+  tab.click("Sales")
+  tab.click("June")
+  tab.click("Play the year")
+  wait(2s)
+  expect tab.texts(css(".showing p")) == ["Sales · July"]
+  tab.type("Customer", "Kestrel Wind Services (124 lines)")
+  wait(2s)
+  expect tab.texts(css(".showing p")) == ["All lines · Whole year"]
 }

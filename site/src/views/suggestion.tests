@@ -1,5 +1,8 @@
 import test_tabs { css, open_tab }
+import ../customers/kestrel
 import ../helpers { open_example }
+import ../rules/replay { Year }
+import ../wording { describe_move }
 
 with test_tabs
 
@@ -18,4 +21,13 @@ test "one Undo takes back all the suggested moves" {
   expect tab.count(css(".moves li")) > 1 and tab.count(css(".verdict.saving")) == 1
   tab.click("Undo")
   expect tab.count(css(".moves li")) == 0
+}
+
+test "every move that the search finds is proposed, in order" {
+  set_time_limit(120s)
+  lines = kestrel.lines()
+  tab = open_tab("/")
+  tab.click(css(".headline button"))
+  expect tab.texts(css(".moves li"))
+    == suggest_moves(Year(lines, [])).map(move => describe_move(move, lines))
 }
