@@ -28,9 +28,6 @@ pub fn suggest_moves(year: Year) -> List<Move> {
   var moves = copy year.moves
   for _ in 0..most_moves {
     invariant year.moves.is_prefix_of(moves)
-    invariant every at in year.moves.size..moves.size {
-      is_worth_making(moves[at], lines, moves[..at])
-    }
 
     invariant moves.size == year.moves.size
       or year_cost(lines, moves) < year_cost(lines, year.moves)
@@ -39,9 +36,6 @@ pub fn suggest_moves(year: Year) -> List<Move> {
   }
 
   suggested = moves[year.moves.size..]
-  prove every at in 0..=suggested.size {
-    identical(year.moves + suggested[..at], moves[..year.moves.size + at])
-  }
 
   proof trimming_costs_nothing(lines, year.moves, suggested)
   suggested

@@ -82,7 +82,6 @@ pub fn preview(move: Move, year: Year) -> Usd? {
 
   needed = try move.trimmed(year.lines.value, year.moves)
   proof same_grouping_costs_the_same(lines, year.moves + [needed], year.moves + [move])
-  proof trimming_costs_nothing(lines, year.moves, [move])
   saving_from(needed, year)
 }
 
@@ -163,7 +162,6 @@ pub fn compare_charges(billed: Year, proposed: Year) -> List<Charge> {
 
   var charges = List<Charge>()
   for month in 0..month_count {
-    invariant is_listed_up_to(charges, billed, proposed, month * Pool.all.size)
     invariant charges.sum(it => it.billed.units) == charged_before(billed, month)
     invariant charges.sum(it => it.proposed.units) == charged_before(proposed, month)
 

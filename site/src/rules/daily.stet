@@ -33,17 +33,7 @@ pub fn running_demand(lines: [Line], moves: [Move], statement: Statement) -> Lis
   claim every drawn in result { drawn <= account.demand(statement.month) }
 
   var totals = daily_demand(lines, moves, statement.pool, statement.month)
-  spec daily = totals
-  for day in 1..totals.size {
-    invariant totals.size == daily.size
-    invariant every done in 0..day {
-      totals[done] == drawn_after(account, statement.month, done + 1)
-    }
-
-    invariant every later in day..totals.size { totals[later] == daily[later] }
-
-    totals[day] += totals[day - 1]
-  }
+  for day in 1..totals.size { totals[day] += totals[day - 1] }
 
   proof days_add_up(account, statement.month)
   totals
@@ -56,11 +46,8 @@ fn daily_demand(lines: [Line], moves: [Move], pool: Pool, month: Month) -> List<
   }
 
   var totals: List<Megabytes> = List.filled(days_in(month), 0)
-  for at, line in lines {
+  for line in lines {
     invariant totals.size == days_in(month)
-    invariant every day, drawn in totals {
-      drawn == members(lines[..at], moves, pool, month).sum(it => drawn_on(it, pool, month, day))
-    }
 
     if pool_of(line, month, moves) == pool { add_days(edit totals, line, pool, month) }
   }

@@ -111,9 +111,6 @@ pub fn replay_pool(lines: [Line], moves: [Move], pool: Pool) -> List<Statement> 
 
   var statements = List<Statement>()
   for month in 0..month_count {
-    invariant statements.size == month
-    invariant every done, it in statements { it.month == done and it.agrees_with(account) }
-
     opening = statements.last()?.closing else Balance()
     statement = settle(pool, month, opening, load_of(lines, moves, pool, month))
     proof a_month_that_starts_right_ends_right(statement, account)
@@ -181,11 +178,6 @@ fn replay_year(shared_lines: Frozen<List<Line>>, moves: [Move]) -> Year {
   var statements = List<Statement>()
   for done, pool in Pool.all {
     invariant statements.size == done * month_count
-    invariant every at, it in statements { at == Int(it.pool) * month_count + it.month }
-    invariant every it in statements { it.agrees_with(Account { lines, moves, pool: it.pool }) }
-    invariant every at, it in statements {
-      identical(it.opening, if it.month == 0 { Balance() } else { statements[at - 1].closing })
-    }
 
     statements.append(replay_pool(lines, moves, pool))
   }

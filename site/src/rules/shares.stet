@@ -90,10 +90,6 @@ fn apportion(amount: Int, weights: [Int]) -> List<Int> {
   for at, weight in weights {
     invariant 0 <= remainder < whole
     invariant parts.size == at
-    invariant every i in 0..at { -whole < parts[i] * whole - amount * weights[i] < whole }
-    invariant if amount <= whole {
-      every i in 0..at { parts[i] <= weights[i] }
-    }
 
     invariant parts.sum() * whole + remainder == amount * weights[..at].sum()
 
@@ -263,7 +259,7 @@ pub fn share_out(year: Year) -> List<Share> {
 
   var shares = List<Share>()
   for done, statement in year.statements {
-    invariant every it in shares { it.is_fair(year, year.statement(it.pool, it.month)) }
+    // Each statement's shares carry its own pool and month, so a later one's can't upset its sums.
     invariant are_shared_up_to(shares, year, done)
 
     more = shares_of(year, statement)

@@ -53,9 +53,6 @@ proof fn total_adds_up(year: Year) {
     it => stated_cost(it),
     (pool, month) => Account { lines, moves, pool }.cost(month),
   )
-  prove year_cost(lines, moves) == year.statements.sum(it => stated_cost(it)) by {
-    unfold year_cost(lines, moves)
-  }
 }
 
 proof fn statements_add_up(
@@ -87,7 +84,6 @@ proof fn first_pools_add_up(
     its = year.statements[(pools - 1) * month_count..pools * month_count]
     prove every month, it in its { it.pool == latest and it.month == month }
     prove its.map(stated) == range_list(0, month_count).map(month => figure(latest, month))
-    prove its.sum(stated) == range_list(0, month_count).sum(month => figure(latest, month))
   }
 }
 

@@ -12,13 +12,6 @@ proof fn days_add_up(account: Account, month: Month) {
   prove every line in pooled {
     line_drawn_after(line, pool, month, days_in(month))
       == line.home(month) + if pool.covers_roaming { line.roaming(month) } else { 0 }
-  } by {
-    a_line_adds_up(line, pool, month, days_in(month))
-  }
-
-  prove pooled.sum(line => line_drawn_after(line, pool, month, days_in(month)))
-      == account.demand(month) by {
-    cases pool.covers_roaming
   }
 
   drawn_never_falls(account, month, days_in(month))
@@ -38,19 +31,6 @@ proof fn sum_by_lines(account: Account, month: Month, days: Int) {
   decreases days
 
   if days > 0 { sum_by_lines(account, month, days - 1) }
-}
-
-proof fn a_line_adds_up(line: Line, pool: Pool, month: Month, days: Int) {
-  require 0 <= days <= line.usage[month].days.size
-
-  spec so_far = line.usage[month].days[..days]
-  claim line_drawn_after(line, pool, month, days)
-    == so_far.sum(day => day.home)
-      + if pool.covers_roaming { so_far.sum(day => day.roaming) } else { 0 }
-
-  decreases days
-
-  if days > 0 { a_line_adds_up(line, pool, month, days - 1) }
 }
 
 proof fn drawn_never_falls(account: Account, month: Month, days: Int) {

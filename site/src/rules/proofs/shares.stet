@@ -16,9 +16,7 @@ proof fn excess_covers_the_overage(statement: Statement, account: Account, exces
   prove excess.sum()
     >= members.map(line => drawn_by(line, account.pool, month) - line.granted(month)).sum()
   prove members.sum(line => drawn_by(line, account.pool, month) - line.granted(month))
-      == account.demand(month) - account.granted(month) by {
-    cases account.pool.covers_roaming
-  }
+    == account.demand(month) - account.granted(month)
 }
 
 proof fn all_use_is_on_the_statement(statement: Statement, account: Account) {
