@@ -7,6 +7,8 @@ import ./lines { Line }
 import ./loads { Load, earlier_members_stand, load_of }
 import ./tariff { Megabytes, Pool }
 
+part proofs/replay
+
 // One month of one pool. `opening` is its balance before the month's grant, and `closing` is its
 // balance once old data has expired.
 pub type Statement {
@@ -52,25 +54,6 @@ pub spec fn Statement.agrees_with(self, account: Account) -> Bool {
     and @overage == account.overage(@month)
     and @closing.lots.sum() == account.kept_after(@month + 1)
     and @closing.is_left_from(account.grants(@month + 1))
-}
-
-proof fn keeps_the_newest(it: Statement, grants: [Int]) {
-  require grants.size > 0 and it.opening.is_left_from(grants[..grants.size - 1])
-  require it.load.granted == grants[grants.size - 1]
-
-  spec first_kept = max(0, grants.size - it.pool.rollover)
-  claim it.closing.is_left_from(grants)
-  claim it.closing.lots.sum() <= grants[first_kept..].sum()
-  claim it.expired == 0 or it.closing.lots.sum() == grants[first_kept..].sum()
-}
-
-proof fn a_month_that_starts_right_ends_right(it: Statement, account: Account) {
-  require it.pool == account.pool and it.load.agrees_with(account, it.month)
-  require it.opening.lots.sum() == account.kept_after(it.month)
-  require it.opening.is_left_from(account.grants(it.month))
-  claim it.agrees_with(account)
-
-  keeps_the_newest(it, account.grants(it.month + 1))
 }
 
 // Nothing expires early: what's lost is at most the one grant whose rollover has just run out.
@@ -140,8 +123,8 @@ pub proof fn earlier_months_stand(
   }
 }
 
-// Every pool's statements under one grouping. It holds its `lines`, so that nothing can read it
-// against any others, such as those that a filter shows.
+// Every pool's statements under one grouping. It holds its `lines`, so that a view needn't pass
+// them beside it, and can't pass just those that a filter shows.
 pub type Year {
   pub readonly lines: Frozen<List<Line>>,
   pub readonly moves: List<Move>,

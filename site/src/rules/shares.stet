@@ -90,7 +90,6 @@ fn apportion(amount: Int, weights: [Int]) -> List<Int> {
   for at, weight in weights {
     invariant 0 <= remainder < whole
     invariant parts.size == at
-
     invariant parts.sum() * whole + remainder == amount * weights[..at].sum()
 
     due = amount * weight + remainder
