@@ -19,17 +19,31 @@ The moves are saved in the browser. The ledger at the bottom has the exact megab
 
 ## The rules, and what's proved
 
-The rules are in site/src/rules, which has no vars or views. These are proved for any lines and any moves, wherever the code returns. A number too large for 64 bits would panic instead.
+The rules are in site/src/rules, which has no vars or views. There, accounts.stet says what each month's figures and each year's cost should be, and the code is proved to give them. All of this is proved for any lines and any moves.
 
-- **Data granted equals allowance used, expired and still available,** in whole megabytes, for each pool, both within a month and for the year so far.
-- **The oldest allowance is spent first.** A month's grant is touched only once every older one is empty, and none outlives its pool's rollover.
-- **A move recalculates every later month, and no earlier one.** Each month starts from what the one before it left, with the allowances and usage of the lines that are then in the pool. Each line is in exactly one pool.
-- **A pool is charged overage exactly when its lines need more than it has,** and never in a month when it has data left or lets some expire. Roaming is drawn from the pool or billed outside it, and never both.
-- **Choosing a department or a band only divides the totals.** The overage, its charges and the expired data of the chosen lines and of the rest add up to those of all the lines' shares. Working out those shares is only tested, apart from the division, which is proved to lose nothing.
+- **Data granted equals allowance used, expired and still available,** in whole megabytes, for each pool, both within a month and for the year so far. A partial month brings its share of the allowance and fees, by days in service.
+- **The oldest allowance is spent first.** A month's grant is touched only once every older one is empty. None expires early, and none outlives its pool's rollover.
+- **A move recalculates every later month, and no earlier one.** A year has one statement for each month of each pool, and looking one up finds the right one. It starts from what the month before left, with the allowances and usage of the lines that are then in the pool.
+- **A line is wherever the last move that applies to it put it,** or else where it was billed. No move changes the lines' total allowance, usage or plan fees. Leaving out of a move the lines that are already there gives the same grouping.
+- **A pool is charged overage exactly when its lines need more than it has,** and never in a month when it has data left or lets some expire. Just those months have a dry date, which is the day when the data ran out. Roaming is drawn from the pool or billed outside it, and never both.
+- **A bill is the sum of its statements,** item by item. The list of overage charges has each one once, and adds up to each bill's overage. A charge is called avoided only if none of it is left.
+- **A button's preview is what its move then saves.** Each suggested move saves more than $25 a line, and taking the suggestion lowers the bill.
+- **The lines' shares add up to their pool's statement.** Each is within a megabyte or a cent of its exact proportion. No line is given more overage than it went over by, or more expired data than it put in.
+- **A filter only divides the totals.** Each share is counted on its own line's side of the filter, and in all five figures the two sides add up to the statements of the months shown. The table's rows are the chosen lines, each with its own shares.
 
-**Filtering only changes what is shown** because the replay and the bills are never given a filter. That the page keeps it so is only tested.
+### Filtering only changes what is shown
 
-These are only tested too: the calendar and the days of a partial month, which lines and months a filter picks, adding up and comparing the bills, the daily totals behind a dry date, usage bands, the search for savings, saving and undo, and everything that's drawn. The replay is compared with a separate day-by-day model under generated moves, and page tests read the figures and shapes back against answers worked out by hand. The print styles aren't tested.
+The compiler checks this, by the `never uses` claims. The code that works out the two bills, the charges, a preview or a suggestion never reads the filter or whether the year is playing, and nor does the code that adds a move. No control saves a change to the moves but those that move, suggest, remove, start over, undo and redo, and only the customer's select changes the customer. So a filter can't, even one that's added later. A filter does decide which lines can be selected, and another tab can change the moves.
+
+### Where the proofs stop
+
+- They cover calls that return. A number too large for 64 bits would panic instead.
+- They take the tariff's prices as given. Moves and rows find a line by its id, and that no two lines share one is only tested.
+- No claim says what a view draws. That each view passes a rule the right grouping, and shows or acts on its answer, is only tested.
+
+**Checked at run time,** as each line is made: it has usage for every day of every month, and none outside its days in service. Saved moves are checked as they're read.
+
+**Only tested:** that the search finds a saving where one is on offer, and picks the best; saving, undo and playing; the names of dates, the rounding of figures for display and the CSV; and everything that's drawn. The replay, the bills and the dry dates are also compared with a separate day-by-day model, on generated lines and moves. Page tests read the figures and shapes back against answers worked out by hand. The print styles aren't tested.
 
 ## What I decided where the brief is silent
 
@@ -37,6 +51,7 @@ These are only tested too: the calendar and the days of a partial month, which l
 - A partial month brings its share of the allowance and fees, by days, rounded down. All allowance arrives on the 1st, even that of a line that joins later in the month.
 - A pool that's exactly empty isn't dry until someone needs more.
 - A move runs from the 1st of a month to the end of the year, and the one made last wins. Rollover stays in the pool that it was granted to. Any line may join any pool.
+- A move is saved without the lines that were already there, so it doesn't take them if an earlier move is later removed.
 - A pool's overage is shared among the lines that drew more than they put in that month, by how much more. Expired data is shared among the lines that put it in.
 - A line's band goes by its average use over its days in service, so no month or move changes it.
 - The bills always cover the whole account and year. The ledger follows only the month.
@@ -45,6 +60,6 @@ These are only tested too: the calendar and the days of a partial month, which l
 
 ## The code
 
-In site/src, customers/ invents the lines, review.stet and proposal.stet hold the state, and views/ draws it.
+In site/src, customers/ invents the lines, review.stet, proposal.stet and filtering.stet hold the state, and views/ draws it. rules/proofs/ has the longer proofs' steps, which a reader can skip.
 
 The page uses Stet's look, data_table, undo, dialog, toasts, tooltips, shortcuts and icons. Stet has no part for charts, so those are SVG and CSS. The bills are description lists and not data tables, since an invoice's rows shouldn't be sorted. I left tabs, because the switch between groupings changes many sections and not one panel, and menus, because the two selects have only plain text.
