@@ -80,7 +80,7 @@ pub fn Move.trimmed(self, lines: [Line], moves: [Move]) -> Move? {
     }
   }
 
-  line_ids = lines.filter(line => @changes(line, moves)).map(line => line.id)
+  line_ids = lines.filter_map(line => if @changes(line, moves) { some(line.id) } else { none })
   if line_ids.is_empty() { none } else { Move { ..self, line_ids } }
 }
 
