@@ -68,6 +68,18 @@ test "a move and a fresh start can each be undone and redone" {
   expect totals(tab) == "$1,890.00 $1,673.00"
 }
 
+test "a move keeps all the lines that were selected, when an earlier move is removed" {
+  tab = open_example()
+  move_line(tab, "Cleo Park", "office", "January")
+  tab.click("Select Dev Rao")
+  move_line(tab, "Cleo Park", "office", "June")
+  tab.click("Remove move 1")
+
+  // Cleo saves $217. Dev adds $250 of roaming, and saves $18 of overage and $56 in fees.
+  expect totals(tab) == "$1,890.00 $1,849.00"
+  expect tab.texts(css(".moves li")) == ["Cleo Park and Dev Rao to Office, from June"]
+}
+
 test "each customer has its own moves, and they outlast a reload" {
   tab = open_with_a_move()
   tab.type("Customer", "Kestrel Wind Services (124 lines)")
