@@ -1,5 +1,12 @@
+import random { Rng }
 import test_tabs { BrowserTab, css }
+import ./customers/worked_example
 import ./helpers { destination, move_line, open_example }
+import ./rules/bills { year_bill }
+import ./rules/calendar { month_count, month_name }
+import ./rules/replay { Year }
+import ./rules/tariff { Pool }
+import ./wording { dollars }
 
 with test_tabs
 
@@ -78,6 +85,40 @@ test "a move keeps all the lines that were selected, when an earlier move is rem
   // Cleo saves $217. Dev adds $250 of roaming, and saves $18 of overage and $56 in fees.
   expect totals(tab) == "$1,890.00 $1,849.00"
   expect tab.texts(css(".moves li")) == ["Cleo Park and Dev Rao to Office, from June"]
+}
+
+// Moves two of three lines, so that any two moves have a line in common. It's none if they're both
+// there already.
+fn make_random_move(tab: BrowserTab, edit rng: Rng) -> Move? {
+  var people = [(1, "Ada Moss"), (3, "Cleo Park"), (4, "Dev Rao")]
+  rng.shuffle(edit people)
+  (pool, from) = (Pool.all[rng.below(Pool.all.size)], rng.below(month_count))
+  for (_, name) in people[..2] { tab.click("Select {name}") }
+  tab.type("Starting month", "{month_name(from)} 1")
+  if tab.is_disabled(destination(pool.name)) {
+    for (_, name) in people[..2] { tab.click("Select {name}") }
+    return none
+  }
+
+  tab.click(destination(pool.name))
+  Move { line_ids: people[..2].map(it => it.0), pool, from }
+}
+
+// The cases come from one seed and share a tab, since opening a tab for each takes minutes in all.
+test "the proposed bill is that of the moves as they were asked for, less any that are removed" {
+  set_time_limit(120s)
+  lines = worked_example.lines()
+  tab = open_example()
+  var rng = random.new(1), asked = List<Move>()
+  for _ in 0..25 {
+    while asked.size < 3 { asked.push(make_random_move(tab, edit rng) else continue) }
+
+    position = rng.below(asked.size)
+    tab.click("Remove move {position + 1}")
+    asked.remove(position)
+    expect tab.texts(css(".proposed .sum .amount"))
+      == [dollars(year_bill(Year(lines, asked)).total())]
+  }
 }
 
 test "each customer has its own moves, and they outlast a reload" {
