@@ -24,10 +24,10 @@ The rules are in site/src/rules, which has no vars or views. There, accounts.ste
 - **Data granted equals allowance used, expired and still available,** in whole megabytes, for each pool, both within a month and for the year so far. A partial month brings its share of the allowance and fees, by days in service.
 - **The oldest allowance is spent first.** A month's grant is touched only once every older one is empty. None expires early, and none outlives its pool's rollover.
 - **A move recalculates every later month, and no earlier one.** A year has one statement for each month of each pool, and looking one up finds the right one. It starts from what the month before left, with the allowances and usage of the lines that are then in the pool.
-- **A line is wherever the last move that applies to it put it,** or else where it was billed. No move changes the lines' total allowance, usage or plan fees. Leaving out of a move the lines that are already there gives the same grouping.
+- **A line is wherever the last move that applies to it put it,** or else where it was billed. No move changes the lines' total allowance, usage or plan fees.
 - **A pool is charged overage exactly when its lines need more than it has,** and never in a month when it has data left or lets some expire. Just those months have a dry date, which is the day when the data ran out. Roaming is drawn from the pool or billed outside it, and never both.
 - **A bill is the sum of its statements,** item by item. The list of overage charges has each one once, and adds up to each bill's overage. A charge is called avoided only if none of it is left.
-- **A button's preview is what its move then saves.** Each suggested move saves more than $25 a line, and taking the suggestion lowers the bill.
+- **A button's preview is what its move then saves,** and there's none only if the move would change no line's pool. Each suggested move saves more than $25 a line, and taking the suggestion lowers the bill.
 - **The lines' shares add up to their pool's statement.** Each is within a megabyte or a cent of its exact proportion. No line is given more overage than it went over by, or more expired data than it put in.
 - **A filter only divides the totals.** Each share is counted on its own line's side of the filter, and in all five figures the two sides add up to the statements of the months shown. The table's rows are the chosen lines, each with its own shares.
 
@@ -51,7 +51,7 @@ The compiler checks this, by the `never uses` claims. The code that works out th
 - A partial month brings its share of the allowance and fees, by days, rounded down. All allowance arrives on the 1st, even that of a line that joins later in the month.
 - A pool that's exactly empty isn't dry until someone needs more.
 - A move runs from the 1st of a month to the end of the year, and the one made last wins. Rollover stays in the pool that it was granted to. Any line may join any pool.
-- A move is saved without the lines that were already there, so it doesn't take them if an earlier move is later removed.
+- A move keeps every line that was selected, even one that's already in its pool, so it still takes them all if an earlier move is removed. A suggested move names only the lines that it changes.
 - A pool's overage is shared among the lines that drew more than they put in that month, by how much more. Expired data is shared among the lines that put it in.
 - A line's band goes by its average use over its days in service, so no month or move changes it.
 - The bills always cover the whole account and year. The ledger follows only the month.

@@ -5,7 +5,7 @@ import storage
 import extra/undo
 import ./filtering
 import ./review
-import ./rules/grouping { Move, with_moves }
+import ./rules/grouping { Move }
 
 data Saved { moves_by_customer: Map<Text, List<Move>> = Map() }
 Saved is Json
@@ -19,13 +19,14 @@ pub live moves: List<Move> = @saved.value.moves_by_customer.get(review.customer.
 pub live can_undo = @history.can_undo()
 pub live can_redo = @history.can_redo()
 
-// Adds these moves as one step.
+// Adds these moves as one step. Each keeps even the lines that are already in its pool, since the
+// earlier move that put them there may be removed.
 pub fn add(wanted: [Move]) {
   // A move takes the lines and months that it names, whatever is being shown.
   claim never uses filtering.filter
   claim never uses filtering.is_playing
 
-  change_to(with_moves(review.lines, @moves, wanted))
+  change_to(@moves + copy wanted)
 }
 
 pub fn remove(position: Int) { change_to(@moves[..position] + @moves[position + 1..]) }

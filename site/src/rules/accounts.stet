@@ -1,7 +1,7 @@
 // What a pool's monthly figures should be, worked out straight from the lines and the moves. Only
 // claims use this. It keeps no lots, so it shares none of the replay's spending or expiry.
 import ./calendar { Month, month_count }
-import ./grouping { Move, pool_under, same_grouping }
+import ./grouping { Move, pool_under }
 import ./lines { Line }
 import ./tariff { Pool, cents_for, roaming_rate }
 
@@ -86,41 +86,6 @@ pub spec fn year_cost(lines: [Line], moves: [Move]) -> Int {
   opaque
 
   year_sum((pool, month) => Account { lines, moves, pool }.cost(month))
-}
-
-// A grouping costs the same whichever moves led to it.
-pub proof fn same_grouping_costs_the_same(lines: [Line], these: [Move], those: [Move]) {
-  require same_grouping(lines, these, those)
-  claim year_cost(lines, these) == year_cost(lines, those)
-
-  prove every pool in Pool.all {
-    every month in 0..month_count {
-      Account { lines, moves: these, pool }.cost(month)
-        == Account { lines, moves: those, pool }.cost(month)
-    }
-  } by {
-    pool_costs_the_same(lines, these, those, pool)
-  }
-}
-
-proof fn pool_costs_the_same(lines: [Line], these: [Move], those: [Move], pool: Pool) {
-  require same_grouping(lines, these, those)
-
-  spec a = Account { lines, moves: these, pool }
-  spec b = Account { lines, moves: those, pool }
-  claim every month in 0..month_count { a.cost(month) == b.cost(month) }
-
-  prove every month in 0..month_count { identical(a.members(month), b.members(month)) } by {
-    filter_same(
-      lines,
-      it => pool_under(it, month, these) == pool,
-      it => pool_under(it, month, those) == pool,
-    )
-  }
-
-  prove every month in 0..month_count { a.kept_after(month) == b.kept_after(month) } by {
-    same_members_keep_the_same(a, b, month)
-  }
 }
 
 pub proof fn same_members_keep_the_same(a: Account, b: Account, months: Int) {

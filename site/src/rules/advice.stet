@@ -2,8 +2,8 @@
 // grouping.
 import ./accounts { year_cost }
 import ./bands { Band, band_of }
-import ./bills { saving_from, trimming_costs_nothing }
-import ./grouping { Move, with_moves }
+import ./bills { saving_from }
+import ./grouping { Move }
 import ./lines { Department, Line }
 import ./replay { Year }
 import ./tariff { Pool, Usd }
@@ -20,9 +20,7 @@ pub fn suggest_moves(year: Year) -> List<Move> {
   claim every at, move in result { is_worth_making(move, lines, year.moves + result[..at]) }
 
   // A customer who takes the advice pays less, once it has been added to the proposal.
-  claim if not result.is_empty() and with_moves(lines, year.moves, result) returns made {
-    year_cost(lines, made) < year_cost(lines, year.moves)
-  }
+  claim result.is_empty() or year_cost(lines, year.moves + result) < year_cost(lines, year.moves)
 
   groups = groups_of(year.lines.value)
   var moves = copy year.moves
@@ -35,10 +33,7 @@ pub fn suggest_moves(year: Year) -> List<Move> {
     moves.push(best_move(year.regrouped(moves), groups) else break)
   }
 
-  suggested = moves[year.moves.size..]
-
-  proof trimming_costs_nothing(lines, year.moves, suggested)
-  suggested
+  moves[year.moves.size..]
 }
 
 // It saves more than $25 for each line that it takes.

@@ -48,7 +48,7 @@ test "each suggestion is the best on offer, and it stops early only when none is
   suggested = suggest_moves(year)
   for move in suggested {
     expect gains(year).max() == gain_from(move, year)
-    year = year.regrouped(with_moves(year.lines.value, year.moves, [move]))
+    year = year.regrouped(year.moves + [move])
   }
 
   expect suggested.size == 5 or gains(year).all(gain => gain <= 0)

@@ -1,7 +1,7 @@
 // Prices a replayed year, and compares the overage charges of two groupings.
-import ./accounts { Account, members, same_grouping_costs_the_same, year_cost, year_sum }
+import ./accounts { Account, members, year_cost, year_sum }
 import ./calendar { Month, month_count }
-import ./grouping { Move, same_grouping, with_moves }
+import ./grouping { Move, same_grouping }
 import ./lines { Line }
 import ./replay { Statement, Year }
 import ./tariff { Pool, Usd, cents_for, price, roaming_rate }
@@ -76,21 +76,12 @@ pub fn preview(move: Move, year: Year) -> Usd? {
   claim (result is none) == same_grouping(lines, year.moves, year.moves + [move])
 
   // It's what the bill falls by, once the move has been added to the proposal.
-  claim if result is some(saving) and with_moves(lines, year.moves, [move]) returns made {
-    saving.units == year_cost(lines, year.moves) - year_cost(lines, made)
+  claim if result is some(saving) {
+    saving.units == year_cost(lines, year.moves) - year_cost(lines, year.moves + [move])
   }
 
-  needed = try move.trimmed(year.lines.value, year.moves)
-  proof same_grouping_costs_the_same(lines, year.moves + [needed], year.moves + [move])
-  saving_from(needed, year)
-}
-
-pub proof fn trimming_costs_nothing(lines: [Line], made: [Move], wanted: [Move]) {
-  claim if with_moves(lines, made, wanted) returns moves {
-    year_cost(lines, moves) == year_cost(lines, made + wanted)
-  } by {
-    same_grouping_costs_the_same(lines, with_moves(lines, made, wanted), made + wanted)
-  }
+  if move.trimmed(year.lines.value, year.moves) is none { return none }
+  saving_from(move, year)
 }
 
 // One pool's overage charge for one month, under each of the two groupings.

@@ -83,18 +83,3 @@ pub fn Move.trimmed(self, lines: [Line], moves: [Move]) -> Move? {
   line_ids = lines.filter_map(line => if @changes(line, moves) { some(line.id) } else { none })
   if line_ids.is_empty() { none } else { Move { ..self, line_ids } }
 }
-
-// The moves that have been made, followed by as much of the wanted ones as is needed.
-pub fn with_moves(lines: [Line], made: [Move], wanted: [Move]) -> List<Move> {
-  claim made.is_prefix_of(result)
-  claim same_grouping(lines, result, made + wanted)
-
-  var moves: List<Move> = copy made
-  for at, move in wanted {
-    invariant same_grouping(lines, moves, made + wanted[..at])
-
-    if move.trimmed(lines, moves) is some(needed) { moves.push(needed) }
-  }
-
-  moves
-}

@@ -31,10 +31,3 @@ test "a move is trimmed to the lines that it changes" {
     == Move { line_ids: [3], pool: :office, from: 2 }
   expect Move { line_ids: [1, 2], pool: :office, from: 2 }.trimmed(lines, []) is none
 }
-
-test "each wanted move is trimmed against those before it" {
-  cleo = Move { line_ids: [3], pool: :office, from: 2 }
-  both = Move { line_ids: [3, 4], pool: :office, from: 5 }
-  expect with_moves(worked_example.lines(), [], [cleo, cleo, both])
-    == [cleo, Move { line_ids: [4], pool: :office, from: 5 }]
-}

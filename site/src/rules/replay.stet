@@ -2,7 +2,7 @@
 import ./accounts { Account, same_members_keep_the_same }
 import ./allowance { Balance }
 import ./calendar { Month, month_count }
-import ./grouping { Move, pool_under, with_moves }
+import ./grouping { Move, pool_under }
 import ./lines { Line }
 import ./loads { Load, earlier_members_stand, load_of }
 import ./tariff { Megabytes, Pool }
@@ -215,7 +215,7 @@ pub proof fn an_added_move_spares_earlier_months(
   spec lines = before.lines.value
 
   require month < move.from and identical(after.lines, before.lines)
-  require identical(after.moves, with_moves(lines, before.moves, [move]))
+  require identical(after.moves, before.moves + [move])
 
   claim after.statement(pool, month).has_figures_of(before.statement(pool, month))
 
