@@ -142,6 +142,19 @@ test "two tabs build one proposal, and neither can undo the other's move" {
   expect first.is_disabled("Undo")
 }
 
+// A tab that's frozen, or in the back/forward cache, isn't told of what other tabs save.
+fn save_unheard(tab: BrowserTab, moves: [Move]) {
+  theirs = Saved { moves_by_customer: Map.of(["worked_example"], name => ("{name}", copy moves)) }
+  tab.store(:local, "proposals", json.encode(theirs), is_heard: false)
+}
+
+test "a tab that missed another's move doesn't erase it by making its own" {
+  tab = open_example()
+  save_unheard(tab, [Move { line_ids: [3], pool: :office, from: 5 }])
+  move_line(tab, "Dev Rao", "office", "January")
+  expect tab.texts(css(".moves li")).first() == "Cleo Park to Office, from June"
+}
+
 test "a damaged save is ignored while the page is open, and leaves the year as billed after that" {
   tab = open_with_a_move()
   tab.store(:local, "proposals", (tab.stored(:local, "proposals") else "").replace(":5", ":12"))
