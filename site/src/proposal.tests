@@ -155,6 +155,29 @@ test "a tab that missed another's move doesn't erase it by making its own" {
   expect tab.texts(css(".moves li")).first() == "Cleo Park to Office, from June"
 }
 
+test "no control erases a move that its tab hasn't shown, or removes one by a stale position" {
+  set_time_limit(120s)
+  control = each(
+    destination("devices"),
+    css(".headline button"),
+    "Remove move 1",
+    "Start over",
+    "Undo",
+    "Redo",
+  )
+  tab = open_example()
+  move_line(tab, "Dev Rao", "office", "January")
+  move_line(tab, "Ada Moss", "field", "July")
+  tab.click("Undo")
+  tab.click("Select Ben Okoro")
+  save_unheard(tab, [Move { line_ids: [5], pool: :global, from: 8 }])
+  theirs = tab.stored(:local, "proposals")
+  tab.click(control)
+  expect tab.texts(css(".moves li")) == ["Eli Stone to Global, from September"]
+  expect tab.stored(:local, "proposals") == theirs
+  expect tab.is_disabled("Undo") and tab.is_disabled("Redo")
+}
+
 test "a damaged save is ignored while the page is open, and leaves the year as billed after that" {
   tab = open_with_a_move()
   tab.store(:local, "proposals", (tab.stored(:local, "proposals") else "").replace(":5", ":12"))
