@@ -3,19 +3,24 @@
 import json { Json }
 import storage
 import extra/undo
+import widgets/toasts
 import ./filtering
-import ./review
+import ./review { Customer }
 import ./rules/grouping { Move }
 
 data Saved { moves_by_customer: Map<Text, List<Move>> = Map() }
 Saved is Json
+
+fn Saved.moves_of(self, customer: Customer) -> List<Move> {
+  @moves_by_customer.get(customer.name) else []
+}
 
 var history = undo.History<List<Move>>.new()
 
 // Undo would erase what another tab has done, so the history ends there.
 live saved = storage.slot("proposals", Saved {}, on.outside_change: forget_history())
 
-pub live moves: List<Move> = @saved.value.moves_by_customer.get(review.customer.name) else []
+pub live moves: List<Move> = @saved.value.moves_of(review.customer)
 pub live can_undo = @history.can_undo()
 pub live can_redo = @history.can_redo()
 
@@ -51,8 +56,20 @@ fn change_to(next: List<Move>) {
   save(next)
 }
 
+// A tab can miss what another has saved. A change that was chosen by looking at older moves isn't
+// made, since it would erase the newer ones, and its preview or position may be wrong for them.
 fn save(next: List<Move>) {
-  customer = review.customer
-  @saved.change(it => it.moves_by_customer[customer.name] = next)
+  (customer, shown) = (review.customer, copy @moves)
+  is_saved = @saved.change(it => {
+    is_current = it.moves_of(customer) == shown
+    if is_current { it.moves_by_customer[customer.name] = next }
+    is_current
+  })
+
+  if not is_saved {
+    forget_history()
+    toasts.show("Another tab had changed the moves, so that wasn't done. Here are the latest.")
+  }
+
   review.show(:proposed)
 }

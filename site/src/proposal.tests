@@ -153,6 +153,10 @@ test "a tab that missed another's move doesn't erase it by making its own" {
   save_unheard(tab, [Move { line_ids: [3], pool: :office, from: 5 }])
   move_line(tab, "Dev Rao", "office", "January")
   expect tab.texts(css(".moves li")).first() == "Cleo Park to Office, from June"
+  expect tab.has_text(css(".toast"), "Another tab had changed the moves")
+  move_line(tab, "Dev Rao", "office", "January")
+  expect tab.texts(css(".moves li"))
+    == ["Cleo Park to Office, from June", "Dev Rao to Office, from January"]
 }
 
 test "no control erases a move that its tab hasn't shown, or removes one by a stale position" {
@@ -192,4 +196,18 @@ test "a move is still made when it can't be saved" {
   tab.set_storage_full(true)
   move_line(tab, "Cleo Park", "office", "June")
   expect totals(tab) == "$1,890.00 $1,673.00"
+}
+
+test "a save that's failed or damaged isn't mistaken for another tab's change" {
+  tab = open_with_a_move()
+  match each("failed", "damaged") {
+    "failed" => tab.set_storage_full(true)
+    else => tab.store(:local, "proposals", "\{", is_heard: each(true, false))
+  }
+
+  move_line(tab, "Dev Rao", "office", "January")
+  move_line(tab, "Ada Moss", "field", "July")
+  expect tab.count(css(".moves li")) == 3
+  tab.click("Undo")
+  expect tab.count(css(".moves li")) == 2
 }
