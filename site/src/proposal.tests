@@ -1,5 +1,5 @@
 import random { Rng }
-import test_tabs { BrowserTab, css }
+import test_tabs { BrowserTab, css, open_tab }
 import ./customers/worked_example
 import ./helpers { destination, move_line, open_example }
 import ./rules/bills { year_bill }
@@ -140,6 +140,18 @@ test "two tabs build one proposal, and neither can undo the other's move" {
   expect first.texts(css(".moves li"))
     == ["Cleo Park to Office, from June", "Ada Moss to Global, from October"]
   expect first.is_disabled("Undo")
+}
+
+test "a fresh start can still be undone after a move for the other customer, in another tab" {
+  tab = open_with_a_move()
+  tab.click("Start over")
+  other = open_tab("/")
+  other.click("Select all 124")
+  other.click(destination("office"))
+  expect tab.is_enabled("Undo")
+  tab.click("Undo")
+  expect totals(tab) == "$1,890.00 $1,673.00"
+  expect other.count(css(".moves li")) == 1
 }
 
 // A tab that's frozen, or in the back/forward cache, isn't told of what other tabs save.
