@@ -154,6 +154,26 @@ test "a fresh start can still be undone after a move for the other customer, in 
   expect other.count(css(".moves li")) == 1
 }
 
+test "nothing that's done for one customer changes what Undo and Redo do for the other" {
+  set_time_limit(120s)
+  tab = open_with_a_move()
+  move_line(tab, "Dev Rao", "office", "January")
+  tab.click("Undo")
+
+  elsewhere = if each(true, false) { tab } else { open_tab("/") }
+  elsewhere.type("Customer", "Kestrel Wind Services (124 lines)")
+  steps = ["Select all 124", destination("office"), "Undo"]
+  for step in steps[..each(0, 2, 3)] { elsewhere.click(step) }
+  tab.type("Customer", "Moss & Park (a worked example)")
+
+  expect tab.is_enabled("Undo") and tab.is_enabled("Redo")
+  tab.click("Redo")
+  expect totals(tab) == "$1,890.00 $1,809.00"
+  tab.click("Undo")
+  tab.click("Undo")
+  expect totals(tab) == "$1,890.00" and tab.is_disabled("Undo")
+}
+
 // A tab that's frozen, or in the back/forward cache, isn't told of what other tabs save.
 fn save_unheard(tab: BrowserTab, moves: [Move]) {
   theirs = Saved { moves_by_customer: Map.of(["worked_example"], name => ("{name}", copy moves)) }
