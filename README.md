@@ -52,6 +52,7 @@ The compiler checks this, by the `never uses` claims. The code that works out th
 - A pool that's exactly empty isn't dry until someone needs more.
 - A move runs from the 1st of a month to the end of the year, and the one made last wins. Rollover stays in the pool that it was granted to. Any line may join any pool.
 - A move keeps every line that was selected, even one that's already in its pool, so it still takes them all if an earlier move is removed. A suggested move names only the lines that it changes.
+- Each customer has its own Undo, in each tab. It ends at a reload, or when another tab changes that customer's moves.
 - A tab that has missed another's change to the same customer's moves makes no change of its own over it. It says so, and shows the latest.
 - A pool's overage is shared among the lines that drew more than they put in that month, by how much more. Expired data is shared among the lines that put it in.
 - A line's band goes by its average use over its days in service, so no month or move changes it.

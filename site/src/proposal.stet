@@ -15,12 +15,23 @@ fn Saved.moves_of(self, customer: Customer) -> List<Move> {
   @moves_by_customer.get(customer.name) else []
 }
 
-var history = undo.History<List<Move>>.new()
+type History = undo.History<List<Move>>
 
-// Undo would erase what another tab has done, so the history ends there.
-live saved = storage.slot("proposals", Saved {}, on.outside_change: forget_history())
+// This tab's steps for one customer, and the moves that they led to.
+data Trail { history: History, moves: List<Move> }
+
+var trails = Map<Customer, Trail>()
+
+live saved = storage.slot("proposals", Saved {})
 
 pub live moves: List<Move> = @saved.value.moves_of(review.customer)
+
+// Undo would erase what another tab has done, so a trail counts only if it leads to these moves.
+live history = match @trails.get(review.customer) {
+  some(trail) if trail.moves == @moves => trail.history
+  else => History.new()
+}
+
 pub live can_undo = @history.can_undo()
 pub live can_redo = @history.can_redo()
 
@@ -39,26 +50,25 @@ pub fn remove(position: Int) { change_to(@moves[..position] + @moves[position + 
 pub fn start_over() { change_to([]) }
 
 pub fn step_back() {
-  var next = copy @moves
-  if @history.undo(edit next) { save(next) }
+  var next = copy @moves, steps = copy @history
+  if steps.undo(edit next) { save(next, steps) }
 }
 
 pub fn step_forward() {
-  var next = copy @moves
-  if @history.redo(edit next) { save(next) }
+  var next = copy @moves, steps = copy @history
+  if steps.redo(edit next) { save(next, steps) }
 }
-
-pub fn forget_history() { @history.clear() }
 
 fn change_to(next: List<Move>) {
   if next == @moves { return }
-  @history.record(@moves)
-  save(next)
+  var steps = copy @history
+  steps.record(@moves)
+  save(next, steps)
 }
 
 // A tab can miss what another has saved. A change that was chosen by looking at older moves isn't
 // made, since it would erase the newer ones, and its preview or position may be wrong for them.
-fn save(next: List<Move>) {
+fn save(next: List<Move>, steps: History) {
   (customer, shown) = (review.customer, copy @moves)
   is_saved = @saved.change(it => {
     is_current = it.moves_of(customer) == shown
@@ -66,8 +76,9 @@ fn save(next: List<Move>) {
     is_current
   })
 
-  if not is_saved {
-    forget_history()
+  if is_saved {
+    @trails[customer] = Trail { history: steps, moves: next }
+  } else {
     toasts.show("Another tab had changed the moves, so that wasn't done. Here are the latest.")
   }
 

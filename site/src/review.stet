@@ -36,7 +36,6 @@ pub live shares = share_out(@year)
 
 pub fn open(chosen: Customer) {
   @customer = chosen
-  proposal.forget_history()
   filtering.clear_filters()
 }
 
