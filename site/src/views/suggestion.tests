@@ -1,6 +1,6 @@
 import test_tabs { css, open_tab }
 import ../customers/kestrel
-import ../helpers { open_example }
+import ../helpers { destination, open_example }
 import ../rules/replay { Year }
 import ../wording { describe_move }
 
@@ -13,6 +13,22 @@ test "asking twice proposes the moves once, and says that there's no more to fin
   expect tab.texts(css(".moves li")) == ["Cleo Park to Office, from January"]
   expect tab.texts(css(".verdict")) == ["Saves $222.00 over the year"]
   expect tab.has_text(css(".toast"), "No other move")
+}
+
+test "a search that finds nothing says what it tried, since another move may still save" {
+  set_time_limit(120s)
+  tab = open_tab("/")
+  tab.click("Sales")
+  tab.click("Select all 22")
+  tab.click(destination("field"))
+  while tab.count(css(".toast")) == 0 { tab.click(css(".headline button")) }
+
+  notice = tab.texts(css(".toast")).join("")
+  tab.click("Heavy")
+  tab.click("Select all 5")
+  tab.type("Starting month", "June 1")
+  expect tab.texts(css(".destination:has(.pool-global) small")) == ["Saves $434.68"]
+  expect notice.contains("from January") and notice.contains("may still save")
 }
 
 test "one Undo takes back all the suggested moves" {
