@@ -11,7 +11,7 @@ import ./tariff { Pool, Usd }
 const most_moves = 5
 
 // Moving a line is a nuisance, so a move has to save more than this for each line that it takes.
-const worth_per_line: Usd = 25.00
+pub const worth_per_line: Usd = 25.00
 
 // Returns moves to make after those that have been made already.
 pub fn suggest_moves(year: Year) -> List<Move> {

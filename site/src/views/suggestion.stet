@@ -4,7 +4,8 @@ import widgets/toasts
 import ../filtering
 import ../proposal
 import ../review
-import ../rules/advice { suggest_moves }
+import ../rules/advice { suggest_moves, worth_per_line }
+import ../wording { dollars }
 import ./parts { go_to_panel }
 
 pub view SuggestButton(...button) {
@@ -18,7 +19,11 @@ fn suggest() {
 
   moves = suggest_moves(review.proposed)
   if moves.is_empty() {
-    toasts.show("No other move of a department or a band saves enough to be worth making.")
+    toasts.show(
+      "No other move of a department, or of one of its bands, saves more than "
+        + "{dollars(worth_per_line)} a line from January. A later month or other lines may still save.",
+      duration: 10s,
+    )
     return
   }
 
