@@ -33,7 +33,9 @@ The rules are in site/src/rules, which has no vars or views. There, accounts.ste
 
 ### Filtering only changes what is shown
 
-The compiler checks this, by the `never uses` claims. The code that works out the two bills, the charges, a preview or a suggestion never reads the filter or whether the year is playing, and nor does the code that adds a move. No control saves a change to the moves but those that move, suggest, remove, start over, undo and redo, and only the customer's select changes the customer. So a filter can't, even one that's added later. A filter does decide which lines can be selected, and another tab can change the moves.
+The compiler checks this, by the `never uses` claims. The code that works out the headline, the two bills, the charges, the CSV, a preview or a suggestion never reads the filter, whether the year is playing or which grouping is charted, and nor does the code that adds a move. The top bar's totals never read the first two. No control saves a change to the moves but those that move, suggest, remove, start over, undo and redo, so a filter can't, even one that's added later. Only the customer's select calls the function that opens a customer.
+
+It's only tested that the bills' panel draws those answers unfiltered, and that a move starts in the month that's chosen beside its buttons. A filter does decide which lines can be selected, and another tab can change the moves.
 
 ### Where the proofs stop
 

@@ -1,5 +1,5 @@
-// The filter that's chosen, and playing the year. This has a file to itself, and is read only
-// through functions, so that claims can say which parts of the page never read it.
+// The filter that's chosen, and playing the year. Claims name these two vars to say which parts of
+// the page never read them, so a new kind of filter belongs in `chosen`.
 import ./rules/bands { Band }
 import ./rules/calendar { Month, month_count }
 import ./rules/filter { Filter }

@@ -39,8 +39,9 @@ pub live can_redo = @history.can_redo()
 // earlier move that put them there may be removed.
 pub fn add(wanted: [Move]) {
   // A move takes the lines and months that it names, whatever is being shown.
-  claim never uses filtering.filter
-  claim never uses filtering.is_playing
+  claim never uses filtering.chosen
+  claim never uses filtering.is_stepping
+  claim never uses review.grouping
 
   change_to(@moves + copy wanted)
 }

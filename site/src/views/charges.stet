@@ -15,8 +15,9 @@ pub ChargeRow is fields.Fields
 
 fn charge_rows() -> List<ChargeRow> {
   // No filter changes a charge, or leaves one out.
-  claim never uses filtering.filter
-  claim never uses filtering.is_playing
+  claim never uses filtering.chosen
+  claim never uses filtering.is_stepping
+  claim never uses review.grouping
 
   compare_charges(review.billed, review.proposed).map(it => ChargeRow {
     month: it.month,

@@ -83,6 +83,11 @@ fn row_for(statement: Statement) -> LedgerRow {
 }
 
 fn download() {
+  // The file has every statement, whatever is being shown.
+  claim never uses filtering.chosen
+  claim never uses filtering.is_stepping
+  claim never uses review.grouping
+
   text = statements_csv(review.billed, review.proposed)
   Files.download(File([text], "{review.customer.name}-statements.csv"))
 }

@@ -33,8 +33,9 @@ pub view MoveBar(line_ids: List<Int>, on.move) {
 
 fn saving_of(move: Move) -> Usd? {
   // A filter helps to select lines, but has no part in pricing their move.
-  claim never uses filtering.filter
-  claim never uses filtering.is_playing
+  claim never uses filtering.chosen
+  claim never uses filtering.is_stepping
+  claim never uses review.grouping
 
   preview(move, review.proposed)
 }

@@ -14,8 +14,9 @@ pub view SuggestButton(...button) {
 
 fn suggest() {
   // The search covers every line and month, whatever is being shown.
-  claim never uses filtering.filter
-  claim never uses filtering.is_playing
+  claim never uses filtering.chosen
+  claim never uses filtering.is_stepping
+  claim never uses review.grouping
 
   moves = suggest_moves(review.proposed)
   if moves.is_empty() {

@@ -9,6 +9,11 @@ import ../wording { dollars, lines_shown, period_shown, volume }
 import ./suggestion { SuggestButton }
 
 pub view Headline() {
+  // It's the whole year as billed, whatever is being shown.
+  claim never uses filtering.chosen
+  claim never uses filtering.is_stepping
+  claim never uses review.grouping
+
   live charged = year_bill(review.billed).overage
   live expired = review.billed.statements.sum(it => it.expired)
 

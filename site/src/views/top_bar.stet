@@ -53,8 +53,8 @@ view UndoButtons() {
 
 view Comparison() {
   // The totals don't depend on what's being shown.
-  claim never uses filtering.filter
-  claim never uses filtering.is_playing
+  claim never uses filtering.chosen
+  claim never uses filtering.is_stepping
 
   <div class="comparison">
     <div class="segmented" role="group" aria-label="Grouping to chart">

@@ -13,8 +13,9 @@ import ./suggestion { SuggestButton }
 
 fn both_bills() -> (Bill, Bill) {
   // Neither bill depends on what's being shown.
-  claim never uses filtering.filter
-  claim never uses filtering.is_playing
+  claim never uses filtering.chosen
+  claim never uses filtering.is_stepping
+  claim never uses review.grouping
 
   (year_bill(review.billed), year_bill(review.proposed))
 }
