@@ -25,6 +25,22 @@ test "the page fits the window, with the bills still side by side" {
   expect tab.bounding_box(css(".billed")).y == tab.bounding_box(css(".proposed")).y
 }
 
+test "a printout has the charts, both bills and the ledger, at a page's width" {
+  set_time_limit(120s)
+  tab = open_tab("/")
+  tab.click(css(".headline button"))
+  on_screen = [".top-bar", ".filters", "#lines", ".download"]
+  expect on_screen.all(part => tab.is_visible(css(part)))
+  tab.resize(720, 1000)
+  tab.set_printing(true)
+  for part in on_screen { expect not tab.is_visible(css(part)) }
+  for part in ["h1", "#pools", "#waste", ".billed", ".proposed", ".moves", "#charges", "#ledger"] {
+    expect tab.is_visible(css(part))
+  }
+
+  expect not tab.overflows_horizontally(css("html"))
+}
+
 test "random use never makes it panic" {
   set_time_limit(120s)
   open_tab("/").run_random_steps(60)

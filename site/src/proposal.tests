@@ -243,3 +243,17 @@ test "a save that's failed or damaged isn't mistaken for another tab's change" {
   tab.click("Undo")
   expect tab.count(css(".moves li")) == 2
 }
+
+test "moves that couldn't be saved outlast another tab's save for the other customer" {
+  tab = open_with_a_move()
+  tab.set_storage_full(true)
+  move_line(tab, "Dev Rao", "office", "January")
+  move_line(tab, "Ada Moss", "field", "July")
+  tab.set_storage_full(false)
+  other = open_tab("/")
+  other.click("Select all 124")
+  other.click(destination("office"))
+  expect tab.count(css(".moves li")) == 3
+  tab.click("Undo")
+  expect tab.count(css(".moves li")) == 2 and other.count(css(".moves li")) == 1
+}

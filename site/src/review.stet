@@ -4,12 +4,20 @@ import ./customers/worked_example
 import ./filtering
 import ./proposal
 import ./rules/bills { saving_between }
+import ./rules/lines { Line }
 import ./rules/replay { Year }
 import ./rules/shares { share_out }
 
 pub table Customer | label: Str              | description: Str {
   kestrel          | "Kestrel Wind Services" | "124 lines"
   worked_example   | "Moss & Park"           | "a worked example"
+}
+
+fn Customer.lines(self) -> List<Line> {
+  match self {
+    :kestrel => kestrel.lines()
+    :worked_example => worked_example.lines()
+  }
 }
 
 pub table Grouping | label: Str {
@@ -20,11 +28,7 @@ pub table Grouping | label: Str {
 pub var customer = Customer.kestrel
 var chosen_grouping = Grouping.proposed
 
-pub live lines = match @customer {
-  :kestrel => kestrel.lines()
-  :worked_example => worked_example.lines()
-}
-
+pub live lines = @customer.lines()
 pub live billed = Year(@lines, [])
 pub live proposed = @billed.regrouped(proposal.moves)
 pub live saving = saving_between(@billed, @proposed)
