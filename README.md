@@ -9,6 +9,13 @@ It's a web page with no server, written in Stet. Stet's pages are experimental, 
     stet prove          # proves the claims
     stet release        # writes the site to site/dist
 
+## Questions for the owner
+
+- **Should the search try later months?** It doesn't, so it can miss a saving of some hundreds of dollars, and says so when it finds nothing. Trying all twelve would take about twelve times as long, or some two seconds.
+- **Is a charge "avoided" if it only moves to another pool?** Charges are compared by pool and month. So moving Cleo Park to Devices marks Field's charges as avoided, and lists larger ones as new. The totals are right, but the word could be kept for months whose overage falls overall.
+- **Should the page say when it can't read the saved moves?** That takes a hand edit or another version of the page. It then shows both customers as billed, with no notice, and the next move puts the old text aside in the browser as `proposals.unread`.
+- **Should a double click on a move's × remove just one?** It removes two, since the next move slides under the pointer. Undo brings them back. Ignoring the second click would slow someone who means to clear several.
+
 ## Using it
 
 1. Click a **department**, a **usage band** or a **month** to reshape the charts, and again to let it go. **Play the year** steps through the months.
@@ -28,7 +35,7 @@ The rules are in site/src/rules, which has no vars or views. There, accounts.ste
 - **A pool is charged overage exactly when its lines need more than it has,** and never in a month when it has data left or lets some expire. Just those months have a dry date, which is the day when the data ran out. Roaming is drawn from the pool or billed outside it, and never both.
 - **A bill is the sum of its statements,** item by item. The list of overage charges has each one once, and adds up to each bill's overage. A charge is called avoided only if none of it is left.
 - **A button's preview is what its move then saves,** and there's none only if the move would change no line's pool. Each suggested move saves more than $25 a line, and taking the suggestion lowers the bill.
-- **The lines' shares add up to their pool's statement.** Each is within a megabyte or a cent of its exact proportion. No line is given more overage than it went over by, or more expired data than it put in.
+- **The lines' shares add up to their pool's statement.** Each share of overage or expired data is within a megabyte of its exact proportion, and a line's charge is within a cent of its proportion by those whole megabytes. No line is given more overage than it went over by, or more expired data than it put in.
 - **A filter only divides the totals.** Each share is counted on its own line's side of the filter, and in all five figures the two sides add up to the statements of the months shown. The table's rows are the chosen lines, each with its own shares.
 
 ### Filtering only changes what is shown
@@ -45,12 +52,13 @@ It's only tested that the bills' panel draws those answers unfiltered, and that 
 
 **Checked at run time,** as each line is made: it has usage for every day of every month, and none outside its days in service. Saved moves are checked as they're read.
 
-**Only tested:** that the search finds a saving where one is on offer, and picks the best; saving, undo and playing; the names of dates, the rounding of figures for display and the CSV; and everything that's drawn. The replay, the bills and the dry dates are also compared with a separate day-by-day model, on generated lines and moves. Page tests read the figures and shapes back against answers worked out by hand. The print styles aren't tested.
+**Only tested:** that the search finds a saving where one is on offer, and picks the best; saving, undo and playing; the names of dates, the rounding of figures for display and the CSV; and everything that's drawn. The replay, the bills and the dry dates are also compared with a separate day-by-day model, on generated lines and moves. Page tests read the figures and shapes back against answers worked out by hand. One checks which parts are printed, but not where the pages break.
 
 ## What I decided where the brief is silent
 
 - A gigabyte is 1,000 MB. Overage and roaming are charged by the megabyte, to the nearest cent for each pool and month. **How pools work**, on the page, has the prices.
 - A partial month brings its share of the allowance and fees, by days, rounded down. All allowance arrives on the 1st, even that of a line that joins later in the month.
+- Every pool starts January with no rollover from the year before.
 - A pool that's exactly empty isn't dry until someone needs more.
 - A move runs from the 1st of a month to the end of the year, and the one made last wins. Rollover stays in the pool that it was granted to. Any line may join any pool.
 - A move keeps every line that was selected, even one that's already in its pool, so it still takes them all if an earlier move is removed. A suggested move names only the lines that it changes.
@@ -60,9 +68,11 @@ It's only tested that the bills' panel draws those answers unfiltered, and that 
 - A line's band goes by its average use over its days in service, so no month or move changes it.
 - The bills always cover the whole account and year. The ledger follows only the month.
 - A line that a filter hides leaves the selection, and a search clears it, so a filtered-out line is never moved.
-- The search tries whole departments and their bands, from January. It makes up to five moves, each of which has to save more than $25 a line. It's greedy, so it may miss the best grouping.
+- The search tries whole departments and their bands, from January only. It makes up to five moves, each of which has to save more than $25 a line. It's greedy, so it may miss the best grouping.
 
 ## The code
+
+Saved moves name lines by id, and Kestrel's ids go by position. So a change to its teams would point saved moves at other people.
 
 In site/src, customers/ invents the lines, review.stet, proposal.stet and filtering.stet hold the state, and views/ draws it. rules/proofs/ has the longer proofs' steps, which a reader can skip.
 
