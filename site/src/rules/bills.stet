@@ -123,6 +123,11 @@ spec fn cents_charged(year: Year, pool: Pool, month: Month) -> Int {
   year.account(pool).overage_charge(month)
 }
 
+// A month's overage is the sum of its charges in all pools.
+spec fn month_overage(year: Year, month: Month) -> Int {
+  Pool.all.sum(pool => cents_charged(year, pool, month))
+}
+
 spec fn Charge.is_true_of(self, billed: Year, proposed: Year) -> Bool {
   @billed.units == cents_charged(billed, @pool, @month)
     and @proposed.units == cents_charged(proposed, @pool, @month)
@@ -150,6 +155,14 @@ pub fn compare_charges(billed: Year, proposed: Year) -> List<Charge> {
   // The two columns add up to the overage on the two bills.
   claim result.sum(it => it.billed.units) == year_bill(billed).overage.units
   claim result.sum(it => it.proposed.units) == year_bill(proposed).overage.units
+
+  // A charge is good news exactly when it has fallen, and the customer would pay less overage in
+  // its month.
+  claim every it in result {
+    (it.outcome() is :avoided | :reduced)
+      == (it.proposed < it.billed
+        and month_overage(proposed, it.month) < month_overage(billed, it.month))
+  }
 
   var charges = List<Charge>()
   for month in 0..month_count {

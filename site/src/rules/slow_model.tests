@@ -3,7 +3,7 @@
 import ../customers/kestrel
 import ../customers/worked_example
 import ../lanes { stretches }
-import ./bills { bill_for }
+import ./bills { bill_for, compare_charges }
 import ./calendar { days_in }
 import ./grouping { Move }
 import ./lines { Line }
@@ -121,4 +121,42 @@ test "it agrees for the large customer too" {
     Move { line_ids: List.filled_by(25, i => i * 5), pool: :global, from: 8 },
     Move { line_ids: List.filled_by(17, i => i * 7), pool: :devices, from: 1 },
   ])
+}
+
+// Each pool's overage charges in cents, by month.
+fn slow_charges(lines: [Line], moves: [Move]) -> List<List<Int>> {
+  Pool.all.map(pool => {
+    slow_replay(lines, moves, pool).map(it => nearest_cent(it.overage, pool.overage_rate.units))
+  })
+}
+
+fn slow_outcomes(lines: [Line], moves: [Move]) -> List<Text> {
+  (before, after) = (slow_charges(lines, []), slow_charges(lines, moves))
+  var outcomes = List<Text>()
+  for month in 0..12 {
+    pays_less = after.sum(it => it[month]) < before.sum(it => it[month])
+    for at, pool in Pool.all {
+      word = match (before[at][month], after[at][month]) {
+        (0, 0) => continue
+        (0, _) => "New"
+        (was, now) if now > was => "Increased"
+        (was, now) if now == was => "Unchanged"
+        (_, 0) if pays_less => "Avoided"
+        _ if pays_less => "Reduced"
+        else => "Shifted"
+      }
+
+      outcomes.push("{month} {pool.name} {word}")
+    }
+  }
+
+  outcomes
+}
+
+test "each charge's outcome agrees with the slow model's, after any moves" (drawn: List<Move>) {
+  lines = worked_example.lines()
+  moves = drawn.map(move => Move { ..move, line_ids: move.line_ids.map(id => id.floor_mod(7)) })
+  charges = compare_charges(Year(lines, []), Year(lines, moves))
+  expect charges.map(it => "{it.month} {it.pool.name} {it.outcome().label}")
+    == slow_outcomes(lines, moves)
 }
