@@ -12,7 +12,6 @@ It's a web page with no server, written in Stet. Stet's pages are experimental, 
 ## Questions for the owner
 
 - **Should the search try later months?** It doesn't, so it can miss a saving of some hundreds of dollars, and says so when it finds nothing. Trying all twelve would take about twelve times as long, or some two seconds.
-- **Is a charge "avoided" if it only moves to another pool?** Charges are compared by pool and month. So moving Cleo Park to Devices marks Field's charges as avoided, and lists larger ones as new. The totals are right, but the word could be kept for months whose overage falls overall.
 - **Should the page say when it can't read the saved moves?** That takes a hand edit or another version of the page. It then shows both customers as billed, with no notice, and the next move puts the old text aside in the browser as `proposals.unread`.
 - **Should a double click on a move's × remove just one?** It removes two, since the next move slides under the pointer. Undo brings them back. Ignoring the second click would slow someone who means to clear several.
 
@@ -20,7 +19,7 @@ It's a web page with no server, written in Stet. Stet's pages are experimental, 
 
 1. Click a **department**, a **usage band** or a **month** to reshape the charts, and again to let it go. **Play the year** steps through the months.
 2. Select lines in the table, and choose the month in which they move. Each pool's button says what moving them there would save. Or click **Find a cheaper grouping**.
-3. Compare **the two bills**, and see which charges were avoided, reduced or added. The top bar switches the charts between the groupings, and has Undo and Redo.
+3. Compare **the two bills**, and see which charges were avoided, reduced, shifted or added. The top bar switches the charts between the groupings, and has Undo and Redo.
 
 The moves are saved in the browser. The ledger at the bottom has the exact megabytes, and a CSV of every monthly statement. The second customer, Moss & Park, has five lines with round numbers that you can check by hand.
 
@@ -33,7 +32,8 @@ The rules are in site/src/rules, which has no vars or views. There, accounts.ste
 - **A move recalculates every later month, and no earlier one.** A year has one statement for each month of each pool, and looking one up finds the right one. It starts from what the month before left, with the allowances and usage of the lines that are then in the pool.
 - **A line is wherever the last move that applies to it put it,** or else where it was billed. No move changes the lines' total allowance, usage or plan fees.
 - **A pool is charged overage exactly when its lines need more than it has,** and never in a month when it has data left or lets some expire. Just those months have a dry date, which is the day when the data ran out. Roaming is drawn from the pool or billed outside it, and never both.
-- **A bill is the sum of its statements,** item by item. The list of overage charges has each one once, and adds up to each bill's overage. A charge is called avoided only if none of it is left.
+- **A bill is the sum of its statements,** item by item. The list of overage charges has each one once, and adds up to each bill's overage.
+- **No charge is called avoided or reduced unless the customer would pay less overage in that month,** across all pools. A charge that's lower or gone is shifted if its month's overage is the same or higher. Otherwise it's avoided if none of it is left in its pool, and reduced if some is. This compares months' totals and doesn't follow lines, so a charge that has partly moved to another pool can still be "Avoided".
 - **A button's preview is what its move then saves,** and there's none only if the move would change no line's pool. Each suggested move saves more than $25 a line, and taking the suggestion lowers the bill.
 - **The lines' shares add up to their pool's statement.** Each share of overage or expired data is within a megabyte of its exact proportion, and a line's charge is within a cent of its proportion by those whole megabytes. No line is given more overage than it went over by, or more expired data than it put in.
 - **A filter only divides the totals.** Each share is counted on its own line's side of the filter, and in all five figures the two sides add up to the statements of the months shown. The table's rows are the chosen lines, each with its own shares.
@@ -52,7 +52,7 @@ It's only tested that the bills' panel draws those answers unfiltered, and that 
 
 **Checked at run time,** as each line is made: it has usage for every day of every month, and none outside its days in service. Saved moves are checked as they're read.
 
-**Only tested:** that the search finds a saving where one is on offer, and picks the best; saving, undo and playing; the names of dates, the rounding of figures for display and the CSV; and everything that's drawn. The replay, the bills and the dry dates are also compared with a separate day-by-day model, on generated lines and moves. Page tests read the figures and shapes back against answers worked out by hand. One checks which parts are printed, but not where the pages break.
+**Only tested:** that the search finds a saving where one is on offer, and picks the best; saving, undo and playing; the names of dates, the rounding of figures for display and the CSV; and everything that's drawn. The replay, the bills, the charges' outcomes and the dry dates are also compared with a separate day-by-day model, on generated lines and moves. Page tests read the figures and shapes back against answers worked out by hand. One checks which parts are printed, but not where the pages break.
 
 ## What I decided where the brief is silent
 

@@ -85,31 +85,42 @@ pub fn preview(move: Move, year: Year) -> Usd? {
 }
 
 // One pool's overage charge for one month, under each of the two groupings.
-pub data Charge { pool: Pool, month: Month, billed: Usd, proposed: Usd }
+pub data Charge {
+  pool: Pool,
+  month: Month,
+  billed: Usd,
+  proposed: Usd,
+  // Whether the month's overage, in all pools, is lower on the proposed bill.
+  is_month_lower: Bool,
+}
 
 pub table Outcome | label: Str {
   avoided         | "Avoided"
   reduced         | "Reduced"
+  shifted         | "Shifted"
   unchanged       | "Unchanged"
   increased       | "Increased"
   added           | "New"
 }
 
 pub fn Charge.outcome(self) -> Outcome {
-  // A customer is told that a charge is avoided only if there was one, and none of it is left.
-  claim (result == :avoided) == (@billed != 0 and @proposed == 0)
+  // A customer is told that a charge is avoided only if there was one, none of it is left, and
+  // its month has less overage.
+  claim (result == :avoided) == (@billed > 0 and @proposed == 0 and @is_month_lower)
   claim (result == :added) == (@billed == 0 and @proposed != 0)
   claim (result == :unchanged) == (@billed == @proposed)
 
-  // A charge that has gone up is never shown as good news.
+  // A charge that has gone up is never shown as good news, and nor is one whose month is no better.
   claim if @billed >= 0 and @proposed >= 0 {
-    (result is :avoided | :reduced) == (@proposed < @billed)
+    (result is :avoided | :reduced) == (@proposed < @billed and @is_month_lower)
+      and (result == :shifted) == (@proposed < @billed and not @is_month_lower)
   }
 
   if @proposed == @billed { return :unchanged }
-  if @proposed == 0 { return :avoided }
   if @billed == 0 { return :added }
-  if @proposed < @billed { :reduced } else { :increased }
+  if @proposed > @billed { return :increased }
+  if not @is_month_lower { return :shifted }
+  if @proposed == 0 { :avoided } else { :reduced }
 }
 
 // Where a charge comes in the list, which goes by month and then by pool.
@@ -131,6 +142,7 @@ spec fn month_overage(year: Year, month: Month) -> Int {
 spec fn Charge.is_true_of(self, billed: Year, proposed: Year) -> Bool {
   @billed.units == cents_charged(billed, @pool, @month)
     and @proposed.units == cents_charged(proposed, @pool, @month)
+    and @is_month_lower == (month_overage(proposed, @month) < month_overage(billed, @month))
 }
 
 // Every charge that's on either bill, in order of month.
@@ -194,7 +206,14 @@ fn charge_for(billed: Year, proposed: Year, pool: Pool, month: Month) -> Charge 
     month,
     billed: overage_charge(billed.statement(pool, month)),
     proposed: overage_charge(proposed.statement(pool, month)),
+    is_month_lower: overage_in(proposed, month) < overage_in(billed, month),
   }
+}
+
+fn overage_in(year: Year, month: Month) -> Usd {
+  claim result.units == month_overage(year, month)
+
+  Pool.all.sum(pool => overage_charge(year.statement(pool, month)))
 }
 
 // A saving never comes from losing a line. Whatever the moves, a month's statements have all the

@@ -38,4 +38,8 @@ test "a bad move adds charges that weren't on the bill" {
   ]
 }
 
-expect Charge { pool: :field, month: 0, billed: 1.00, proposed: 1.01 }.outcome() == :increased
+test "a charge that's a cent higher has increased, whatever its month does" {
+  is_month_lower = each(true, false)
+  expect Charge { pool: :field, month: 0, billed: 1.00, proposed: 1.01, is_month_lower }.outcome()
+    == :increased
+}

@@ -50,6 +50,12 @@ pub view Charges() {
   <div id="charges" class="stack">
     <h3 class="eyebrow">"Every overage charge"</h3>
     if not proposal.moves.is_empty() { <p class="outcomes">{count_outcomes(@rows)}</p> }
+    if @rows.any(row => row.outcome == :shifted) {
+      <p class="hint">
+        "A shifted charge is lower or gone in its own pool, but that month's overage across all "
+        "pools is the same or higher."
+      </p>
+    }
     <data_table.Table
       table={@table}
       label="Overage charges"
@@ -82,6 +88,7 @@ fn count_outcomes(rows: [ChargeRow]) -> Text {
 table tone(outcome: Outcome) -> Literal {
   :avoided             => "success"
   :reduced             => "primary"
+  :shifted             => "warning"
   :unchanged           => ""
   :increased or :added => "danger"
 }
