@@ -1,5 +1,5 @@
 import random { Rng }
-import test_tabs { BrowserTab, css, open_tab }
+import test_tabs { BrowserTab, css, open_tab, wait }
 import ./customers/worked_example
 import ./helpers { destination, move_line, open_example }
 import ./rules/bills { year_bill }
@@ -119,6 +119,45 @@ test "the proposed bill is that of the moves as they were asked for, less any th
     expect tab.texts(css(".proposed .sum .amount"))
       == [dollars(year_bill(Year(lines, asked)).total())]
   }
+}
+
+fn open_with_the_suggestion() -> BrowserTab {
+  tab = open_tab("/")
+  tab.click(css(".headline button"))
+  tab
+}
+
+test "a double click removes just the move that was clicked, as one step of Undo" {
+  set_time_limit(120s)
+  tab = open_with_the_suggestion()
+  tab.double_click("Remove move 1")
+  expect tab.count(css(".moves li")) == 4
+  expect tab.texts(css(".moves li"))[0]
+    == "16 moderate-use Engineering lines to Devices, from January"
+  expect tab.texts(css(".comparison .saving")) == ["Saves $5,252.57"]
+  tab.click("Undo")
+  expect tab.count(css(".moves li")) == 5
+  expect tab.texts(css(".comparison .saving")) == ["Saves $9,421.49"]
+}
+
+test "two separate clicks remove two moves" {
+  set_time_limit(120s)
+  tab = open_with_the_suggestion()
+  tab.click("Remove move 1")
+  wait(1s)
+  tab.click("Remove move 1")
+  expect tab.count(css(".moves li")) == 3
+  expect tab.texts(css(".comparison .saving")) == ["Saves $1,602.73"]
+}
+
+test "two presses of a key remove two moves, however quick" {
+  set_time_limit(120s)
+  key = each("enter", "space")
+  tab = open_with_the_suggestion()
+  tab.press_in("Remove move 1", key)
+  tab.press(key)
+  expect tab.count(css(".moves li")) == 3
+  expect tab.texts(css(".comparison .saving")) == ["Saves $1,602.73"]
 }
 
 test "each customer has its own moves, and they outlast a reload" {
