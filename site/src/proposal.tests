@@ -140,6 +140,32 @@ test "a double click removes just the move that was clicked, as one step of Undo
   expect tab.texts(css(".comparison .saving")) == ["Saves $9,421.49"]
 }
 
+// The × is tried on the first, a middle and the last row, and on one of two equal moves.
+test "a double click on any control that makes or removes moves does just what one click does" {
+  set_time_limit(120s)
+  tab = open_example()
+  move_line(tab, "Dev Rao", "office", "January")
+  move_line(tab, "Dev Rao", "field", "January")
+  move_line(tab, "Dev Rao", "office", "January")
+  move_line(tab, "Ada Moss", "global", "July")
+  tab.click("Remove move 2")
+  rows = css(".moves li")
+  before = tab.texts(rows)
+  removers = List.filled_by(before.size, at => "Remove move {at + 1}")
+  for control in removers + ["Start over", destination("devices"), css(".headline button")] {
+    var results = List<List<Text>>()
+    for is_double in [false, true] {
+      if not tab.is_checked("Select Ben Okoro") { tab.click("Select Ben Okoro") }
+      if is_double { tab.double_click(control) } else { tab.click(control) }
+      results.push(tab.texts(rows))
+      tab.click("Undo")
+      expect tab.texts(rows) == before
+    }
+
+    expect results[0] != before and results[1] == results[0]
+  }
+}
+
 test "two separate clicks remove two moves" {
   set_time_limit(120s)
   tab = open_with_the_suggestion()
