@@ -13,7 +13,6 @@ It's a web page with no server, written in Stet. Stet's pages are experimental, 
 
 - **Should the search try later months?** It doesn't, so it can miss a saving of some hundreds of dollars, and says so when it finds nothing. Trying all twelve would take about twelve times as long, or some two seconds.
 - **Should the page say when it can't read the saved moves?** That takes a hand edit or another version of the page. It then shows both customers as billed, with no notice, and the next move puts the old text aside in the browser as `proposals.unread`.
-- **Should a double click on a move's × remove just one?** It removes two, since the next move slides under the pointer. Undo brings them back. Ignoring the second click would slow someone who means to clear several.
 
 ## Using it
 
@@ -62,6 +61,7 @@ It's only tested that the bills' panel draws those answers unfiltered, and that 
 - A pool that's exactly empty isn't dry until someone needs more.
 - A move runs from the 1st of a month to the end of the year, and the one made last wins. Rollover stays in the pool that it was granted to. Any line may join any pool.
 - A move keeps every line that was selected, even one that's already in its pool, so it still takes them all if an earlier move is removed. A suggested move names only the lines that it changes.
+- A double click or double tap on a move's × removes that move alone. The browser says what counts as one, and a third click in the same run is ignored too. Every press of a key counts.
 - Each customer has its own Undo, in each tab. It ends at a reload, or when another tab changes that customer's moves.
 - A tab that has missed another's change to the same customer's moves makes no change of its own over it. It says so, and shows the latest.
 - A pool's overage is shared among the lines that drew more than they put in that month, by how much more. Expired data is shared among the lines that put it in.

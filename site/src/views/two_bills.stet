@@ -86,10 +86,12 @@ view Moves() {
     for position, move in proposal.moves key position {
       <li>
         <span>{describe_move(move, review.lines)}</span>
+        // The next move takes over this button, so the rest of a double click has to be ignored.
+        // A key's press has a count of 0.
         <button
           class="ghost icon small"
           aria-label="Remove move {position + 1}"
-          on.click={proposal.remove(position)}
+          on.click={if event.click_count <= 1 { proposal.remove(position) }}
         >
           <Icon name={icons.x}/>
         </button>
