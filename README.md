@@ -12,7 +12,6 @@ It's a web page with no server, written in Stet. Stet's pages are experimental, 
 ## Questions for the owner
 
 - **Should the search try later months?** It doesn't, so it can miss a saving of some hundreds of dollars, and says so when it finds nothing. Trying all twelve would take about twelve times as long, or some two seconds.
-- **Should the page say when it can't read the saved moves?** That takes a hand edit or another version of the page. It then shows both customers as billed, with no notice, and the next move puts the old text aside in the browser as `proposals.unread`.
 
 ## Using it
 
@@ -51,7 +50,7 @@ It's only tested that the bills' panel draws those answers unfiltered, and that 
 
 **Checked at run time,** as each line is made: it has usage for every day of every month, and none outside its days in service. Saved moves are checked as they're read.
 
-**Only tested:** that the search finds a saving where one is on offer, and picks the best; saving, undo and playing; the names of dates, the rounding of figures for display and the CSV; and everything that's drawn. The replay, the bills, the charges' outcomes and the dry dates are also compared with a separate day-by-day model, on generated lines and moves. Page tests read the figures and shapes back against answers worked out by hand. One checks which parts are printed, but not where the pages break.
+**Only tested:** that the search finds a saving where one is on offer, and picks the best; saving and its notice, undo, double clicks and playing; the names of dates, the rounding of figures for display and the CSV; and everything that's drawn. The replay, the bills, the charges' outcomes and the dry dates are also compared with a separate day-by-day model, on generated lines and moves. Page tests read the figures and shapes back against answers worked out by hand. One checks which parts are printed, but not where the pages break.
 
 ## What I decided where the brief is silent
 
@@ -64,6 +63,7 @@ It's only tested that the bills' panel draws those answers unfiltered, and that 
 - A double click or double tap on a move's × removes that move alone. The browser says what counts as one, and a third click in the same run is ignored too. Every press of a key counts.
 - Each customer has its own Undo, in each tab. It ends at a reload, or when another tab changes that customer's moves.
 - A tab that has missed another's change to the same customer's moves makes no change of its own over it. It says so, and shows the latest.
+- If the page opens on saved moves that it can't read, both customers are shown as billed, and a notice in the top bar says so. It stays until it's dismissed or a move is made, in any tab, and isn't printed. The next move puts the old text aside in the browser as `proposals.unread`, so until then a reload brings the notice back. A save is still readable if it only has fields or customers that the page doesn't know.
 - A pool's overage is shared among the lines that drew more than they put in that month, by how much more. Expired data is shared among the lines that put it in.
 - A line's band goes by its average use over its days in service, so no month or move changes it.
 - The bills always cover the whole account and year. The ledger follows only the month.
@@ -76,4 +76,4 @@ Saved moves name lines by id, and Kestrel's ids go by position. So a change to i
 
 In site/src, customers/ invents the lines, review.stet, proposal.stet and filtering.stet hold the state, and views/ draws it. rules/proofs/ has the longer proofs' steps, which a reader can skip.
 
-The page uses Stet's look, data_table, undo, dialog, toasts, tooltips, shortcuts and icons. Stet has no part for charts, so those are SVG and CSS. The bills are description lists and not data tables, since an invoice's rows shouldn't be sorted. I left tabs, because the switch between groupings changes many sections and not one panel, and menus, because the two selects have only plain text.
+The page uses Stet's look, data_table, undo, dialog, toasts, tooltips, shortcuts and icons. Stet has no part for charts, so those are SVG and CSS. The bills are description lists and not data tables, since an invoice's rows shouldn't be sorted. I left tabs, because the switch between groupings changes many sections and not one panel, and menus, because the two selects have only plain text. The notice of an unreadable save isn't a toast, since it has to be near the top and go when a move is made.

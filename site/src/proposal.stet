@@ -24,6 +24,18 @@ var trails = Map<Customer, Trail>()
 
 live saved = storage.slot("proposals", Saved {})
 
+// Only what the page opens on counts. If the text is damaged later, its moves are still shown.
+pub var has_unread_notice = @saved.is_unreadable
+
+pub fn dismiss_unread_notice() { @has_unread_notice = false }
+
+// A move gives the slot a value, whether it's made in this tab or another.
+task end_unread_notice {
+  run while @saved.found is not none
+
+  dismiss_unread_notice()
+}
+
 pub live moves: List<Move> = @saved.value.moves_of(review.customer)
 
 // Undo would erase what another tab has done, so a trail counts only if it leads to these moves.

@@ -14,6 +14,7 @@ pub view TopBar() {
       <Icon name={icons.radio_tower}/><span>"Shared Data Pool Review"</span>
     </span>
     <CustomerSelect/>
+    if proposal.has_unread_notice { <SaveNotice/> }
     if not proposal.moves.is_empty() { <Comparison/> }
     <div class="tools">
       <UndoButtons/>
@@ -49,6 +50,20 @@ view UndoButtons() {
   >
     <Icon name={icons.redo_2}/>
   </button>
+}
+
+// It's in this bar because a reload leaves the page scrolled to where it was.
+view SaveNotice() {
+  <div class="save-notice alert warning">
+    <p role="alert">"The saved moves couldn't be read, so the year is shown as billed."</p>
+    <button
+      class="ghost icon small"
+      aria-label="Dismiss"
+      on.click={proposal.dismiss_unread_notice()}
+    >
+      <Icon name={icons.x}/>
+    </button>
+  </div>
 }
 
 view Comparison() {

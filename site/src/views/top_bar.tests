@@ -1,0 +1,143 @@
+import random
+import test_tabs { BrowserTab, css, open_blank_tab, open_tab, role, wait }
+import ../helpers { move_line, open_example }
+
+with test_tabs
+
+const notice = "The saved moves couldn't be read, so the year is shown as billed."
+
+fn alerts(tab: BrowserTab) -> List<Text> { tab.texts(role(:alert)).filter(it => it != "") }
+
+test "a save that can't be read gets a notice, for either customer, until a move is made" {
+  set_time_limit(120s)
+  tab = open_tab("/")
+  tab.click(css(".headline button"))
+  tab.store(:local, "proposals", "not moves")
+  tab.reload()
+  expect tab.texts(css(".sum .amount")) == ["$43,547.87"]
+  expect alerts(tab) == [notice]
+  tab.type("Customer", "Moss & Park (a worked example)")
+  expect alerts(tab) == [notice]
+  move_line(tab, "Cleo Park", "office", "January")
+  expect alerts(tab) == []
+  expect tab.stored(:local, "proposals.unread") == "not moves"
+  tab.reload()
+  expect alerts(tab) == []
+  tab.type("Customer", "Moss & Park (a worked example)")
+  expect tab.texts(css(".proposed .sum .amount")) == ["$1,668.00"]
+}
+
+test "however a save is damaged, the page opens with its moves or says that it can't" {
+  set_time_limit(120s)
+  tab = open_tab("/")
+  tab.click(css(".headline button"))
+  whole = tab.stored(:local, "proposals") else panic("the suggestion is saved")
+  var damaged: List<Text> = [
+    "",
+    "null",
+    "[]",
+    `{"moves_by_customer":7}`,
+    whole + whole,
+    whole.replace(`"from":0`, `"from":12`),
+    whole.replace(`"from":0`, `"from":"January"`),
+    whole.replace("office", "lounge"),
+    whole.replace("line_ids", "lines"),
+  ]
+
+  var rng = random.new(1)
+  for _ in 0..4 { damaged.push(whole.first_bytes(rng.below(whole.size))) }
+
+  // Each is the saved text, the number of moves that are shown, and whether there's a notice.
+  var saves: List<(Text?, Int, Bool)> = [
+    (none, 0, false),
+    (whole, 5, false),
+    (`{"moves_by_customer":{"kestrel":[]}}`, 0, false),
+  ]
+  for text in damaged { saves.push((text, 0, true)) }
+
+  for (text, move_count, has_notice) in saves {
+    tab.store(:local, "proposals", text, is_heard: false)
+    tab.reload()
+    expect tab.count(css(".moves li")) == move_count
+    expect alerts(tab) == if has_notice { [notice] } else { [] }
+    expect tab.stored(:local, "proposals") == text
+  }
+}
+
+fn open_on_a_damaged_save() -> BrowserTab {
+  tab = open_blank_tab()
+  tab.store(:local, "proposals", "not moves")
+  tab.visit("/")
+  tab.type("Customer", "Moss & Park (a worked example)")
+  expect alerts(tab) == [notice]
+  tab
+}
+
+test "the notice stays until it's dismissed, which leaves the saved text alone" {
+  set_time_limit(120s)
+  tab = open_on_a_damaged_save()
+  tab.click("Sales")
+  tab.click("Select Ben Okoro")
+  tab.press("ctrl+z")
+  wait(10m)
+  expect alerts(tab) == [notice]
+  tab.click("Dismiss")
+  expect alerts(tab) == []
+  tab.type("Customer", "Kestrel Wind Services (124 lines)")
+  expect alerts(tab) == []
+  expect tab.stored(:local, "proposals") == "not moves"
+  tab.reload()
+  expect alerts(tab) == [notice]
+}
+
+test "any move ends the notice, and Undo doesn't bring it back" {
+  set_time_limit(120s)
+  how = each("suggested", "not saved", "in another tab")
+  tab = open_on_a_damaged_save()
+  mover = if how == "in another tab" { open_example() } else { tab }
+  if how == "not saved" { tab.set_storage_full(true) }
+  if how == "suggested" {
+    mover.click(css(".headline button"))
+  } else {
+    move_line(mover, "Cleo Park", "office", "January")
+  }
+
+  expect tab.texts(css(".proposed .sum .amount")) == ["$1,668.00"]
+  expect not alerts(tab).has(notice)
+  mover.click("Undo")
+  expect tab.texts(css(".sum .amount")) == ["$1,890.00"]
+  expect not alerts(tab).has(notice)
+}
+
+test "the notice stays if the saved text is only removed, or damaged again" {
+  tab = open_on_a_damaged_save()
+  for text in [some("still not moves"), none] {
+    tab.store(:local, "proposals", text)
+    expect alerts(tab) == [notice]
+  }
+}
+
+test "there's no notice for a save that's damaged while its moves are still shown" {
+  tab = open_example()
+  move_line(tab, "Cleo Park", "office", "January")
+  tab.store(:local, "proposals", "not moves")
+  expect tab.texts(css(".proposed .sum .amount")) == ["$1,668.00"]
+  expect alerts(tab) == []
+}
+
+test "the notice is near the top however far the page has scrolled, and isn't printed" {
+  set_time_limit(120s)
+  tab = open_on_a_damaged_save()
+  for width in [360, 820, 1024] {
+    tab.resize(width, 800)
+    tab.focus("Download the monthly statements")
+    expect tab.bounding_box(css("h1")).y < 0.0
+    expect 0.0 <= tab.bounding_box(css(".save-notice")).y < 80.0
+    expect not tab.overflows_horizontally(css("html"))
+  }
+
+  tab.set_printing(true)
+  expect not tab.is_visible(notice)
+  tab.set_printing(false)
+  expect tab.is_visible(notice)
+}
