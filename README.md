@@ -9,10 +9,6 @@ It's a web page with no server, written in Stet. Stet's pages are experimental, 
     stet prove          # proves the claims
     stet release        # writes the site to site/dist
 
-## Questions for the owner
-
-- **Should the search try later months?** It doesn't, so it can miss a saving of some hundreds of dollars, and says so when it finds nothing. Trying all twelve would take about twelve times as long, or some two seconds.
-
 ## Using it
 
 1. Click a **department**, a **usage band** or a **month** to reshape the charts, and again to let it go. **Play the year** steps through the months.
@@ -52,23 +48,32 @@ It's only tested that the bills' panel draws those answers unfiltered, and that 
 
 **Only tested:** that the search finds a saving where one is on offer, and picks the best; saving and its notice, undo, double clicks and playing; the names of dates, the rounding of figures for display and the CSV; and everything that's drawn. The replay, the bills, the charges' outcomes and the dry dates are also compared with a separate day-by-day model, on generated lines and moves. Page tests read the figures and shapes back against answers worked out by hand. One checks which parts are printed, but not where the pages break.
 
+## What the owner has settled
+
+- The search tries January only. So it can miss a saving from a later month, and says so when it finds nothing.
+- A move keeps every line that was selected, even one that's already in its pool, so it still takes them all if an earlier move is removed.
+- All allowance arrives on the 1st, even that of a line that joins later in the month.
+- Rollover stays in the pool that it was granted to, after a move.
+- A pool's overage falls on the lines that drew more than they put in that month.
+- Any line may join any pool.
+
 ## What I decided where the brief is silent
 
 - A gigabyte is 1,000 MB. Overage and roaming are charged by the megabyte, to the nearest cent for each pool and month. **How pools work**, on the page, has the prices.
-- A partial month brings its share of the allowance and fees, by days, rounded down. All allowance arrives on the 1st, even that of a line that joins later in the month.
+- A partial month brings its share of the allowance and fees, by days, rounded down.
 - Every pool starts January with no rollover from the year before.
 - A pool that's exactly empty isn't dry until someone needs more.
-- A move runs from the 1st of a month to the end of the year, and the one made last wins. Rollover stays in the pool that it was granted to. Any line may join any pool.
-- A move keeps every line that was selected, even one that's already in its pool, so it still takes them all if an earlier move is removed. A suggested move names only the lines that it changes.
+- A move runs from the 1st of a month to the end of the year, and the one made last wins.
+- A suggested move names only the lines that it changes.
 - A double click or double tap on a move's × removes that move alone. The browser says what counts as one, and a third click in the same run is ignored too. Every press of a key counts.
 - Each customer has its own Undo, in each tab. It ends at a reload, or when another tab changes that customer's moves.
 - A tab that has missed another's change to the same customer's moves makes no change of its own over it. It says so, and shows the latest.
 - If the page opens on saved moves that it can't read, both customers are shown as billed, and a notice in the top bar says so. It stays until it's dismissed or a move is made, in any tab, and isn't printed. The next move puts the old text aside in the browser as `proposals.unread`, so until then a reload brings the notice back. A save is still readable if it only has fields or customers that the page doesn't know.
-- A pool's overage is shared among the lines that drew more than they put in that month, by how much more. Expired data is shared among the lines that put it in.
+- A line's share of overage goes by how much more it drew than it put in. Expired data is shared among the lines that put it in.
 - A line's band goes by its average use over its days in service, so no month or move changes it.
 - The bills always cover the whole account and year. The ledger follows only the month.
 - A line that a filter hides leaves the selection, and a search clears it, so a filtered-out line is never moved.
-- The search tries whole departments and their bands, from January only. It makes up to five moves, each of which has to save more than $25 a line. It's greedy, so it may miss the best grouping.
+- The search tries whole departments and their bands. It makes up to five moves, each of which has to save more than $25 a line. It's greedy, so it may miss the best grouping.
 
 ## The code
 
