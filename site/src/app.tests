@@ -1,4 +1,4 @@
-import test_tabs { css, open_tab }
+import test_tabs { css, open_blank_tab, open_tab }
 
 with test_tabs
 
@@ -23,6 +23,21 @@ test "the page fits the window, with the bills still side by side" {
   tab.click("Field service")
   expect not tab.overflows_horizontally(css("html"))
   expect tab.bounding_box(css(".billed")).y == tab.bounding_box(css(".proposed")).y
+}
+
+test "before any move, the page fits a phone, and what's in the empty bill stays inside it" {
+  set_time_limit(120s)
+  tab = open_blank_tab()
+  tab.add_touch_screen()
+  tab.visit("/")
+  for width in [320, 360, 390, 820] {
+    tab.resize(width, 800)
+    expect not tab.overflows_horizontally(css("html"))
+    blank = tab.bounding_box(css(".blank"))
+    for part in tab.bounding_boxes(css(".blank > *")) {
+      expect blank.x <= part.x and part.x + part.width <= blank.x + blank.width
+    }
+  }
 }
 
 test "a printout has the charts, both bills and the ledger, at a page's width" {
