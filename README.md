@@ -68,7 +68,7 @@ It's only tested that the bills' panel draws those answers unfiltered, and that 
 - A double click or double tap on a move's × removes that move alone. The browser says what counts as one, and a third click in the same run is ignored too. Every press of a key counts.
 - Each customer has its own Undo, in each tab. It ends at a reload, or when another tab changes that customer's moves.
 - A tab that has missed another's change to the same customer's moves makes no change of its own over it. It says so, and shows the latest.
-- If the page opens on saved moves that it can't read, both customers are shown as billed, and a notice in the top bar says so. It stays until it's dismissed or a move is made, in any tab, and isn't printed. The next move puts the old text aside in the browser as `proposals.unread`, so until then a reload brings the notice back. A save is still readable if it only has fields or customers that the page doesn't know.
+- If the page opens on saved moves that it can't read, both customers are shown as billed, and a notice in the top bar says so. It stays until it's dismissed or a move is made, in any tab, and isn't printed. The next move puts the old text aside in the browser as `proposals.unread`, so until then a reload brings the notice back. Fields and customers that the page doesn't know are ignored, with no notice.
 - A line's share of overage goes by how much more it drew than it put in. Expired data is shared among the lines that put it in.
 - A line's band goes by its average use over its days in service, so no month or move changes it.
 - The bills always cover the whole account and year. The ledger follows only the month.

@@ -52,6 +52,7 @@ test "however a save is damaged, the page opens with its moves or says that it c
     (none, 0, false),
     (whole, 5, false),
     (`{"moves_by_customer":{"kestrel":[]}}`, 0, false),
+    (`{"moves_by_customer":{"stranger":[]},"extra":1}`, 0, false),
   ]
   for text in damaged { saves.push((text, 0, true)) }
 
