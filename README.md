@@ -56,6 +56,11 @@ It's only tested that the bills' panel draws those answers unfiltered, and that 
 - Rollover stays in the pool that it was granted to, after a move.
 - A pool's overage falls on the lines that drew more than they put in that month.
 - Any line may join any pool.
+- A plan change is a move too. From its month a line brings the new plan's allowance and fee, and data that was granted earlier keeps its amount and expiry. Plan and pool are independent, and for each the last move that applies wins.
+- The 1 GB plan is only for lines that were billed on it.
+- **Find a cheaper grouping** changes only pools, priced with the proposed plans.
+- **Find cheaper plans** takes each line once, least use first and ties by name, and tries each plan from January on top of its choices so far. A plan has to save more than $25 and raise no month's overage charges. The largest saving wins, and a tie goes to the larger plan. It adds one move for each plan, smallest first, as one step of Undo.
+- The change order has a row for each month in which a line is in service, and its pool or plan differs from its previous month in service, or at first from how it was billed. Rows go by month and then name. No filter affects it, and it's printed and downloaded whole.
 
 ## What I decided where the brief is silent
 
