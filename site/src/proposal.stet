@@ -9,7 +9,7 @@ import ./review { Customer }
 import ./rules/grouping { Move }
 
 data Saved { moves_by_customer: Map<Text, List<Move>> = Map() }
-Saved is Json
+Saved is Json { is_saved = true }
 
 fn Saved.moves_of(self, customer: Customer) -> List<Move> {
   @moves_by_customer.get(customer.name) else []
@@ -47,8 +47,8 @@ live history = match @trails.get(review.customer) {
 pub live can_undo = @history.can_undo()
 pub live can_redo = @history.can_redo()
 
-// Adds these moves as one step. Each keeps even the lines that are already in its pool, since the
-// earlier move that put them there may be removed.
+// Adds these moves as one step. Each keeps even the lines that are already in its pool or on its
+// plan, since the earlier move that put them there may be removed.
 pub fn add(wanted: [Move]) {
   // A move takes the lines and months that it names, whatever is being shown.
   claim never uses filtering.chosen

@@ -101,7 +101,7 @@ fn make_random_move(tab: BrowserTab, edit rng: Rng) -> Move? {
   }
 
   tab.click(destination(pool.name))
-  Move { line_ids: people[..2].map(it => it.0), pool, from }
+  Move { line_ids: people[..2].map(it => it.0), to: :pool(pool), from }
 }
 
 // The cases come from one seed and share a tab, since opening a tab for each takes minutes in all.
@@ -198,6 +198,20 @@ test "each customer has its own moves, and they outlast a reload" {
   expect totals(tab) == "$1,890.00 $1,673.00"
 }
 
+test "moves that were saved before plans could be changed still open, and can be added to" {
+  tab = open_tab("/")
+  earlier = `{"moves_by_customer":{"worked_example":[{"line_ids":[3],"pool":"office","from":5}]}}`
+  tab.store(:local, "proposals", earlier, is_heard: false)
+  tab.reload()
+  tab.type("Customer", "Moss & Park (a worked example)")
+  expect totals(tab) == "$1,890.00 $1,673.00"
+  move_line(tab, "Dev Rao", "office", "January")
+  tab.reload()
+  tab.type("Customer", "Moss & Park (a worked example)")
+  expect tab.texts(css(".moves li"))
+    == ["Cleo Park to Office, from June", "Dev Rao to Office, from January"]
+}
+
 test "two tabs build one proposal, and neither can undo the other's move" {
   first = open_with_a_move()
   second = open_example()
@@ -247,7 +261,7 @@ fn save_unheard(tab: BrowserTab, moves: [Move]) {
 
 test "a tab that missed another's move doesn't erase it by making its own" {
   tab = open_example()
-  save_unheard(tab, [Move { line_ids: [3], pool: :office, from: 5 }])
+  save_unheard(tab, [Move { line_ids: [3], to: :pool(:office), from: 5 }])
   move_line(tab, "Dev Rao", "office", "January")
   expect tab.texts(css(".moves li")).first() == "Cleo Park to Office, from June"
   expect tab.has_text(css(".toast"), "Another tab had changed the moves")
@@ -271,7 +285,7 @@ test "no control erases a move that its tab hasn't shown, or removes one by a st
   move_line(tab, "Ada Moss", "field", "July")
   tab.click("Undo")
   tab.click("Select Ben Okoro")
-  save_unheard(tab, [Move { line_ids: [5], pool: :global, from: 8 }])
+  save_unheard(tab, [Move { line_ids: [5], to: :pool(:global), from: 8 }])
   theirs = tab.stored(:local, "proposals")
   tab.click(control)
   expect tab.texts(css(".moves li")) == ["Eli Stone to Global, from September"]

@@ -4,7 +4,7 @@ import ./rules/calendar { month_name }
 import ./rules/filter { Filter }
 import ./rules/grouping { Move }
 import ./rules/lines { Line }
-import ./rules/tariff { Usd, mb_per_gb }
+import ./rules/tariff { Plan, Usd, mb_per_gb }
 
 // Rounds to what's worth reading. The ledger has the exact megabytes.
 pub fn volume(megabytes: Int) -> Text {
@@ -19,6 +19,8 @@ pub fn gigabytes(megabytes: Int) -> Text {
   if tenths >= 1000 or tenths % 10 == 0 { return ((megabytes + 500) / mb_per_gb).with_commas() }
   "{tenths / 10}.{tenths % 10}"
 }
+
+pub fn plan_name(plan: Plan) -> Text { volume(plan.allowance) }
 
 pub fn dollars(amount: Usd) -> Text {
   cents = amount.units.abs()
@@ -52,8 +54,13 @@ pub fn lines_shown(filter: Filter) -> Text {
 pub fn period_shown(filter: Filter) -> Text { filter.month.map(month_name) else "Whole year" }
 
 pub fn describe_move(move: Move, lines: [Line]) -> Text {
-  moved = lines.filter(line => move.line_ids.has(line.id))
-  "{describe_lines(moved)} to {move.pool.label}, from {month_name(move.from)}"
+  moved = lines.filter(line => move.takes(line))
+  target: Text = match move.to {
+    :pool(pool) => pool.label
+    :plan(plan) => "the {plan_name(plan)} plan"
+  }
+
+  "{describe_lines(moved)} to {target}, from {month_name(move.from)}"
 }
 
 // A few lines are named. More are counted, along with whatever they have in common.

@@ -16,6 +16,13 @@ test "a move is described by what its lines have in common" {
     ([1, 2, 22, 23, 27][..], "5 Field service lines"),
     ([1, 21, 110][..], "3 lines"),
   )
-  expect describe_move(Move { line_ids, pool: :global, from: 2 }, kestrel.lines())
+  expect describe_move(Move { line_ids, to: :pool(:global), from: 2 }, kestrel.lines())
     == "{words} to Global, from March"
+}
+
+test "a plan change names its plan by its allowance, and only the lines that may have it" {
+  expect describe_move(Move { line_ids: [96], to: :plan(:plus), from: 0 }, kestrel.lines())
+    == "Van tablet 01 to the 12 GB plan, from January"
+  expect describe_move(Move { line_ids: [96, 108], to: :plan(:sensor), from: 5 }, kestrel.lines())
+    == "Trailer tracker 01 to the 1 GB plan, from June"
 }

@@ -62,7 +62,7 @@ fn best_move(year: Year, groups: [List<Int>]) -> Move? {
   var best: Move? = none, best_gain: Usd = 0
   for line_ids in groups {
     for pool in Pool.all {
-      wanted = Move { line_ids: copy line_ids, pool, from: 0 }
+      wanted = Move { line_ids: copy line_ids, to: :pool(pool), from: 0 }
       move = wanted.trimmed(year.lines.value, year.moves) else continue
       gain = saving_from(move, year) - worth_per_line * move.line_ids.size
       if gain > best_gain { (best, best_gain) = (move, gain) }

@@ -4,7 +4,7 @@ import ./samples { Sample }
 test "it moves the one line that matters, and leaves savings that aren't worth the trouble" {
   lines = worked_example.lines()
   suggested = suggest_moves(Year(lines, []))
-  expect suggested == [Move { line_ids: [3], pool: :office, from: 0 }]
+  expect suggested == [Move { line_ids: [3], to: :pool(:office), from: 0 }]
   expect suggest_moves(Year(lines, suggested)).is_empty()
 }
 
@@ -26,7 +26,7 @@ fn gains(year: Year) -> List<Usd> {
         it => it.department == department and (band is none or band == band_of(it))
       )
       for pool in Pool.all {
-        wanted = Move { line_ids: group.map(it => it.id), pool, from: 0 }
+        wanted = Move { line_ids: group.map(it => it.id), to: :pool(pool), from: 0 }
         found.push(gain_from(wanted.trimmed(year.lines.value, year.moves) else continue, year))
       }
     }

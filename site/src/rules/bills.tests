@@ -18,19 +18,19 @@ test "the worked example's bill" {
 }
 
 test "a move can avoid charges" {
-  expect outcomes(Move { line_ids: [3], pool: :office, from: 5 })
+  expect outcomes(Move { line_ids: [3], to: :pool(:office), from: 5 })
     == ["7 Field 0.00 avoided", "8 Field 0.00 avoided", "10 Global 18.00 unchanged"]
 }
 
 test "a move can reduce them" {
   // Ada brings 5 GB to spare each month.
-  expect outcomes(Move { line_ids: [1], pool: :field, from: 6 })
+  expect outcomes(Move { line_ids: [1], to: :pool(:field), from: 6 })
     == ["7 Field 15.00 reduced", "8 Field 45.00 reduced", "10 Global 18.00 unchanged"]
 }
 
 test "a bad move adds charges that weren't on the bill" {
   // Global has 24 GB in July and uses 23. In August it has 19.
-  expect outcomes(Move { line_ids: [3], pool: :global, from: 6 }) == [
+  expect outcomes(Move { line_ids: [3], to: :pool(:global), from: 6 }) == [
     "7 Field 0.00 avoided",
     "8 Field 0.00 avoided",
     "8 Global 72.00 added",

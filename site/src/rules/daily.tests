@@ -15,7 +15,7 @@ test "a pool that's exactly empty isn't dry until someone needs more" {
 
 test "each month's days end where its statement does" {
   lines = kestrel.lines()
-  moves = [Move { line_ids: [1, 2, 21, 50, 120], pool: :devices, from: 4 }]
+  moves = [Move { line_ids: [1, 2, 21, 50, 120], to: :pool(:devices), from: 4 }]
   for statement in Year(lines, moves).statements {
     running = running_demand(lines, moves, statement)
     end = level_after(statement, running[running.size - 1])

@@ -56,7 +56,7 @@ pub fn Service.days_during(self, month: Month) -> Int {
   max(0, min(@last + 1, start + days_in(month)) - max(@first, start))
 }
 
-// `pool` is the one that the line was really billed in.
+// `plan` and `pool` are those that the line was really billed on.
 pub data Line {
   key id: Int,
   name: Text,
@@ -68,6 +68,9 @@ pub data Line {
 }
   where usage.size == month_count,
     every month in 0..month_count { service.allows(usage[month], month) }
+
+// The smallest plan is only for the trackers, which are the lines that were billed on it.
+pub fn Line.may_have(self, plan: Plan) -> Bool { plan != :sensor or @plan == :sensor }
 
 pub fn Line.granted(self, month: Month) -> Megabytes {
   claim result == @plan.allowance * @service.days_during(month) / days_in(month)

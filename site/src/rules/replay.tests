@@ -31,7 +31,7 @@ test "roaming is billed outside Office, and drawn from Global" {
 }
 
 test "a move recalculates the later months, and rollover stays in the pool that it was granted to" {
-  moves = [Move { line_ids: [3], pool: :office, from: 5 }]
+  moves = [Move { line_ids: [3], to: :pool(:office), from: 5 }]
   field = replay(:field, moves)
   expect field.map(it => it.expired) == [0, 0, 0, 0, 0, 0, 10_000, 0, 0, 0, 0, 0]
   office = replay(:office, moves)

@@ -9,13 +9,13 @@ expect apportion(10, [1, 0, 1, 1]) == [3, 0, 3, 4]
 expect apportion(0, [0, 0]) == [0, 0]
 
 test "overage falls on the line that went over its own allowance" {
-  shares = shares_after([Move { line_ids: [1], pool: :field, from: 6 }])
+  shares = shares_after([Move { line_ids: [1], to: :pool(:field), from: 6 }])
   july = shares.filter(it => it.pool == :field and it.month == 6)
   expect july.map(it => (it.line_id, it.amounts.overage)) == [(1, 0), (3, 1000)]
 }
 
 test "data that expires after a line has moved is still that line's, in its old pool" {
-  shares = shares_after([Move { line_ids: [3], pool: :office, from: 5 }])
+  shares = shares_after([Move { line_ids: [3], to: :pool(:office), from: 5 }])
   july = shares.filter(it => it.pool == :field and it.month == 6)
   expect july.map(it => (it.line_id, it.amounts.expired)) == [(3, 10_000)]
 }

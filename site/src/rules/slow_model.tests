@@ -24,7 +24,8 @@ data Result {
 fn is_member(line: Line, moves: [Move], pool: Pool, month: Int) -> Bool {
   var current = line.pool
   for move in moves {
-    if move.line_ids.has(line.id) and month >= move.from { current = move.pool }
+    :pool(joined) = move.to else continue
+    if move.line_ids.has(line.id) and month >= move.from { current = joined }
   }
 
   current == pool
@@ -117,9 +118,9 @@ test "it agrees for the large customer too" {
   lines = kestrel.lines()
   expect_agreement(lines, [])
   expect_agreement(lines, [
-    Move { line_ids: List.filled_by(40, i => i * 3), pool: :field, from: 3 },
-    Move { line_ids: List.filled_by(25, i => i * 5), pool: :global, from: 8 },
-    Move { line_ids: List.filled_by(17, i => i * 7), pool: :devices, from: 1 },
+    Move { line_ids: List.filled_by(40, i => i * 3), to: :pool(:field), from: 3 },
+    Move { line_ids: List.filled_by(25, i => i * 5), to: :pool(:global), from: 8 },
+    Move { line_ids: List.filled_by(17, i => i * 7), to: :pool(:devices), from: 1 },
   ])
 }
 

@@ -6,7 +6,7 @@ import ../rules/bills { preview }
 import ../rules/calendar { Month, month_count, month_name }
 import ../rules/grouping { Move }
 import ../rules/tariff { Pool, Usd }
-import ../wording { verdict }
+import ../wording { plan_name, verdict }
 import ./parts { PoolName, go_to_panel }
 
 pub view MoveBar(line_ids: List<Int>, on.move) {
@@ -26,7 +26,7 @@ pub view MoveBar(line_ids: List<Int>, on.move) {
       </select>
     </label>
     for pool in Pool.all {
-      <Destination move={Move { line_ids, pool, from: @from }} on.move={on.move()}/>
+      <Destination move={Move { line_ids, to: :pool(pool), from: @from }} on.move={on.move()}/>
     }
   </div>
 }
@@ -53,7 +53,13 @@ view Destination(move: Move, on.move) {
       go_to_panel("bills")
     }
   >
-    <span>"To " <PoolName pool={move.pool}/></span>
+    <span>
+      "To "
+      match move.to {
+        :pool(pool) => <PoolName pool={pool}/>
+        :plan(plan) => "{plan_name(plan)}"
+      }
+    </span>
     if @saving is some(saving) {
       <small class.saving={saving > 0} class.loss={saving < 0}>{verdict(saving)}</small>
     } else {
