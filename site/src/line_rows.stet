@@ -3,7 +3,7 @@ import fields
 import ./rules/bands { band_by_pace, band_of }
 import ./rules/calendar { Month, day_name, month_count, short_month_name }
 import ./rules/filter { Filter }
-import ./rules/grouping { Move, pool_of, pool_under }
+import ./rules/grouping { Move, plan_of, pool_of, pool_under }
 import ./rules/lines { Line, Service }
 import ./rules/shares { Amounts, Share }
 import ./rules/tariff { Pool, Usd }
@@ -102,7 +102,7 @@ fn row_for(line: Line, moves: [Move], last_month: Month, amounts: Amounts) -> Li
     pool: pool_of(line, last_month, moves),
     history: history(line, moves),
     months: List.filled_by(month_count, month => MonthUse {
-      granted: line.granted(month),
+      granted: line.granted(plan_of(line, month, moves), month),
       used: line.used(month),
     }),
     granted: amounts.granted,

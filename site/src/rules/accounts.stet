@@ -1,12 +1,22 @@
 // What a pool's monthly figures should be, worked out straight from the lines and the moves. Only
 // claims use this. It keeps no lots, so it shares none of the replay's spending or expiry.
 import ./calendar { Month, month_count }
-import ./grouping { Move, pool_under }
+import ./grouping { Move, plan_under, pool_under }
 import ./lines { Line }
 import ./tariff { Pool, cents_for, roaming_rate }
 
 pub spec fn members(lines: [Line], moves: [Move], pool: Pool, month: Month) -> [Line] {
   lines.filter(line => pool_under(line, month, moves) == pool)
+}
+
+// What a line puts into its pool in a month, on the plan that it then has.
+pub spec fn granted_by(line: Line, month: Month, moves: [Move]) -> Int {
+  line.granted(plan_under(line, month, moves), month)
+}
+
+// What it pays for that plan, in cents.
+pub spec fn plan_fee_of(line: Line, month: Month, moves: [Move]) -> Int {
+  line.owed(plan_under(line, month, moves).fee, month).units
 }
 
 // One pool under one grouping.
@@ -17,7 +27,7 @@ pub spec fn Account.members(self, month: Month) -> [Line] { members(@lines, @mov
 pub spec fn Account.granted(self, month: Month) -> Int {
   claim result >= 0
 
-  @members(month).sum(line => line.granted(month))
+  @members(month).sum(line => granted_by(line, month, @moves))
 }
 
 // The data that's drawn from the pool.
@@ -33,7 +43,7 @@ pub spec fn Account.roaming(self, month: Month) -> Int {
 
 // The fees are in cents.
 pub spec fn Account.plan_fees(self, month: Month) -> Int {
-  @members(month).sum(line => line.owed(line.plan.fee, month).units)
+  @members(month).sum(line => plan_fee_of(line, month, @moves))
 }
 
 pub spec fn Account.pool_fees(self, month: Month) -> Int {
@@ -88,9 +98,17 @@ pub spec fn year_cost(lines: [Line], moves: [Move]) -> Int {
   year_sum((pool, month) => Account { lines, moves, pool }.cost(month))
 }
 
+// The same lines are in both accounts that month, on the same plans.
+pub spec fn Account.has_members_of(self, other: Account, month: Month) -> Bool {
+  identical(@members(month), other.members(month))
+    and every line in @members(month) {
+      plan_under(line, month, @moves) == plan_under(line, month, other.moves)
+    }
+}
+
 pub proof fn same_members_keep_the_same(a: Account, b: Account, months: Int) {
   require 0 <= months <= month_count and a.pool == b.pool
-  require every month in 0..months { identical(a.members(month), b.members(month)) }
+  require every month in 0..months { a.has_members_of(b, month) }
   claim a.kept_after(months) == b.kept_after(months)
   decreases months
 

@@ -1,5 +1,5 @@
 // Prices a replayed year, and compares the overage charges of two groupings.
-import ./accounts { Account, members, year_cost, year_sum }
+import ./accounts { Account, granted_by, members, plan_fee_of, year_cost, year_sum }
 import ./calendar { Month, month_count }
 import ./grouping { Move, same_grouping }
 import ./lines { Line }
@@ -217,13 +217,13 @@ fn overage_in(year: Year, month: Month) -> Usd {
 }
 
 // A saving never comes from losing a line. Whatever the moves, a month's statements have all the
-// lines' plan fees, all their allowance and all the data that they used.
+// fees and allowance of the plans that the lines are then on, and all the data that they used.
 pub proof fn no_move_loses_a_line(year: Year, month: Month) {
   spec lines = year.lines.value
   spec loads = Pool.all.map(pool => year.statement(pool, month).load)
   claim loads.sum(it => it.plan_fees.units)
-    == lines.sum(line => line.owed(line.plan.fee, month).units)
-  claim loads.sum(it => Int(it.granted)) == lines.sum(line => line.granted(month))
+    == lines.sum(line => plan_fee_of(line, month, year.moves))
+  claim loads.sum(it => Int(it.granted)) == lines.sum(line => granted_by(line, month, year.moves))
   claim loads.sum(it => it.demand + it.roaming)
     == lines.sum(line => line.home(month)) + lines.sum(line => line.roaming(month))
 

@@ -72,10 +72,11 @@ pub data Line {
 // The smallest plan is only for the trackers, which are the lines that were billed on it.
 pub fn Line.may_have(self, plan: Plan) -> Bool { plan != :sensor or @plan == :sensor }
 
-pub fn Line.granted(self, month: Month) -> Megabytes {
-  claim result == @plan.allowance * @service.days_during(month) / days_in(month)
+// What this line puts into its pool in a month that it's on this plan.
+pub fn Line.granted(self, plan: Plan, month: Month) -> Megabytes {
+  claim result == plan.allowance * @service.days_during(month) / days_in(month)
 
-  prorate(@plan.allowance, @service.days_during(month), month)
+  prorate(plan.allowance, @service.days_during(month), month)
 }
 
 // The part of a monthly fee that this line owes.
@@ -95,10 +96,10 @@ pub fn Line.used(self, month: Month) -> Megabytes { @home(month) + @roaming(mont
 
 // Nobody pays for a line in a month that it had no service in, and it neither adds to a pool nor
 // takes from one.
-pub proof fn an_absent_line_costs_nothing(line: Line, month: Month, fee: Usd) {
+pub proof fn an_absent_line_costs_nothing(line: Line, plan: Plan, month: Month, fee: Usd) {
   require fee >= 0
   require line.service.last < days_before(month)
     or days_before(month) + days_in(month) <= line.service.first
-  claim line.granted(month) == 0 and line.owed(fee, month) == 0
+  claim line.granted(plan, month) == 0 and line.owed(fee, month) == 0
   claim line.used(month) == 0
 }

@@ -1,7 +1,7 @@
 // What a pool's lines put into it and take out of it in one month.
-import ./accounts { Account, members }
+import ./accounts { Account, granted_by, members, plan_fee_of }
 import ./calendar { Month }
-import ./grouping { Move, pool_of }
+import ./grouping { Move, plan_of, pool_of }
 import ./lines { Line, Use }
 import ./tariff { Megabytes, Pool, Usd }
 
@@ -29,17 +29,18 @@ pub fn load_of(lines: [Line], moves: [Move], pool: Pool, month: Month) -> Load {
   for at, line in lines {
     spec done = members(lines[..at], moves, pool, month)
 
-    invariant load.granted == done.sum(it => it.granted(month))
+    invariant load.granted == done.sum(it => granted_by(it, month, moves))
     invariant use.home == done.sum(it => it.home(month))
     invariant use.roaming == done.sum(it => it.roaming(month))
-    invariant load.plan_fees.units == done.sum(it => it.owed(it.plan.fee, month).units)
+    invariant load.plan_fees.units == done.sum(it => plan_fee_of(it, month, moves))
     invariant load.pool_fees.units == done.sum(it => it.owed(pool.fee, month).units)
 
     if pool_of(line, month, moves) != pool { continue }
+    plan = plan_of(line, month, moves)
     use.home += line.home(month)
     use.roaming += line.roaming(month)
-    load.granted += line.granted(month)
-    load.plan_fees += line.owed(line.plan.fee, month)
+    load.granted += line.granted(plan, month)
+    load.plan_fees += line.owed(plan.fee, month)
     load.pool_fees += line.owed(pool.fee, month)
   }
 

@@ -186,8 +186,9 @@ spec fn Statement.has_figures_of(self, other: Statement) -> Bool {
     and @closing.lots.sum() == other.closing.lots.sum()
 }
 
-// A month's figures depend only on who has been in the pool so far. So however the moves are
-// changed, every month stands until the first in which the pool has other lines.
+// A month's figures depend only on who has been in the pool so far, and on which plans. So however
+// the moves are changed, every month stands until the first in which the pool has other lines, or
+// one of them has another plan.
 pub proof fn a_month_stands_until_its_pool_changes(
   before: Year,
   after: Year,
@@ -195,7 +196,7 @@ pub proof fn a_month_stands_until_its_pool_changes(
   month: Month,
 ) {
   require every so_far in 0..=month {
-    identical(before.account(pool).members(so_far), after.account(pool).members(so_far))
+    before.account(pool).has_members_of(after.account(pool), so_far)
   }
 
   claim after.statement(pool, month).has_figures_of(before.statement(pool, month))
@@ -220,7 +221,7 @@ pub proof fn an_added_move_spares_earlier_months(
   claim after.statement(pool, month).has_figures_of(before.statement(pool, month))
 
   prove every so_far in 0..=month {
-    identical(before.account(pool).members(so_far), after.account(pool).members(so_far))
+    before.account(pool).has_members_of(after.account(pool), so_far)
   } by {
     filter_same(
       lines,

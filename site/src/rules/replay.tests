@@ -38,3 +38,25 @@ test "a move recalculates the later months, and rollover stays in the pool that 
   expect office[4..].map(it => it.expired) == [7500, 0, 0, 0, 2000, 11_000, 11_000, 11_000]
   expect (field + office).all(it => it.overage == 0)
 }
+
+test "a new plan brings its allowance from its month, and earlier data keeps its amount" {
+  field = replay(:field, [Move { line_ids: [3], to: :plan(:standard), from: 10 }])
+  expect field[9..].map(it => (it.opening.available(), it.load.granted, it.overage))
+    == [(2000, 12_000, 0), (4000, 6000, 0), (0, 6000, 4000)]
+  expect field[9..].map(it => it.load.plan_fees) == [38.00, 24.00, 24.00]
+}
+
+test "data from an old plan expires when it would have" {
+  // Field keeps data for two more months, so the 10 GB left of May's 12 GB go at the end of July.
+  field = replay(:field, [
+    Move { line_ids: [3], to: :plan(:basic), from: 5 },
+    Move { line_ids: [3], to: :pool(:office), from: 5 },
+  ])
+  expect field[5..8].map(it => it.expired) == [0, 10_000, 0]
+}
+
+test "a new plan is prorated for a line that joins half way through a month" {
+  // Ada and Ben bring 12 GB for $48, and Eli brings 3 GB for $12.
+  april = replay(:office, [Move { line_ids: [5], to: :plan(:standard), from: 0 }])[3].load
+  expect april == Load { granted: 15_000, demand: 5500, plan_fees: 60.00, pool_fees: 2.50 }
+}

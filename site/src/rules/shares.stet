@@ -1,10 +1,10 @@
 // Overage and expiry happen to a pool. To filter by department or band, they're shared out here
 // among its lines, in whole megabytes and cents.
-import ./accounts { Account }
+import ./accounts { Account, granted_by }
 import ./bands { Band, band_by_pace, band_of }
 import ./bills { overage_charge }
 import ./calendar { Month, month_count }
-import ./grouping { Move, pool_of, pool_under }
+import ./grouping { Move, plan_of, pool_of, pool_under }
 import ./lines { Department, Line }
 import ./replay { Statement, Year, only_the_oldest_grant_expires }
 import ./tariff { Pool, Usd, cents_for }
@@ -121,19 +121,19 @@ spec fn drawn_by(line: Line, pool: Pool, month: Month) -> Int {
   line.home(month) + if pool.covers_roaming { line.roaming(month) } else { 0 }
 }
 
-spec fn excess_of(line: Line, pool: Pool, month: Month) -> Int {
-  max(0, drawn_by(line, pool, month) - line.granted(month))
+spec fn excess_of(line: Line, account: Account, month: Month) -> Int {
+  max(0, drawn_by(line, account.pool, month) - granted_by(line, month, account.moves))
 }
 
 // A line's overage is in proportion to what it drew beyond its own allowance, and is never more
 // than that. Its charge is in proportion to its overage.
 spec fn Share.is_use_by(self, line: Line, account: Account, statement: Statement) -> Bool {
   (pool, month) = (statement.pool, statement.month)
-  excess = excess_of(line, pool, month)
-  all_excess = account.members(month).sum(it => excess_of(it, pool, month))
+  excess = excess_of(line, account, month)
+  all_excess = account.members(month).sum(it => excess_of(it, account, month))
   cents = cents_for(statement.overage, pool.overage_rate)
   @belongs_to(line, statement)
-    and @amounts.granted == line.granted(month)
+    and @amounts.granted == granted_by(line, month, account.moves)
     and @amounts.used == line.home(month) + line.roaming(month)
     and 0 <= @amounts.overage <= excess
     and is_in_proportion(@amounts.overage, statement.overage, excess, all_excess)
@@ -149,11 +149,11 @@ spec fn Share.is_expiry_of(self, line: Line, account: Account, statement: Statem
   @belongs_to(line, statement)
     and granted_in >= 0
     and pool_under(line, granted_in, account.moves) == @pool
-    and 0 <= @amounts.expired <= line.granted(granted_in)
+    and 0 <= @amounts.expired <= granted_by(line, granted_in, account.moves)
     and is_in_proportion(
       @amounts.expired,
       statement.expired,
-      line.granted(granted_in),
+      granted_by(line, granted_in, account.moves),
       account.granted(granted_in),
     )
     and @amounts == Amounts { expired: @amounts.expired }
@@ -163,6 +163,12 @@ fn lines_in(lines: [Line], moves: [Move], pool: Pool, month: Month) -> List<Line
   claim identical(result, Account { lines, moves, pool }.members(month))
 
   lines.filter(line => pool_of(line, month, moves) == pool)
+}
+
+fn grant_of(line: Line, month: Month, moves: [Move]) -> Int {
+  claim result == granted_by(line, month, moves)
+
+  line.granted(plan_of(line, month, moves), month)
 }
 
 // Overage falls on the lines that drew more than they put in, in proportion to how much more.
@@ -183,17 +189,18 @@ fn usage_shares(lines: [Line], moves: [Move], statement: Statement) -> List<Shar
 
   (pool, month) = (statement.pool, statement.month)
   members = lines_in(lines, moves, pool, month)
-  excess =
-    members.map(line => max(0, line.usage[month].total.drawn_from(pool) - line.granted(month)))
-  prove excess == members.map(it => excess_of(it, pool, month))
-  prove excess.sum() == account.members(month).sum(it => excess_of(it, pool, month))
+  excess = members.map(
+    line => max(0, line.usage[month].total.drawn_from(pool) - grant_of(line, month, moves))
+  )
+  prove excess == members.map(it => excess_of(it, account, month))
+  prove excess.sum() == account.members(month).sum(it => excess_of(it, account, month))
   proof excess_covers_the_overage(statement, account, excess)
   overage = apportion(statement.overage, excess)
   cents = apportion(overage_charge(statement).units, overage)
   shares = List.filled_by(members.size, i => {
     line = members[i]
     amounts = Amounts {
-      granted: line.granted(month),
+      granted: grant_of(line, month, moves),
       used: line.used(month),
       overage: overage[i],
       charge: Usd.units(cents[i]),
@@ -202,7 +209,7 @@ fn usage_shares(lines: [Line], moves: [Move], statement: Statement) -> List<Shar
     share(line, statement, amounts)
   })
 
-  prove shares.map(it => it.amounts.granted) == members.map(line => Int(line.granted(month)))
+  prove shares.map(it => it.amounts.granted) == members.map(line => granted_by(line, month, moves))
   prove shares.map(it => it.amounts.used)
     == members.map(line => line.home(month) + line.roaming(month))
   prove shares.sum(it => it.amounts.used)
@@ -229,7 +236,7 @@ fn expiry_shares(lines: [Line], moves: [Move], statement: Statement) -> List<Sha
   proof only_the_oldest_grant_expires(statement, account)
   granted_in: Month = statement.month - statement.pool.rollover
   givers = lines_in(lines, moves, statement.pool, granted_in)
-  expired = apportion(statement.expired, givers.map(line => line.granted(granted_in)))
+  expired = apportion(statement.expired, givers.map(line => grant_of(line, granted_in, moves)))
   List.filled_by(givers.size, i => share(givers[i], statement, Amounts { expired: expired[i] }))
 }
 

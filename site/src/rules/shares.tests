@@ -20,6 +20,21 @@ test "data that expires after a line has moved is still that line's, in its old 
   expect july.map(it => (it.line_id, it.amounts.expired)) == [(3, 10_000)]
 }
 
+test "overage is shared by that month's plans, and expired data by those that granted it" {
+  // On 3 GB, Ben draws 1 GB more than he puts in, and Cleo draws 8 GB more.
+  joined = shares_after([
+    Move { line_ids: [2], to: :pool(:field), from: 7 },
+    Move { line_ids: [2], to: :plan(:basic), from: 7 },
+  ])
+  august = joined.filter(it => it.pool == :field and it.month == 7)
+  expect august.map(it => (it.line_id, it.amounts.overage)) == [(2, 1000), (3, 8000)]
+
+  // The 2 GB that expire in February are January's, when Ada and Ben each put in 6 GB.
+  smaller = shares_after([Move { line_ids: [1], to: :plan(:basic), from: 1 }])
+  february = smaller.filter(it => it.month == 1 and it.pool == :office and it.amounts.expired > 0)
+  expect february.map(it => (it.line_id, it.amounts.expired)) == [(1, 1000), (2, 1000)]
+}
+
 test "each statement's shares add up to it, after any moves" (drawn: List<Move>) {
   moves = drawn.map(move => Move { ..move, line_ids: move.line_ids.map(id => id.floor_mod(7)) })
   shares = shares_after(moves)

@@ -9,7 +9,7 @@ import ./grouping { Move }
 import ./lines { Line }
 import ./replay { Year }
 import ./samples { Sample }
-import ./tariff { Pool }
+import ./tariff { Plan, Pool }
 
 data Grant { last_month: Int, left: Int }
 
@@ -31,6 +31,17 @@ fn is_member(line: Line, moves: [Move], pool: Pool, month: Int) -> Bool {
   current == pool
 }
 
+fn plan_in(line: Line, moves: [Move], month: Int) -> Plan {
+  var current = line.plan
+  for move in moves {
+    :plan(taken) = move.to else continue
+    if taken == :sensor and line.plan != :sensor { continue }
+    if move.line_ids.has(line.id) and month >= move.from { current = taken }
+  }
+
+  current
+}
+
 fn slow_replay(lines: [Line], moves: [Move], pool: Pool) -> List<Result> {
   var grants = List<Grant>(), results = List<Result>(), first_day = 0
   for month in 0..12 {
@@ -39,10 +50,11 @@ fn slow_replay(lines: [Line], moves: [Move], pool: Pool) -> List<Result> {
     var outcome = Result {}, abroad = 0
     for line in members {
       served = days.count(day => line.service.first <= day <= line.service.last)
-      for fee in [line.plan.fee, pool.fee] { outcome.cents += fee.units * served / days.size }
+      plan = plan_in(line, moves, month)
+      for fee in [plan.fee, pool.fee] { outcome.cents += fee.units * served / days.size }
       grants.push(Grant {
         last_month: month + pool.rollover,
-        left: line.plan.allowance * served / days.size,
+        left: plan.allowance * served / days.size,
       })
     }
 
@@ -121,6 +133,9 @@ test "it agrees for the large customer too" {
     Move { line_ids: List.filled_by(40, i => i * 3), to: :pool(:field), from: 3 },
     Move { line_ids: List.filled_by(25, i => i * 5), to: :pool(:global), from: 8 },
     Move { line_ids: List.filled_by(17, i => i * 7), to: :pool(:devices), from: 1 },
+    Move { line_ids: List.filled_by(60, i => i * 2), to: :plan(:basic), from: 2 },
+    Move { line_ids: List.filled_by(30, i => i * 4), to: :plan(:plus), from: 6 },
+    Move { line_ids: List.filled_by(40, i => i * 3), to: :plan(:sensor), from: 9 },
   ])
 }
 

@@ -128,14 +128,14 @@ proof fn months_add_up(year: Year) {
 proof fn the_accounts_have_every_line(year: Year, month: Month) {
   spec lines = year.lines.value
   claim Pool.all.sum(pool => year.account(pool).plan_fees(month))
-    == lines.sum(line => line.owed(line.plan.fee, month).units)
+    == lines.sum(line => plan_fee_of(line, month, year.moves))
   claim Pool.all.sum(pool => year.account(pool).granted(month))
-    == lines.sum(line => line.granted(month))
+    == lines.sum(line => granted_by(line, month, year.moves))
   claim Pool.all.sum(pool => year.account(pool).demand(month) + year.account(pool).roaming(month))
     == lines.sum(line => line.home(month)) + lines.sum(line => line.roaming(month))
 
-  sum_by_pools(lines, year.moves, month, line => line.owed(line.plan.fee, month).units)
-  sum_by_pools(lines, year.moves, month, line => line.granted(month))
+  sum_by_pools(lines, year.moves, month, line => plan_fee_of(line, month, year.moves))
+  sum_by_pools(lines, year.moves, month, line => granted_by(line, month, year.moves))
   sum_by_pools(lines, year.moves, month, line => line.home(month))
   sum_by_pools(lines, year.moves, month, line => line.roaming(month))
 }

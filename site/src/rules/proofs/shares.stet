@@ -8,15 +8,18 @@ proof fn excess_covers_the_overage(statement: Statement, account: Account, exces
 
   require statement.agrees_with(account) and excess.size == members.size
   require every i, line in members {
-    excess[i] >= drawn_by(line, account.pool, month) - line.granted(month)
+    excess[i] >= drawn_by(line, account.pool, month) - granted_by(line, month, account.moves)
   }
 
   claim statement.overage <= max(0, excess.sum())
 
   prove excess.sum()
-    >= members.map(line => drawn_by(line, account.pool, month) - line.granted(month)).sum()
-  prove members.sum(line => drawn_by(line, account.pool, month) - line.granted(month))
-    == account.demand(month) - account.granted(month)
+    >= members
+      .map(line => drawn_by(line, account.pool, month) - granted_by(line, month, account.moves))
+      .sum()
+  prove members.sum(
+    line => drawn_by(line, account.pool, month) - granted_by(line, month, account.moves)
+  ) == account.demand(month) - account.granted(month)
 }
 
 proof fn all_use_is_on_the_statement(statement: Statement, account: Account) {
