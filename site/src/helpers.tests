@@ -14,3 +14,13 @@ pub fn move_line(tab: BrowserTab, name: Str, pool: Str, month: Str) {
   tab.type("Starting month", "{month} 1")
   tab.click(destination(pool))
 }
+
+pub fn plan_button(allowance: Str) -> Text { css(".destination", showing: "To {allowance}") }
+
+pub fn change_plan(tab: BrowserTab, name: Str, allowance: Str, month: Str) {
+  tab.click("Select {name}")
+  tab.type("Starting month", "{month} 1")
+  tab.click(plan_button(allowance))
+}
+
+pub fn proposed_total(tab: BrowserTab) -> Text { tab.texts(css(".proposed .sum .amount")).join("") }

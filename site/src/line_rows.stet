@@ -3,21 +3,23 @@ import fields
 import ./rules/bands { band_by_pace, band_of }
 import ./rules/calendar { Month, day_name, month_count, short_month_name }
 import ./rules/filter { Filter }
-import ./rules/grouping { Move, plan_of, pool_of, pool_under }
+import ./rules/grouping { Move, plan_of, plan_under, pool_of, pool_under }
 import ./rules/lines { Line, Service }
 import ./rules/shares { Amounts, Share }
-import ./rules/tariff { Pool, Usd }
-import ./wording { volume }
+import ./rules/tariff { Plan, Pool, Usd }
+import ./wording { plan_name }
 
 pub data MonthUse { granted: Int, used: Int }
 pub MonthUse is fields.Fields
 
-// `pool` is where the line is at the end of the period that's shown, and `history` lists its moves.
+// `pool` and `plan` are the line's at the end of the period that's shown, and `history` lists the
+// pools that it has left.
 pub data LineRow {
   id: Int,
   name: Text,
   details: Text,
   pool: Pool,
+  plan: Plan,
   history: Text,
   months: List<MonthUse>,
   granted: Int,
@@ -28,7 +30,7 @@ pub data LineRow {
 
 pub LineRow is fields.Fields
 
-// Whether a row has its own line's pool and figures, for the months that are shown.
+// Whether a row has its own line's pool, plan and figures, for the months that are shown.
 spec fn LineRow.is_true_of(
   self,
   line: Line,
@@ -39,6 +41,7 @@ spec fn LineRow.is_true_of(
   own = own_shares(shares, line.id, filter)
   (@id, @name) == (line.id, line.name)
     and @pool == pool_under(line, filter.month else 11, moves)
+    and @plan == plan_under(line, filter.month else 11, moves)
     and @granted == own.sum(it => it.amounts.granted)
     and @used == own.sum(it => it.amounts.used)
     and @expired == own.sum(it => it.amounts.expired)
@@ -95,11 +98,13 @@ fn totals_by_line(shares: [Share], filter: Filter) -> Map<Int, Amounts> {
 }
 
 fn row_for(line: Line, moves: [Move], last_month: Month, amounts: Amounts) -> LineRow {
+  plan = plan_of(line, last_month, moves)
   LineRow {
     id: line.id,
     name: line.name,
-    details: "{line.department.label} · {volume(line.plan.allowance)} plan{service_note(line.service)}",
+    details: "{line.department.label} · {plan_note(plan, line.plan)}{service_note(line.service)}",
     pool: pool_of(line, last_month, moves),
+    plan,
     history: history(line, moves),
     months: List.filled_by(month_count, month => MonthUse {
       granted: line.granted(plan_of(line, month, moves), month),
@@ -110,6 +115,11 @@ fn row_for(line: Line, moves: [Move], last_month: Month, amounts: Amounts) -> Li
     expired: amounts.expired,
     charge: amounts.charge,
   }
+}
+
+fn plan_note(plan: Plan, billed: Plan) -> Text {
+  if plan == billed { return "{plan_name(plan)} plan" }
+  "{plan_name(plan)} plan (billed on {plan_name(billed)})"
 }
 
 fn service_note(service: Service) -> Text {

@@ -1,7 +1,7 @@
 import random { Rng }
 import test_tabs { BrowserTab, css, open_tab, wait }
 import ./customers/worked_example
-import ./helpers { destination, move_line, open_example }
+import ./helpers { destination, move_line, open_example, plan_button }
 import ./rules/bills { year_bill }
 import ./rules/calendar { month_count, month_name }
 import ./rules/replay { Year }
@@ -152,7 +152,8 @@ test "a double click on any control that makes or removes moves does just what o
   rows = css(".moves li")
   before = tab.texts(rows)
   removers = List.filled_by(before.size, at => "Remove move {at + 1}")
-  for control in removers + ["Start over", destination("devices"), css(".headline button")] {
+  makers = [destination("devices"), plan_button("12 GB"), css(".headline button")]
+  for control in removers + ["Start over"] + makers {
     var results = List<List<Text>>()
     for is_double in [false, true] {
       if not tab.is_checked("Select Ben Okoro") { tab.click("Select Ben Okoro") }
@@ -274,6 +275,7 @@ test "no control erases a move that its tab hasn't shown, or removes one by a st
   set_time_limit(120s)
   control = each(
     destination("devices"),
+    plan_button("3 GB"),
     css(".headline button"),
     "Remove move 1",
     "Start over",

@@ -70,16 +70,19 @@ pub fn saving_from(move: Move, year: Year) -> Usd {
   saving_between(year, year.regrouped(year.moves + [move]))
 }
 
-// The saving that a move's button promises. It's none if its lines are all there already.
+// The saving that a move's button promises. It's none if its lines are all there already, or if one
+// of them may not make it.
 pub fn preview(move: Move, year: Year) -> Usd? {
   spec lines = year.lines.value
-  claim (result is none) == same_grouping(lines, year.moves, year.moves + [move])
+  claim (result is none)
+    == (not move.is_allowed(lines) or same_grouping(lines, year.moves, year.moves + [move]))
 
   // It's what the bill falls by, once the move has been added to the proposal.
   claim if result is some(saving) {
     saving.units == year_cost(lines, year.moves) - year_cost(lines, year.moves + [move])
   }
 
+  if not move.is_allowed(year.lines.value) { return none }
   if move.trimmed(year.lines.value, year.moves) is none { return none }
   saving_from(move, year)
 }

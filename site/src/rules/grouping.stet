@@ -23,6 +23,16 @@ pub Move is Json {
 data MoveV1 { line_ids: List<Int>, pool: Pool, from: Month }
 pub MoveV1 is Json
 
+// A move is offered only if every one of its lines may make it.
+pub fn Move.is_allowed(self, lines: [Line]) -> Bool {
+  claim result == every line in lines {
+    @to != :plan(:sensor) or not @line_ids.has(line.id) or line.plan == :sensor
+  }
+
+  :plan(plan) = @to else return true
+  lines.all(line => line.may_have(plan) or not @line_ids.has(line.id))
+}
+
 // The page never puts a line on a plan that it may not have, but a save that's been edited could.
 pub fn Move.takes(self, line: Line) -> Bool {
   if @to is :plan(plan) and not line.may_have(plan) { return false }

@@ -32,7 +32,7 @@ pub view LineTable() {
   <Panel
     id="lines"
     title="Regroup the lines"
-    hint="Select some lines, and see what each pool would do to the year's bill."
+    hint="Select some lines, and see what each pool or plan would do to the year's bill."
   >
     <div class="row">
       <data_table.Search table={@table} label="Search lines"/>

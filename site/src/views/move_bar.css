@@ -9,7 +9,7 @@
 }
 
 .move-bar.ready { background: color-mix(in srgb, var(--primary) 14%, var(--card)); }
-label { gap: 0.15rem; margin: 0; font-size: 0.8rem; font-weight: 650; }
+label { grid-row: span 2; align-content: center; gap: 0.15rem; margin: 0; font-size: 0.8rem; font-weight: 650; }
 
 .destination {
   display: grid;
@@ -29,5 +29,5 @@ small { font-size: 0.8rem; font-weight: 500; }
 
 @media (max-width: 48rem) {
   .move-bar { grid-template-columns: 1fr 1fr; }
-  label { grid-column: 1 / -1; }
+  label { grid-area: auto / 1 / auto / -1; }
 }

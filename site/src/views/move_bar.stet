@@ -1,11 +1,11 @@
-// A button for each pool, which says what moving the selected lines there would save.
+// A button for each pool and each plan, which says what moving the selected lines there would save.
 import ../filtering
 import ../proposal
 import ../review
 import ../rules/bills { preview }
 import ../rules/calendar { Month, month_count, month_name }
 import ../rules/grouping { Move }
-import ../rules/tariff { Pool, Usd }
+import ../rules/tariff { Plan, Pool, Usd }
 import ../wording { plan_name, verdict }
 import ./parts { PoolName, go_to_panel }
 
@@ -27,6 +27,9 @@ pub view MoveBar(line_ids: List<Int>, on.move) {
     </label>
     for pool in Pool.all {
       <Destination move={Move { line_ids, to: :pool(pool), from: @from }} on.move={on.move()}/>
+    }
+    for plan in Plan.all {
+      <Destination move={Move { line_ids, to: :plan(plan), from: @from }} on.move={on.move()}/>
     }
   </div>
 }
@@ -63,9 +66,13 @@ view Destination(move: Move, on.move) {
     if @saving is some(saving) {
       <small class.saving={saving > 0} class.loss={saving < 0}>{verdict(saving)}</small>
     } else {
-      <small>
-        if move.line_ids.is_empty() { "Select lines first" } else { "Already there" }
-      </small>
+      <small>{why_disabled(move)}</small>
     }
   </button>
+}
+
+fn why_disabled(move: Move) -> Text {
+  if move.line_ids.is_empty() { return "Select lines first" }
+  if not move.is_allowed(review.lines) { return "Trackers only" }
+  if move.to is :pool(_) { "Already there" } else { "Already on it" }
 }

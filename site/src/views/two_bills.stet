@@ -33,7 +33,7 @@ pub view TwoBills() {
       if proposal.moves.is_empty() {
         <div class="blank">
           <Icon name={icons.receipt_text}/>
-          <p>"Move some lines to another pool, and the replayed bill will appear here."</p>
+          <p>"Move some lines to another pool or plan, and the replayed bill will appear here."</p>
           <SuggestButton/>
         </div>
       } else {
