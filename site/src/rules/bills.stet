@@ -219,6 +219,15 @@ fn overage_in(year: Year, month: Month) -> Usd {
   Pool.all.sum(pool => overage_charge(year.statement(pool, month)))
 }
 
+// Whether some month's overage, in all pools, is higher in the second year.
+pub fn raises_overage(before: Year, after: Year) -> Bool {
+  for month in 0..month_count {
+    if overage_in(after, month) > overage_in(before, month) { return true }
+  }
+
+  false
+}
+
 // A saving never comes from losing a line. Whatever the moves, a month's statements have all the
 // fees and allowance of the plans that the lines are then on, and all the data that they used.
 pub proof fn no_move_loses_a_line(year: Year, month: Month) {

@@ -133,7 +133,7 @@ fn Target.holds(self, line: Line, month: Month, moves: [Move]) -> Bool {
 }
 
 // Whether the move would put this line anywhere that it isn't already.
-fn Move.changes(self, line: Line, moves: [Move]) -> Bool {
+pub fn Move.changes(self, line: Line, moves: [Move]) -> Bool {
   claim result == any month in 0..month_count {
     @applies_to(line, month) and not @to.holds(line, month, moves)
   }

@@ -7,6 +7,7 @@ import ./bills { bill_for, compare_charges }
 import ./calendar { days_in }
 import ./grouping { Move }
 import ./lines { Line }
+import ./plan_advice { suggest_plans }
 import ./replay { Year }
 import ./samples { Sample }
 import ./tariff { Plan, Pool }
@@ -175,4 +176,53 @@ test "each charge's outcome agrees with the slow model's, after any moves" (draw
   charges = compare_charges(Year(lines, []), Year(lines, moves))
   expect charges.map(it => "{it.month} {it.pool.name} {it.outcome().label}")
     == slow_outcomes(lines, moves)
+}
+
+// The year's cost in cents, and each month's overage charges in all pools.
+fn slow_costs(lines: [Line], moves: [Move]) -> (Int, List<Int>) {
+  var total = 0, overage = List.filled(12, 0)
+  for pool in Pool.all {
+    for month, it in slow_replay(lines, moves, pool) {
+      total += it.cents
+      overage[month] += nearest_cent(it.overage, pool.overage_rate.units)
+    }
+  }
+
+  (total, overage)
+}
+
+// It makes a move for each line as it goes, and only gathers them by plan at the end.
+fn slow_plans(lines: [Line], made: [Move]) -> List<Move> {
+  var own = List<Move>()
+  by_name = lines.sorted_by(line => line.name[..])
+  for line in by_name.sorted_by(
+    it => it.usage.sum(month => month.days.sum(d => d.home + d.roaming))
+  ) {
+    (cost, overage) = slow_costs(lines, made + own)
+    var qualified = List<(Int, Int, Move)>()
+    for plan in Plan.all {
+      if plan == :sensor and line.plan != :sensor { continue }
+      move = Move { line_ids: [line.id], to: :plan(plan), from: 0 }
+      (new_cost, new_overage) = slow_costs(lines, made + own + [move])
+      raised = List.filled_by(12, month => new_overage[month] > overage[month])
+      if cost - new_cost > 2500 and not raised.has(true) {
+        qualified.push((cost - new_cost, plan.allowance, move))
+      }
+    }
+
+    if qualified.max_by(it => (it.0, it.1)) is some(winner) { own.push(winner.2) }
+  }
+
+  Plan.all.sorted_by(plan => plan.allowance).filter_map(plan => {
+    line_ids = own.filter(it => it.to == :plan(plan)).flat_map(it => it.line_ids)
+    if line_ids.is_empty() { none } else { some(Move { line_ids, to: :plan(plan), from: 0 }) }
+  })
+}
+
+test "the search for plans chooses as the slow model does, for any lines and moves" (
+  sample: Sample,
+) {
+  set_time_limit(120s)
+  year = sample.year()
+  expect suggest_plans(year) == slow_plans(year.lines.value, year.moves)
 }
