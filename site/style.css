@@ -99,5 +99,5 @@ h1, h2, h3, p { margin: 0; }
   body { background: none; print-color-adjust: exact; }
   .review { display: block; }
   .panel { break-inside: avoid; }
-  #lines, .headline button, .play { display: none; }
+  #lines, .headline .searches, .play { display: none; }
 }

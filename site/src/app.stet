@@ -18,7 +18,7 @@ import ./review
 // it's chosen, and nor does playing the year.
 claim never uses proposal.save except [
   move_bar.Destination,
-  suggestion.SuggestButton,
+  suggestion.SuggestButtons,
   two_bills.Moves,
   top_bar.UndoButtons,
   take_step,

@@ -52,7 +52,7 @@ test "charting the year as billed changes no bill, preview, download or suggesti
   expect tab.texts(money) == shown
   tab.click("Download the monthly statements")
   expect tab.downloads()[1].text() == tab.downloads()[0].text()
-  tab.click(css(".headline button"))
+  tab.click(css(".headline .find-grouping"))
   expect tab.has_text(css(".toast"), "No other move")
 }
 
@@ -123,7 +123,7 @@ test "the proposed bill is that of the moves as they were asked for, less any th
 
 fn open_with_the_suggestion() -> BrowserTab {
   tab = open_tab("/")
-  tab.click(css(".headline button"))
+  tab.click(css(".headline .find-grouping"))
   tab
 }
 
@@ -152,7 +152,7 @@ test "a double click on any control that makes or removes moves does just what o
   rows = css(".moves li")
   before = tab.texts(rows)
   removers = List.filled_by(before.size, at => "Remove move {at + 1}")
-  makers = [destination("devices"), plan_button("12 GB"), css(".headline button")]
+  makers = [destination("devices"), plan_button("12 GB"), css(".headline .find-grouping"), css(".headline .find-plans")]
   for control in removers + ["Start over"] + makers {
     var results = List<List<Text>>()
     for is_double in [false, true] {
@@ -276,7 +276,8 @@ test "no control erases a move that its tab hasn't shown, or removes one by a st
   control = each(
     destination("devices"),
     plan_button("3 GB"),
-    css(".headline button"),
+    css(".headline .find-grouping"),
+    css(".headline .find-plans"),
     "Remove move 1",
     "Start over",
     "Undo",

@@ -6,7 +6,7 @@ import ../rules/bills { year_bill }
 import ../rules/calendar
 import ../rules/filter { Filter }
 import ../wording { dollars, lines_shown, period_shown, volume }
-import ./suggestion { SuggestButton }
+import ./suggestion { SuggestButtons }
 
 pub view Headline() {
   // It's the whole year as billed, whatever is being shown.
@@ -23,7 +23,7 @@ pub view Headline() {
       "{review.customer.label} paid " <em class="overage">{dollars(@charged)}</em>
       " in overage while " <em class="expired">{volume(@expired)}</em> " expired unused."
     </h1>
-    <SuggestButton class="primary"/>
+    <SuggestButtons is_main={true}/>
   </header>
 }
 

@@ -11,7 +11,7 @@ fn alerts(tab: BrowserTab) -> List<Text> { tab.texts(role(:alert)).filter(it => 
 test "a save that can't be read gets a notice, for either customer, until a move is made" {
   set_time_limit(120s)
   tab = open_tab("/")
-  tab.click(css(".headline button"))
+  tab.click(css(".headline .find-grouping"))
   tab.store(:local, "proposals", "not moves")
   tab.reload()
   expect tab.texts(css(".sum .amount")) == ["$43,547.87"]
@@ -30,7 +30,7 @@ test "a save that can't be read gets a notice, for either customer, until a move
 test "however a save is damaged, the page opens with its moves or says that it can't" {
   set_time_limit(120s)
   tab = open_tab("/")
-  tab.click(css(".headline button"))
+  tab.click(css(".headline .find-grouping"))
   whole = tab.stored(:local, "proposals") else panic("the suggestion is saved")
   var damaged: List<Text> = [
     "",
@@ -98,7 +98,7 @@ test "any move ends the notice, and Undo doesn't bring it back" {
   mover = if how == "in another tab" { open_example() } else { tab }
   if how == "not saved" { tab.set_storage_full(true) }
   if how == "suggested" {
-    mover.click(css(".headline button"))
+    mover.click(css(".headline .find-grouping"))
   } else {
     move_line(mover, "Cleo Park", "office", "January")
   }

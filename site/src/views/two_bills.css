@@ -14,6 +14,7 @@
   text-align: center;
 }
 
+.blank :global(.searches) { justify-content: center; }
 .blank p { max-width: 18rem; }
 header { display: flex; align-items: baseline; justify-content: space-between; gap: 0.5rem; margin-bottom: 0.5rem; }
 h3:not(.eyebrow) { font: 700 1.3rem var(--font-heading); }

@@ -9,7 +9,7 @@ import ../rules/tariff { Usd }
 import ../wording { describe_move, dollars, signed_dollars, verdict }
 import ./charges { Charges }
 import ./parts { Panel }
-import ./suggestion { SuggestButton }
+import ./suggestion { SuggestButtons }
 
 fn both_bills() -> (Bill, Bill) {
   // Neither bill depends on what's being shown.
@@ -34,7 +34,7 @@ pub view TwoBills() {
         <div class="blank">
           <Icon name={icons.receipt_text}/>
           <p>"Move some lines to another pool or plan, and the replayed bill will appear here."</p>
-          <SuggestButton/>
+          <SuggestButtons/>
         </div>
       } else {
         <Invoice class="proposed" title="Proposed" bill={@proposed} compared_with={@billed}/>

@@ -108,7 +108,7 @@ test "a charge that's only lower is reduced if its month's overage falls, and ot
 
 test "a charge is avoided beside a smaller new one, and then nothing is said of shifted charges" {
   tab = open_tab("/")
-  tab.click(css(".headline button"))
+  tab.click(css(".headline .find-grouping"))
   expect tab.texts(css(".outcomes")) == ["11 avoided, 1 new"]
   expect charges(tab, 5).filter(it => it.starts_with("July"))
     == ["July Field $2,263.80 $0.00 Avoided", "July Devices $0.00 $47.70 New"]
