@@ -34,7 +34,7 @@ test "before any move, the page fits a phone, and what's in the empty bill stays
     tab.resize(width, 800)
     expect not tab.overflows_horizontally(css("html"))
     blank = tab.bounding_box(css(".blank"))
-    for part in tab.bounding_boxes(css(".blank > *")) {
+    for part in tab.bounding_boxes(css(".blank > *, .blank button")) {
       expect blank.x <= part.x and part.x + part.width <= blank.x + blank.width
     }
   }

@@ -44,7 +44,7 @@ li span { flex: 1; }
 /* The bills stay side by side on a phone, so each item takes two rows. */
 @media (max-width: 48rem) {
   header small { display: none; }
-  .blank :global(button) { height: auto; padding-block: 0.4rem; white-space: normal; }
+  .blank :global(button) { flex: 0 1 auto; height: auto; padding-block: 0.4rem; white-space: normal; }
   .item { display: grid; grid-template-columns: 1fr auto; gap: 0; }
   dt, .change { font-size: 0.75rem; }
   .amount { grid-column: 1 / -1; text-align: start; }
