@@ -59,7 +59,7 @@ h1, h2, h3, p { margin: 0; }
 .outcomes { font-weight: 650; }
 
 /* A month is a number to the table, but it's shown by name. */
-#charges :is(th, td):first-child { text-align: start; }
+:is(#charges, #order) :is(th, td):first-child { text-align: start; }
 #charges th:first-child button { flex-direction: row; }
 
 .hint { margin-top: 0.15rem; color: var(--muted-foreground); font-size: 0.85rem; }
@@ -90,7 +90,8 @@ h1, h2, h3, p { margin: 0; }
 }
 
 @media (max-width: 40rem) {
-  #charges :is(th, td) { padding-inline: 0.2rem; font-size: 0.75rem; }
+  :is(#charges, #order) :is(th, td) { padding-inline: 0.2rem; font-size: 0.75rem; }
+  #order td { white-space: normal; }
   #charges .badge { margin: 0; font-size: inherit; }
   #charges th svg { display: none; }
 }
@@ -99,5 +100,6 @@ h1, h2, h3, p { margin: 0; }
   body { background: none; print-color-adjust: exact; }
   .review { display: block; }
   .panel { break-inside: avoid; }
+  #order { break-inside: auto; }
   #lines, .headline .searches, .play { display: none; }
 }

@@ -6,6 +6,7 @@ import ./views/filters { Filters }
 import ./views/ledger { Ledger }
 import ./views/line_table { LineTable }
 import ./views/move_bar
+import ./views/order_panel { OrderPanel }
 import ./views/pool_chart { PoolChart }
 import ./views/suggestion
 import ./views/summary { Figures, Headline, Showing }
@@ -57,6 +58,7 @@ view Page() {
         <WasteChart/>
         <LineTable key={review.customer}/>
         <TwoBills/>
+        if not proposal.moves.is_empty() { <OrderPanel key={review.customer}/> }
         <Ledger/>
       </div>
     </main>

@@ -49,7 +49,9 @@ test "a printout has the charts, both bills and the ledger, at a page's width" {
   tab.resize(720, 1000)
   tab.set_printing(true)
   for part in on_screen { expect not tab.is_visible(css(part)) }
-  for part in ["h1", "#pools", "#waste", ".billed", ".proposed", ".moves", "#charges", "#ledger"] {
+  for part in [
+    "h1", "#pools", "#waste", ".billed", ".proposed", ".moves", "#charges", "#order", "#ledger",
+  ] {
     expect tab.is_visible(css(part))
   }
 

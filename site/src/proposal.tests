@@ -152,7 +152,12 @@ test "a double click on any control that makes or removes moves does just what o
   rows = css(".moves li")
   before = tab.texts(rows)
   removers = List.filled_by(before.size, at => "Remove move {at + 1}")
-  makers = [destination("devices"), plan_button("12 GB"), css(".headline .find-grouping"), css(".headline .find-plans")]
+  makers = [
+    destination("devices"),
+    plan_button("12 GB"),
+    css(".headline .find-grouping"),
+    css(".headline .find-plans"),
+  ]
   for control in removers + ["Start over"] + makers {
     var results = List<List<Text>>()
     for is_double in [false, true] {

@@ -100,10 +100,9 @@ pub spec fn year_cost(lines: [Line], moves: [Move]) -> Int {
 
 // The same lines are in both accounts that month, on the same plans.
 pub spec fn Account.has_members_of(self, other: Account, month: Month) -> Bool {
-  identical(@members(month), other.members(month))
-    and every line in @members(month) {
-      plan_under(line, month, @moves) == plan_under(line, month, other.moves)
-    }
+  identical(@members(month), other.members(month)) and every line in @members(month) {
+    plan_under(line, month, @moves) == plan_under(line, month, other.moves)
+  }
 }
 
 pub proof fn same_members_keep_the_same(a: Account, b: Account, months: Int) {

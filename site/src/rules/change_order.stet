@@ -1,10 +1,12 @@
 // The net result of a proposal, line by line, for whoever enters it at the carrier.
+import fields
 import ./calendar { Month, month_count }
 import ./grouping { Move, plan_of, pool_of }
 import ./lines { Department, Line }
 import ./tariff { Plan, Pool }
 
 pub data Setup { pool: Pool, plan: Plan }
+pub Setup is fields.Fields
 
 // One row of the order. The line goes from `was` to `now` in this month.
 pub data Change {
@@ -15,6 +17,8 @@ pub data Change {
   was: Setup,
   now: Setup,
 }
+
+pub Change is fields.Fields
 
 pub fn change_order(lines: [Line], moves: [Move]) -> List<Change> {
   var order = List<Change>()

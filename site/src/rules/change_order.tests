@@ -2,7 +2,6 @@ import ../change_order_csv { change_order_csv }
 import ../customers/kestrel
 import ../customers/worked_example
 import ./bills { month_bill }
-import ./replay { Year }
 import ./samples { Sample }
 
 fn rows(moves: [Move], lines: [Line] = worked_example.lines()) -> List<Text> {

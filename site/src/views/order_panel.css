@@ -1,0 +1,27 @@
+.count { font-weight: 650; }
+.name { font-weight: 600; }
+small { display: block; color: var(--muted-foreground); font-size: 0.75rem; font-weight: 400; }
+.same { color: var(--muted-foreground); }
+b, .same span { white-space: nowrap; }
+
+.changed {
+  display: inline-flex;
+  flex-wrap: wrap;
+  gap: 0 0.3em;
+  margin-inline: -0.4em;
+  padding: 0.15em 0.4em;
+  border-radius: var(--radius);
+  background: color-mix(in srgb, var(--primary-text) 12%, transparent);
+}
+
+@media (max-width: 40rem) {
+  .changed { flex-direction: column; margin-inline: 0; padding-inline: 0.3em; }
+}
+
+@media screen {
+  .other-page { display: none; }
+}
+
+@media print {
+  button, .paging { display: none; }
+}

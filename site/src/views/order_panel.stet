@@ -1,0 +1,101 @@
+// The change order, which is what someone has to enter at the carrier to carry out the proposal.
+import browser
+import icons { Icon }
+import extra/data_table { Query, column }
+import ../change_order_csv { change_order_csv }
+import ../filtering
+import ../proposal
+import ../review
+import ../rules/calendar { month_name }
+import ../rules/change_order { Change, change_order }
+import ../wording { plan_name }
+import ./parts { Panel, PoolName }
+
+fn whole_order() -> List<Change> {
+  // The order has every line and month of the proposal, whatever is being shown.
+  claim never uses filtering.chosen
+  claim never uses filtering.is_stepping
+  claim never uses review.grouping
+
+  change_order(review.lines, proposal.moves)
+}
+
+pub view OrderPanel() {
+  live order = whole_order()
+
+  <Panel
+    id="order"
+    title="The change order"
+    hint="What to enter at the carrier for {review.customer.label}, whatever the filters show."
+  >
+    if @order.is_empty() {
+      <p class="count">"Nothing to order"</p>
+    } else {
+      <div class="row">
+        <p class="count">{@order.size.with_noun("row", "rows")}</p>
+        <button class="end" on.click={download()}>
+          <Icon name={icons.download}/>"Download the change order"
+        </button>
+      </div>
+      <OrderTable order={@order}/>
+    }
+  </Panel>
+}
+
+fn download() {
+  text = change_order_csv(whole_order())
+  Files.download(File([text], "{review.customer.name}-change-order.csv"))
+}
+
+view OrderTable(order: List<Change>) {
+  var query = Query { page_size: 10 }
+  live columns = [
+    column("month", "Month", sortable: false),
+    column("name", "Line", sortable: false),
+    column("pool", "Pool", has_data: false),
+    column("plan", "Plan", has_data: false),
+  ]
+  live table = data_table.table(
+    order,
+    it => "{it.month} {it.line_id}",
+    @columns,
+    @query,
+    on.query: @query = value,
+  )
+
+  <data_table.Table table={@table} label="Change order" cards={false}>
+    // The other pages' rows are drawn too, but only a printout shows them.
+    view body() {
+      for position in 0..order.size {
+        row = @table.row_at(position) else continue
+        <data_table.TableRow
+          table={@table}
+          index={position}
+          row={row}
+          cell={Cell}
+          class.other-page={not @table.positions.has(Size(position))}
+        />
+      }
+    }
+  </data_table.Table>
+  <data_table.Footer table={@table} label="Pages of the change order" class="paging"/>
+}
+
+view Cell(change: Change, field: Text) {
+  (was, now) = (change.was, change.now)
+
+  match field {
+    "month" => "{month_name(change.month)}"
+    "name" => <div>
+      <span class="name">{change.name}</span> " " <small>{change.department.label}</small>
+    </div>
+    "pool" if was.pool == now.pool => <span class="same">"Stays in {now.pool.label}"</span>
+    "pool" => <span class="changed">
+      <PoolName pool={was.pool}/> " " <b>"→ " <PoolName pool={now.pool}/></b>
+    </span>
+    _ if was.plan == now.plan => <span class="same">
+      "Stays on " <span>{plan_name(now.plan)}</span>
+    </span>
+    else => <span class="changed">"{plan_name(was.plan)} " <b>"→ {plan_name(now.plan)}"</b></span>
+  }
+}
