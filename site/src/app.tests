@@ -11,6 +11,8 @@ test "the tariff can be read, and put away" {
     "Overage is $15.00/GB",
     "Roaming is $25.00/GB",
   ]
+  expect tab.has_text(css("dialog"), "The 1 GB plan is only for the trackers")
+  expect tab.has_text(css("dialog"), "has to save more than $25.00")
   tab.press("escape")
   expect tab.count(css("dialog")) == 0
 }

@@ -1,8 +1,9 @@
 // The dialog that explains the tariff.
 import icons { Icon }
 import widgets/dialog
+import ../rules/advice { worth_per_line }
 import ../rules/tariff { Plan, Pool, roaming_rate }
-import ../wording { dollars, volume }
+import ../wording { dollars, plan_name }
 import ./parts { PoolName }
 
 pub view TermsButton() {
@@ -53,7 +54,7 @@ view PoolTerms(pool: Pool) {
 }
 
 view Rules() {
-  plans = Plan.all.map(plan => "{volume(plan.allowance)} for {dollars(plan.fee)}").join(", ")
+  plans = Plan.all.map(plan => "{plan_name(plan)} for {dollars(plan.fee)}").join(", ")
 
   <p>
     <b>"Grants. "</b>
@@ -69,6 +70,25 @@ view Rules() {
     <b>"Moves. "</b>
     "A move lasts from the 1st of its month to the end of the year. Data that a line has already "
     "put in stays in its old pool. If two moves disagree, the one that was made last wins."
+  </p>
+  <p>
+    <b>"Plan changes. "</b>
+    "From the 1st of its month to the end of the year, a line brings its new plan's allowance and "
+    "fee. Data that was granted earlier keeps its amount and expiry. A line's plan and pool are "
+    "independent, and for each the last change wins. The {plan_name(:sensor)} plan is only for the "
+    "trackers, which were billed on it."
+  </p>
+  <p>
+    <b>"Finding cheaper plans. "</b>
+    "The search takes each line once, least use first, and gives it the plan that saves most from "
+    "January. That plan has to save more than {dollars(worth_per_line)}, and raise no month's "
+    "overage charges."
+  </p>
+  <p>
+    <b>"The change order. "</b>
+    "It's the net result of the proposal. A line has a row for each month of service in which its "
+    "pool or plan changes. A change that starts before it joins is dated to its joining month, and "
+    "one that starts after it leaves has no row."
   </p>
   <p>
     <b>"A line's share. "</b>
