@@ -98,11 +98,23 @@ pub spec fn year_cost(lines: [Line], moves: [Move]) -> Int {
   year_sum((pool, month) => Account { lines, moves, pool }.cost(month))
 }
 
+// A month's overage charges in all pools, in cents.
+pub spec fn overage_under(lines: [Line], moves: [Move], month: Month) -> Int {
+  opaque
+
+  Pool.all.sum(pool => Account { lines, moves, pool }.overage_charge(month))
+}
+
 // The same lines are in both accounts that month, on the same plans.
 pub spec fn Account.has_members_of(self, other: Account, month: Month) -> Bool {
   identical(@members(month), other.members(month)) and every line in @members(month) {
     plan_under(line, month, @moves) == plan_under(line, month, other.moves)
   }
+}
+
+pub proof fn same_members_bring_the_same(a: Account, b: Account, month: Month) {
+  require a.has_members_of(b, month)
+  claim a.granted(month) == b.granted(month) and a.plan_fees(month) == b.plan_fees(month)
 }
 
 pub proof fn same_members_keep_the_same(a: Account, b: Account, months: Int) {

@@ -17,6 +17,7 @@ pub const worth_per_line: Usd = 25.00
 pub fn suggest_moves(year: Year) -> List<Move> {
   spec lines = year.lines.value
   claim result.size <= 5
+  claim every move in result { move.to is :pool(_) }
   claim every at, move in result { is_worth_making(move, lines, year.moves + result[..at]) }
 
   // A customer who takes the advice pays less, once it has been added to the proposal.
@@ -57,7 +58,9 @@ fn groups_of(lines: [Line]) -> List<List<Int>> {
 }
 
 fn best_move(year: Year, groups: [List<Int>]) -> Move? {
-  claim if result is some(move) { is_worth_making(move, year.lines.value, year.moves) }
+  claim if result is some(move) {
+    move.to is :pool(_) and is_worth_making(move, year.lines.value, year.moves)
+  }
 
   var best: Move? = none, best_gain: Usd = 0
   for line_ids in groups {

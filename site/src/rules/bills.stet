@@ -1,7 +1,7 @@
 // Prices a replayed year, and compares the overage charges of two groupings.
-import ./accounts { Account, granted_by, members, plan_fee_of, year_cost, year_sum }
+import ./accounts { Account, granted_by, members, overage_under, plan_fee_of, year_cost, year_sum }
 import ./calendar { Month, month_count }
-import ./grouping { Move, same_grouping }
+import ./grouping { Move, only_plan_changes_set_a_plan, plan_changes, plan_under, same_grouping }
 import ./lines { Line }
 import ./replay { Statement, Year }
 import ./tariff { Pool, Usd, cents_for, price, roaming_rate }
@@ -215,12 +215,18 @@ fn charge_for(billed: Year, proposed: Year, pool: Pool, month: Month) -> Charge 
 
 fn overage_in(year: Year, month: Month) -> Usd {
   claim result.units == month_overage(year, month)
+  claim result.units == overage_under(year.lines.value, year.moves, month)
 
   Pool.all.sum(pool => overage_charge(year.statement(pool, month)))
 }
 
 // Whether some month's overage, in all pools, is higher in the second year.
 pub fn raises_overage(before: Year, after: Year) -> Bool {
+  claim result == any month in 0..month_count {
+    overage_under(after.lines.value, after.moves, month)
+      > overage_under(before.lines.value, before.moves, month)
+  }
+
   for month in 0..month_count {
     if overage_in(after, month) > overage_in(before, month) { return true }
   }
@@ -245,4 +251,25 @@ pub proof fn no_move_loses_a_line(year: Year, month: Month) {
   prove loads.sum(it => it.demand + it.roaming)
     == Pool.all.sum(pool => year.account(pool).demand(month) + year.account(pool).roaming(month))
   the_accounts_have_every_line(year, month)
+}
+
+// Moving between pools never alters a month's allowance or plan fees, whichever such moves are
+// added or removed, and wherever they come among the plan changes.
+pub proof fn only_plan_changes_alter_allowance(one: Year, other: Year, month: Month) {
+  require identical(one.lines, other.lines)
+  require identical(plan_changes(one.moves), plan_changes(other.moves))
+
+  spec these = Pool.all.map(pool => one.statement(pool, month).load)
+  spec those = Pool.all.map(pool => other.statement(pool, month).load)
+  claim these.sum(it => it.plan_fees.units) == those.sum(it => it.plan_fees.units)
+  claim these.sum(it => Int(it.granted)) == those.sum(it => Int(it.granted))
+
+  no_move_loses_a_line(one, month)
+  no_move_loses_a_line(other, month)
+  prove every line in one.lines.value {
+    plan_under(line, month, one.moves) == plan_under(line, month, other.moves)
+  } by {
+    only_plan_changes_set_a_plan(line, month, one.moves)
+    only_plan_changes_set_a_plan(line, month, other.moves)
+  }
 }

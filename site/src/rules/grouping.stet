@@ -114,6 +114,16 @@ pub fn plan_of(line: Line, month: Month, moves: [Move]) -> Plan {
   plan_of(line, month, moves[..moves.size - 1])
 }
 
+pub spec fn plan_changes(moves: [Move]) -> [Move] { moves.filter(move => move.to is :plan(_)) }
+
+pub proof fn only_plan_changes_set_a_plan(line: Line, month: Month, moves: [Move]) {
+  claim plan_under(line, month, moves) == plan_under(line, month, plan_changes(moves))
+
+  if moves.size > 0 {
+    only_plan_changes_set_a_plan(line, month, moves[..moves.size - 1])
+  }
+}
+
 // Two lists of moves are the same grouping if they give each line the same pool and plan in every
 // month.
 pub spec fn same_grouping(lines: [Line], these: [Move], those: [Move]) -> Bool {
@@ -148,6 +158,7 @@ pub fn Move.changes(self, line: Line, moves: [Move]) -> Bool {
 // Leaves out the lines that are already where the move would put them. It's none if they all are.
 pub fn Move.trimmed(self, lines: [Line], moves: [Move]) -> Move? {
   claim (result is none) == same_grouping(lines, moves, moves + [self])
+  claim if result is some(needed) { needed.to == @to }
   claim if result is some(needed) { same_grouping(lines, moves + [needed], moves + [self]) }
   claim if result is some(needed) {
     every id in needed.line_ids {

@@ -1,5 +1,5 @@
 // Replays a year of one grouping, a month at a time.
-import ./accounts { Account, same_members_keep_the_same }
+import ./accounts { Account, same_members_bring_the_same, same_members_keep_the_same }
 import ./allowance { Balance }
 import ./calendar { Month, month_count }
 import ./grouping { Move, pool_under }
@@ -118,6 +118,11 @@ pub proof fn earlier_months_stand(
   claim identical(after[month], before[month])
 
   earlier_members_stand(lines, moves, pool, month)
+  same_members_bring_the_same(
+    Account { lines, moves, pool },
+    Account { lines, moves: moves[..moves.size - 1], pool },
+    month,
+  )
   if month > 0 {
     earlier_months_stand(lines, moves, pool, month - 1, before, after)
   }
@@ -201,6 +206,7 @@ pub proof fn a_month_stands_until_its_pool_changes(
 
   claim after.statement(pool, month).has_figures_of(before.statement(pool, month))
 
+  same_members_bring_the_same(before.account(pool), after.account(pool), month)
   same_members_keep_the_same(before.account(pool), after.account(pool), month)
   same_members_keep_the_same(before.account(pool), after.account(pool), month + 1)
 }
