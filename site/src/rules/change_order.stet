@@ -1,9 +1,14 @@
 // The net result of a proposal, line by line, for whoever enters it at the carrier.
 import fields
-import ./calendar { Month, month_count }
-import ./grouping { Move, plan_of, pool_of }
+import ./accounts { Account, granted_by, members, plan_fee_of, year_cost }
+import ./bills { year_bill }
+import ./calendar { Month, days_before, days_in, month_count }
+import ./grouping { Move, plan_of, plan_under, pool_of, pool_under }
 import ./lines { Department, Line }
+import ./replay { Year }
 import ./tariff { Plan, Pool }
+
+part proofs/change_order
 
 pub data Setup { pool: Pool, plan: Plan }
 pub Setup is fields.Fields
@@ -20,16 +25,122 @@ pub data Change {
 
 pub Change is fields.Fields
 
+spec fn setup_under(line: Line, month: Int, moves: [Move]) -> Setup {
+  Setup { pool: pool_under(line, month, moves), plan: plan_under(line, month, moves) }
+}
+
+spec fn is_in_service(line: Line, month: Month) -> Bool {
+  line.service.first < days_before(month) + days_in(month)
+    and days_before(month) <= line.service.last
+}
+
+// What a line had in its previous month of service, or else how it was billed.
+spec fn setup_before(line: Line, month: Month, moves: [Move]) -> Setup {
+  if month > 0 and is_in_service(line, month - 1) { return setup_under(line, month - 1, moves) }
+  Setup { pool: line.pool, plan: line.plan }
+}
+
+spec fn needs_a_row(line: Line, month: Month, moves: [Move]) -> Bool {
+  is_in_service(line, month) and setup_under(line, month, moves) != setup_before(line, month, moves)
+}
+
+spec fn Change.is_true_of(self, line: Line, moves: [Move]) -> Bool {
+  opaque
+
+  (@line_id, @name, @department) == (line.id, line.name, line.department)
+    and needs_a_row(line, @month, moves)
+    and @was == setup_before(line, @month, moves)
+    and @now == setup_under(line, @month, moves)
+}
+
+// Each row is needed and true, and none is missing.
+spec fn are_rows_for(order: [Change], lines: [Line], moves: [Move]) -> Bool {
+  (every row in order {
+    any line in lines { row.line_id == line.id and row.is_true_of(line, moves) }
+  }) and every line in lines { has_each_row_of(order, line, moves) }
+}
+
+spec fn has_each_row_of(order: [Change], line: Line, moves: [Move]) -> Bool {
+  every month in 0..month_count {
+    if needs_a_row(line, month, moves) {
+      any row in order { row.line_id == line.id and row.month == month }
+    }
+  }
+}
+
+spec fn goes_by_month(order: [Change]) -> Bool {
+  every later in 0..order.size {
+    every earlier in 0..later { order[earlier].month <= order[later].month }
+  }
+}
+
+spec fn have_own_ids(lines: [Line]) -> Bool {
+  every later in 0..lines.size {
+    every earlier in 0..later { lines[earlier].id != lines[later].id }
+  }
+}
+
+spec fn has_no_repeats(order: [Change]) -> Bool {
+  every later in 0..order.size {
+    every earlier in 0..later {
+      order[earlier].line_id != order[later].line_id or order[earlier].month != order[later].month
+    }
+  }
+}
+
 pub fn change_order(lines: [Line], moves: [Move]) -> List<Change> {
-  var order = List<Change>()
-  for line in lines {
-    for month in 0..month_count { order.push(change_in(line, month, moves) else continue) }
+  claim are_rows_for(result, lines, moves) and goes_by_month(result)
+  claim every at in 1..result.size {
+    result[at - 1].month < result[at].month or result[at - 1].name <= result[at].name
   }
 
-  order.sorted_by(it => (it.month, it.name[..]))
+  // No row changes nothing, either by itself or by repeating another.
+  claim every row in result { row.was != row.now }
+  claim if have_own_ids(lines) { has_no_repeats(result) }
+
+  var order = List<Change>()
+  for at, line in lines {
+    invariant are_rows_for(order, lines[..at], moves)
+    invariant if have_own_ids(lines) { has_no_repeats(order) }
+
+    rows = rows_of(line, moves)
+    proof one_more_line(order, rows, lines, at, moves)
+    order.append(rows)
+  }
+
+  spec unsorted = order
+  order.sort_by(it => (it.month, it.name[..]))
+  proof sorting_keeps_the_rows(unsorted, order, lines, moves)
+  order
+}
+
+fn rows_of(line: Line, moves: [Move]) -> List<Change> {
+  claim every row in result { row.line_id == line.id and row.is_true_of(line, moves) }
+  claim has_each_row_of(result, line, moves) and has_no_repeats(result)
+
+  var rows = List<Change>()
+  for month in 0..month_count {
+    invariant every row in rows {
+      row.month < month and row.line_id == line.id and row.is_true_of(line, moves)
+    }
+
+    invariant has_no_repeats(rows)
+    invariant every earlier in 0..month {
+      if needs_a_row(line, earlier, moves) {
+        any row in rows { row.month == earlier }
+      }
+    }
+
+    rows.push(change_in(line, month, moves) else continue)
+  }
+
+  rows
 }
 
 fn change_in(line: Line, month: Month, moves: [Move]) -> Change? {
+  claim (result is not none) == needs_a_row(line, month, moves)
+  claim if result is some(row) { row.month == month and row.is_true_of(line, moves) }
+
   if line.service.days_during(month) == 0 { return none }
   is_first = month == 0 or line.service.days_during(month - 1) == 0
   was = if is_first {
@@ -45,4 +156,30 @@ fn change_in(line: Line, month: Month, moves: [Move]) -> Change? {
 
 fn setup_of(line: Line, month: Month, moves: [Move]) -> Setup {
   Setup { pool: pool_of(line, month, moves), plan: plan_of(line, month, moves) }
+}
+
+// The moves that someone makes who enters the rows, from the top.
+spec fn carried_out(order: [Change]) -> [Move] {
+  decreases order.size
+
+  row = order.last() else return []
+  carried_out(order[..order.size - 1])
+    + [Move { line_ids: [row.line_id], to: :pool(row.now.pool), from: row.month }]
+    + [Move { line_ids: [row.line_id], to: :plan(row.now.plan), from: row.month }]
+}
+
+// Carrying out the order on the lines as billed gives the proposed bill, item by item.
+pub proof fn the_order_gives_the_proposed_bill(proposed: Year, order: [Change], entered: Year) {
+  spec lines = proposed.lines.value
+
+  require have_own_ids(lines) and identical(order, change_order(lines, proposed.moves))
+  require identical(entered.lines, proposed.lines) and identical(entered.moves, carried_out(order))
+
+  claim year_bill(entered) == year_bill(proposed)
+
+  prove are_alike_in_service(lines, entered.moves, proposed.moves) by {
+    the_order_sets_up_every_line(order, lines, proposed.moves)
+  }
+
+  bills_go_by_months_in_service(entered, proposed)
 }

@@ -79,6 +79,7 @@ pub fn pool_of(line: Line, month: Month, moves: [Move]) -> Pool {
 
 // This is `plan_of` for claims.
 pub spec fn plan_under(line: Line, month: Int, moves: [Move]) -> Plan {
+  claim result != :sensor or line.plan == :sensor
   decreases moves.size
 
   latest = moves.last() else return line.plan
