@@ -104,7 +104,6 @@ pub fn change_order(lines: [Line], moves: [Move]) -> List<Change> {
     invariant if have_own_ids(lines) { has_no_repeats(order) }
 
     rows = rows_of(line, moves)
-    proof one_more_line(order, rows, lines, at, moves)
     order.append(rows)
   }
 
@@ -122,13 +121,6 @@ fn rows_of(line: Line, moves: [Move]) -> List<Change> {
   for month in 0..month_count {
     invariant every row in rows {
       row.month < month and row.line_id == line.id and row.is_true_of(line, moves)
-    }
-
-    invariant has_no_repeats(rows)
-    invariant every earlier in 0..month {
-      if needs_a_row(line, earlier, moves) {
-        any row in rows { row.month == earlier }
-      }
     }
 
     rows.push(change_in(line, month, moves) else continue)

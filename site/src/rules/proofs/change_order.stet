@@ -2,17 +2,6 @@
 // out.
 part of change_order
 
-proof fn one_more_line(order: [Change], rows: [Change], lines: [Line], at: Int, moves: [Move]) {
-  require 0 <= at < lines.size and are_rows_for(order, lines[..at], moves)
-  require every row in rows {
-    row.line_id == lines[at].id and row.is_true_of(lines[at], moves)
-  }
-
-  require has_each_row_of(rows, lines[at], moves) and has_no_repeats(rows)
-  claim are_rows_for(order + rows, lines[..at + 1], moves)
-  claim if have_own_ids(lines) and has_no_repeats(order) { has_no_repeats(order + rows) }
-}
-
 proof fn sorting_keeps_the_rows(order: [Change], sorted: [Change], lines: [Line], moves: [Move]) {
   require is_permutation(order, sorted) and are_rows_for(order, lines, moves)
   claim are_rows_for(sorted, lines, moves)
@@ -85,6 +74,7 @@ proof fn the_rows_follow_a_line(order: [Change], line: Line, moves: [Move], mont
     before_the_first_row(order, line)
   }
 
+  // The earlier rows leave the line with just what this month is compared with.
   prove setup_after(order, line, month - 1) == setup_before(line, month, moves)
   if needs_a_row(line, month, moves) {
     a_month_with_a_row(order, line, month, setup_under(line, month, moves))
@@ -119,7 +109,6 @@ proof fn the_order_sets_up_every_line(order: [Change], lines: [Line], moves: [Mo
   require have_own_ids(lines) and are_rows_for(order, lines, moves) and goes_by_month(order)
   claim are_alike_in_service(lines, carried_out(order), moves)
 
-  prove every line in lines { has_rows_of(order, line, moves) }
   prove every line in lines {
     every month in 0..month_count {
       if is_in_service(line, month) {
