@@ -172,6 +172,24 @@ test "a double click on any control that makes or removes moves does just what o
   }
 }
 
+// A move brings the bills to the top of the window, so the second click falls somewhere on them.
+test "a double click on a plan's button doesn't start over, when that has come under the pointer" {
+  set_time_limit(120s)
+  tab = open_example()
+  tab.resize(360, 800)
+  move_line(tab, "Cleo Park", "office", "January")
+  wait(1s)
+  (button, spot) = (plan_button("12 GB"), tab.bounding_box("Start over"))
+  tab.click("Select Ben Okoro")
+  tab.hover(button)
+  tab.scroll_by(button, 0.0, tab.bounding_box(button).y - spot.y)
+  wait(1s)
+  expect (tab.bounding_box(button).y - spot.y).abs() < 2.0
+  tab.point_at(button, spot.x + 10.0 - tab.bounding_box(button).x, 10.0)
+  tab.double_click(button)
+  expect tab.count(css(".moves li")) == 2
+}
+
 test "two separate clicks remove two moves" {
   set_time_limit(120s)
   tab = open_with_the_suggestion()
