@@ -1,6 +1,6 @@
 # Shared Data Pool Review
 
-A dashboard for a carrier's account team. It replays a year of a customer's pooled phone data, shows when each pool ran dry and how much expired elsewhere, and works out which overage charges a different grouping of lines would have avoided. The customers and prices are invented.
+A dashboard for a carrier's account team. It replays a year of a customer's pooled phone data, shows when each pool ran dry and how much expired elsewhere, and works out which overage charges a different grouping of lines would have avoided. It prices other plans too, and writes the change order for the carrier. The customers and prices are invented.
 
 It's a web page with no server, written in Stet. Stet's pages are experimental, and this one has been tried only in Chromium. These commands need Node 22.15 or later.
 
@@ -12,31 +12,35 @@ It's a web page with no server, written in Stet. Stet's pages are experimental, 
 ## Using it
 
 1. Click a **department**, a **usage band** or a **month** to reshape the charts, and again to let it go. **Play the year** steps through the months.
-2. Select lines in the table, and choose the month in which they move. Each pool's button says what moving them there would save. Or click **Find a cheaper grouping**.
+2. Select lines in the table, and choose the month in which they move. Each pool's button and each plan's says what moving them there would save. Or click **Find a cheaper grouping** or **Find cheaper plans**.
 3. Compare **the two bills**, and see which charges were avoided, reduced, shifted or added. The top bar switches the charts between the groupings, and has Undo and Redo.
+4. Print or download **the change order**, which lists what to enter at the carrier, line by line.
 
 The moves are saved in the browser. The ledger at the bottom has the exact megabytes, and a CSV of every monthly statement. The second customer, Moss & Park, has five lines with round numbers that you can check by hand.
 
 ## The rules, and what's proved
 
-The rules are in site/src/rules, which has no vars or views. There, accounts.stet says what each month's figures and each year's cost should be, and the code is proved to give them. All of this is proved for any lines and any moves.
+The rules are in site/src/rules, which has no vars or views. There, accounts.stet says what each month's figures and each year's cost should be, and the code is proved to give them. All of this is proved for any lines and any moves, whether to a pool or to a plan.
 
 - **Data granted equals allowance used, expired and still available,** in whole megabytes, for each pool, both within a month and for the year so far. A partial month brings its share of the allowance and fees, by days in service.
 - **The oldest allowance is spent first.** A month's grant is touched only once every older one is empty. None expires early, and none outlives its pool's rollover.
-- **A move recalculates every later month, and no earlier one.** A year has one statement for each month of each pool, and looking one up finds the right one. It starts from what the month before left, with the allowances and usage of the lines that are then in the pool.
-- **A line is wherever the last move that applies to it put it,** or else where it was billed. No move changes the lines' total allowance, usage or plan fees.
+- **A move recalculates every later month, and no earlier one.** A year has one statement for each month of each pool, and looking one up finds the right one. It starts from what the month before left, with the usage of the lines that are then in the pool, and the allowances and fees of the plans that they're then on.
+- **A line has the last pool and the last plan that it was moved to,** or else those that it was billed on. It's never on the 1 GB plan unless it was billed on it. No move changes the lines' total usage, and no move between pools changes their total allowance or plan fees.
 - **A pool is charged overage exactly when its lines need more than it has,** and never in a month when it has data left or lets some expire. Just those months have a dry date, which is the day when the data ran out. Roaming is drawn from the pool or billed outside it, and never both.
 - **A bill is the sum of its statements,** item by item. The list of overage charges has each one once, and adds up to each bill's overage.
 - **No charge is called avoided or reduced unless the customer would pay less overage in that month,** across all pools. A charge that's lower or gone is shifted if its month's overage is the same or higher. Otherwise it's avoided if none of it is left in its pool, and reduced if some is. This compares months' totals and doesn't follow lines, so a charge that has partly moved to another pool can still be "Avoided".
-- **A button's preview is what its move then saves,** and there's none only if the move would change no line's pool. Each suggested move saves more than $25 a line, and taking the suggestion lowers the bill.
+- **A button's preview is what its move then saves,** and there's none only if the move would change no line's pool or plan, or would put a line that isn't a tracker on 1 GB.
+- **Find a cheaper grouping changes only pools.** Each of its moves saves more than $25 a line, and taking the suggestion lowers the bill.
+- **Find cheaper plans lowers the bill whenever it changes anything, and raises no month's overage charges,** summed across pools. It saves more than $25 in all, and adds at most one change for each plan, from January, smallest first. Which plan each line gets is only tested.
+- **Carrying out the change order on the lines as billed gives the proposed bill,** item by item, so long as no two lines share an id. It has a row for just the months of service in which a line's pool or plan changes, with the right old and new ones, by month and then name. No row changes nothing, and none comes twice.
 - **The lines' shares add up to their pool's statement.** Each share of overage or expired data is within a megabyte of its exact proportion, and a line's charge is within a cent of its proportion by those whole megabytes. No line is given more overage than it went over by, or more expired data than it put in.
-- **A filter only divides the totals.** Each share is counted on its own line's side of the filter, and in all five figures the two sides add up to the statements of the months shown. The table's rows are the chosen lines, each with its own shares.
+- **A filter only divides the totals.** Each share is counted on its own line's side of the filter, and in all five figures the two sides add up to the statements of the months shown. The table's rows are the chosen lines, each with its own shares, and its pool and plan at the end of the period.
 
 ### Filtering only changes what is shown
 
-The compiler checks this, by the `never uses` claims. The code that works out the headline, the two bills, the charges, the CSV, a preview or a suggestion never reads the filter, whether the year is playing or which grouping is charted, and nor does the code that adds a move. The top bar's totals never read the first two. No control saves a change to the moves but those that move, suggest, remove, start over, undo and redo, so a filter can't, even one that's added later. Only the customer's select calls the function that opens a customer.
+The compiler checks this, by the `never uses` claims. The code that works out the headline, the two bills, the charges, the statements' CSV, the change order's rows, a preview or a suggestion never reads the filter, whether the year is playing or which grouping is charted, and nor does the code that adds a move. The top bar's totals never read the first two. No control saves a change to the moves but those that move, suggest, remove, start over, undo and redo, so a filter can't, even one that's added later. Only the customer's select calls the function that opens a customer.
 
-It's only tested that the bills' panel draws those answers unfiltered, and that a move starts in the month that's chosen beside its buttons. A filter does decide which lines can be selected, and another tab can change the moves.
+It's only tested that the bills' and the order's panels draw those answers unfiltered, and that a move starts in the month that's chosen beside its buttons. A filter does decide which lines can be selected, and another tab can change the moves.
 
 ### Where the proofs stop
 
@@ -46,12 +50,12 @@ It's only tested that the bills' panel draws those answers unfiltered, and that 
 
 **Checked at run time,** as each line is made: it has usage for every day of every month, and none outside its days in service. Saved moves are checked as they're read.
 
-**Only tested:** that the search finds a saving where one is on offer, and picks the best; saving and its notice, undo, double clicks and playing; the names of dates, the rounding of figures for display and the CSV; and everything that's drawn. The replay, the bills, the charges' outcomes and the dry dates are also compared with a separate day-by-day model, on generated lines and moves. Page tests read the figures and shapes back against answers worked out by hand. One checks which parts are printed, but not where the pages break.
+**Only tested:** that each search finds a saving where one is on offer, and picks the best; saving, its notice and opening older saves; undo, double clicks and playing; the names of dates, the rounding of figures for display and both CSVs; and everything that's drawn. The replay, the bills, the charges' outcomes, the dry dates and the search for plans are also compared with a separate day-by-day model, on generated lines and moves. Page tests read the figures and shapes back against answers worked out by hand. They check which parts are printed, and that all of the order is, but not where the pages break.
 
 ## What the owner has settled
 
-- The search tries January only. So it can miss a saving from a later month, and says so when it finds nothing.
-- A move keeps every line that was selected, even one that's already in its pool, so it still takes them all if an earlier move is removed.
+- Both searches try January only. So each can miss a saving from a later month, and says so when it finds nothing.
+- A move keeps every line that was selected, even one that's already in its pool or on its plan, so it still takes them all if an earlier move is removed.
 - All allowance arrives on the 1st, even that of a line that joins later in the month.
 - Rollover stays in the pool that it was granted to, after a move.
 - A pool's overage falls on the lines that drew more than they put in that month.
@@ -70,6 +74,8 @@ It's only tested that the bills' panel draws those answers unfiltered, and that 
 - A pool that's exactly empty isn't dry until someone needs more.
 - A move runs from the 1st of a month to the end of the year, and the one made last wins.
 - A suggested move names only the lines that it changes.
+- If a save has been edited to put a line that isn't a tracker on 1 GB, that move skips the line.
+- The order shows ten rows a page and can't be sorted. With nothing to order, it has no download.
 - A double click or double tap on a move's × removes that move alone. The browser says what counts as one, and a third click in the same run is ignored too. Every press of a key counts.
 - Each customer has its own Undo, in each tab. It ends at a reload, or when another tab changes that customer's moves.
 - A tab that has missed another's change to the same customer's moves makes no change of its own over it. It says so, and shows the latest.
@@ -78,11 +84,11 @@ It's only tested that the bills' panel draws those answers unfiltered, and that 
 - A line's band goes by its average use over its days in service, so no month or move changes it.
 - The bills always cover the whole account and year. The ledger follows only the month.
 - A line that a filter hides leaves the selection, and a search clears it, so a filtered-out line is never moved.
-- The search tries whole departments and their bands. It makes up to five moves, each of which has to save more than $25 a line. It's greedy, so it may miss the best grouping.
+- The search for a grouping tries whole departments and their bands. It makes up to five moves, each of which has to save more than $25 a line. It's greedy, so it may miss the best grouping.
 
 ## The code
 
-Saved moves name lines by id, and Kestrel's ids go by position. So a change to its teams would point saved moves at other people.
+Saved moves name lines by id, and Kestrel's ids go by position. So a change to its teams would point saved moves at other people. Moves that were saved before plans could be changed are upgraded as they're read, but a page from before then can't read what this one saves.
 
 In site/src, customers/ invents the lines, review.stet, proposal.stet and filtering.stet hold the state, and views/ draws it. rules/proofs/ has the longer proofs' steps, which a reader can skip.
 
