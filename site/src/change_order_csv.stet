@@ -1,5 +1,6 @@
 // Writes the change order as a spreadsheet.
 import csv
+import ./rules/batches { Batch }
 import ./rules/calendar { month_name }
 import ./rules/change_order { Change }
 import ./wording { plan_name }
@@ -11,17 +12,28 @@ const headings: List<Text> = [
 pub fn change_order_csv(order: [Change]) -> Text {
   var sheet = csv.Writer.for_people(',')
   sheet.write_row(headings)
-  for it in order {
-    sheet.write_row([
-      month_name(it.month),
-      it.name,
-      it.department.label,
-      it.was.pool.label,
-      it.now.pool.label,
-      plan_name(it.was.plan),
-      plan_name(it.now.plan),
-    ])
+  for row in order { sheet.write_row(cells(row)) }
+  sheet.take_text()
+}
+
+pub fn batches_csv(batches: [Batch]) -> Text {
+  var sheet = csv.Writer.for_people(',')
+  sheet.write_row(["Batch"] + headings)
+  for at, batch in batches {
+    for row in batch.rows { sheet.write_row(["{at + 1}"] + cells(row)) }
   }
 
   sheet.take_text()
+}
+
+fn cells(row: Change) -> List<Text> {
+  [
+    month_name(row.month),
+    row.name,
+    row.department.label,
+    row.was.pool.label,
+    row.now.pool.label,
+    plan_name(row.was.plan),
+    plan_name(row.now.plan),
+  ]
 }

@@ -1,4 +1,5 @@
-// The review that's open: whose it is, and which grouping the charts show.
+// The review that's open: whose it is, which grouping the charts show, and how its change order is
+// arranged.
 import ./customers/kestrel
 import ./customers/worked_example
 import ./filtering
@@ -25,7 +26,13 @@ pub table Grouping | label: Str {
   proposed         | "Proposed"
 }
 
+pub table Arrangement | label: Str {
+  month               | "Month"
+  batch               | "Batch"
+}
+
 pub var customer = Customer.kestrel
+pub var arrangement = Arrangement.month
 var chosen_grouping = Grouping.proposed
 
 pub live lines = @customer.lines()
@@ -40,7 +47,10 @@ pub live shares = share_out(@year)
 
 pub fn open(chosen: Customer) {
   @customer = chosen
+  @arrangement = :month
   filtering.clear_filters()
 }
 
 pub fn show(wanted: Grouping) { @chosen_grouping = wanted }
+
+pub fn arrange_by(wanted: Arrangement) { @arrangement = wanted }

@@ -1,4 +1,8 @@
 .count { font-weight: 650; }
+.arrange { display: flex; align-items: center; gap: 0.5rem; margin: 0 0 0 auto; white-space: nowrap; }
+.arrange select { width: auto; }
+.batch td { background: var(--paper); }
+.batch h3 { font: 650 0.9rem var(--font-sans); }
 .name { font-weight: 600; }
 small { display: block; color: var(--muted-foreground); font-size: 0.75rem; font-weight: 400; }
 .same { color: var(--muted-foreground); }
@@ -23,5 +27,6 @@ b, .same span { white-space: nowrap; }
 }
 
 @media print {
-  button, .paging { display: none; }
+  button, .arrange, .paging { display: none; }
+  .batch { break-after: avoid; }
 }

@@ -2,10 +2,11 @@
 import browser
 import icons { Icon }
 import extra/data_table { Query, column }
-import ../change_order_csv { change_order_csv }
+import ../change_order_csv { batches_csv, change_order_csv }
 import ../filtering
 import ../proposal
-import ../review
+import ../review { Arrangement }
+import ../rules/batches { Batch, in_batches, rows_in }
 import ../rules/calendar { month_name }
 import ../rules/change_order { Change, change_order }
 import ../wording { plan_name }
@@ -31,24 +32,50 @@ pub view OrderPanel() {
     if @order.is_empty() {
       <p class="count">"Nothing to order"</p>
     } else {
-      <div class="row">
-        <p class="count">{@order.size.with_noun("row", "rows")}</p>
-        <button class="end" on.click={download()}>
-          <Icon name={icons.download}/>"Download the change order"
-        </button>
-      </div>
-      <OrderTable order={@order}/>
+      <Order order={@order}/>
     }
   </Panel>
 }
 
 fn download() {
-  text = change_order_csv(whole_order())
+  text = match review.arrangement {
+    :month => change_order_csv(whole_order())
+    :batch => batches_csv(in_batches(whole_order()))
+  }
+
   Files.download(File([text], "{review.customer.name}-change-order.csv"))
 }
 
-view OrderTable(order: List<Change>) {
+view Order(order: List<Change>) {
   var query = Query { page_size: 10 }
+  live batches: List<Batch>? = if review.arrangement == :batch { in_batches(order) } else { none }
+
+  <div class="row">
+    <p class="count">
+      {order.size.with_noun("row", "rows")}
+      if @batches is some(batches) { " in {batches.size.with_noun("batch", "batches")}" }
+    </p>
+    <label class="arrange">
+      "Arrange by"
+      <select
+        value={review.arrangement}
+        on.change={
+          review.arrange_by(value)
+          @query.page = 1
+        }
+      >
+        for choice in Arrangement.all { <option value={choice.name}>{choice.label}</option> }
+      </select>
+    </label>
+    <button class="end" on.click={download()}>
+      <Icon name={icons.download}/>"Download the change order"
+    </button>
+  </div>
+  <OrderTable order={order} batches={@batches} query={edit @query}/>
+}
+
+view OrderTable(order: List<Change>, batches: List<Batch>?, edit query: Query) {
+  live rows = batches.map(it => rows_in(it)) else order
   live columns = [
     column("month", "Month", sortable: false),
     column("name", "Line", sortable: false),
@@ -56,7 +83,7 @@ view OrderTable(order: List<Change>) {
     column("plan", "Plan", has_data: false),
   ]
   live table = data_table.table(
-    order,
+    @rows,
     it => "{it.month} {it.line_id}",
     @columns,
     @query,
@@ -64,21 +91,42 @@ view OrderTable(order: List<Change>) {
   )
 
   <data_table.Table table={@table} label="Change order" cards={false}>
-    // The other pages' rows are drawn too, but only a printout shows them.
+    // The other pages' rows and headings are drawn too, but only a printout shows them. So each
+    // heading is drawn once, and shows on every page that has some of its rows.
     view body() {
-      for position in 0..order.size {
-        row = @table.row_at(position) else continue
-        <data_table.TableRow
-          table={@table}
-          index={position}
-          row={row}
-          cell={Cell}
-          class.other-page={not @table.positions.has(Size(position))}
-        />
+      if batches is some(listed) {
+        for at, batch in listed key at {
+          start = listed[..at].sum(it => it.rows.size)
+          end = start + batch.rows.size
+          <tr class="batch" class.other-page={not @table.positions.any(it => start <= it < end)}>
+            <td colspan={@columns.size}><h3>{heading(at + 1, batch)}</h3></td>
+          </tr>
+          <Rows table={@table} start={start} end={end}/>
+        }
+      } else {
+        <Rows table={@table} start={0} end={order.size}/>
       }
     }
   </data_table.Table>
   <data_table.Footer table={@table} label="Pages of the change order" class="paging"/>
+}
+
+fn heading(number: Int, batch: Batch) -> Text {
+  size = batch.rows.size.with_noun("row", "rows")
+  "Batch {number}: {batch.setup.pool.label}, {plan_name(batch.setup.plan)} ({size})"
+}
+
+view Rows(table: data_table.table<Change>, start: Int, end: Int) {
+  for position in start..end {
+    row = table.row_at(position) else continue
+    <data_table.TableRow
+      table={table}
+      index={position}
+      row={row}
+      cell={Cell}
+      class.other-page={not table.positions.has(Size(position))}
+    />
+  }
 }
 
 view Cell(change: Change, field: Text) {

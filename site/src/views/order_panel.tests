@@ -7,11 +7,21 @@ fn count(tab: BrowserTab) -> Text { tab.texts(css("#order .count")).join("") }
 
 fn shown(tab: BrowserTab) -> List<Text> { tab.texts(css("#order tbody tr")) }
 
-// The CSV's rows, below its heading.
-fn downloaded(tab: BrowserTab) -> List<Text> {
+fn page_size() -> Text { css("#order .paging select") }
+
+fn names(tab: BrowserTab) -> List<Text> { tab.texts(css("#order .name")) }
+
+fn headings(tab: BrowserTab) -> List<Text> { tab.texts(css("#order h3")) }
+
+fn csv_lines(tab: BrowserTab) -> List<Text> {
   tab.click("Download the change order")
   file = tab.downloads().last() else panic("nothing was downloaded")
-  rows = file.text().lines().map(row => "{row}")
+  file.text().lines().map(row => "{row}")
+}
+
+// The CSV's rows by month, below its heading.
+fn downloaded(tab: BrowserTab) -> List<Text> {
+  rows = csv_lines(tab)
   expect rows[0] == "Month,Line,Department,Old pool,New pool,Old plan,New plan"
   rows[1..]
 }
@@ -97,7 +107,7 @@ test "it's printed whole from any page, and an order that gets shorter isn't lef
   set_time_limit(120s)
   tab = open_with_both_searches()
   tab.click(css("#order nav button", text: "8"))
-  controls = [css("#order nav"), css("#order select"), css("#order button.end")]
+  controls = [css("#order nav"), page_size(), css("#order .arrange"), css("#order button.end")]
   expect controls.all(it => tab.is_visible(it))
   tab.set_printing(true)
   expect shown(tab).size == 77 and not controls.any(it => tab.is_visible(it))
@@ -126,4 +136,152 @@ test "on a phone, every column of the order is in sight" {
       }
     }
   }
+}
+
+test "by batch, rows come under numbered headings, and the CSV starts with the number" {
+  set_time_limit(120s)
+  tab = open_example()
+  tab.click(css(".headline .find-grouping"))
+  tab.click(css(".headline .find-plans"))
+  expect count(tab) == "3 rows" and headings(tab) == []
+  tab.type("Arrange by", "Batch")
+  expect count(tab) == "3 rows in 2 batches" and proposed_total(tab) == "$1,452.00"
+  expect shown(tab) == [
+    "Batch 1: Office, 3 GB (2 rows)",
+    "January Ada Moss Finance Stays in Office 6 GB → 3 GB",
+    "January Ben Okoro Sales Stays in Office 6 GB → 3 GB",
+    "Batch 2: Office, 12 GB (1 row)",
+    "January Cleo Park Field service Field → Office Stays on 12 GB",
+  ]
+  expect csv_lines(tab) == [
+    "Batch,Month,Line,Department,Old pool,New pool,Old plan,New plan",
+    "1,January,Ada Moss,Finance,Office,Office,6 GB,3 GB",
+    "1,January,Ben Okoro,Sales,Office,Office,6 GB,3 GB",
+    "2,January,Cleo Park,Field service,Field,Office,12 GB,12 GB",
+  ]
+}
+
+test "a batch gathers rows from any month, and choosing it is no step of Undo" {
+  set_time_limit(120s)
+  tab = open_example()
+  move_line(tab, "Ben Okoro", "field", "March")
+  move_line(tab, "Ada Moss", "field", "September")
+  move_line(tab, "Dev Rao", "office", "June")
+  expect names(tab) == ["Ben Okoro", "Dev Rao", "Ada Moss"] and proposed_total(tab) == "$1,900.00"
+  tab.type("Arrange by", "Batch")
+  expect names(tab) == ["Ben Okoro", "Ada Moss", "Dev Rao"] and proposed_total(tab) == "$1,900.00"
+  expect headings(tab) == ["Batch 1: Field, 6 GB (2 rows)", "Batch 2: Office, 6 GB (1 row)"]
+  tab.click("Undo")
+  expect count(tab) == "2 rows in 1 batch" and names(tab) == ["Ben Okoro", "Ada Moss"]
+}
+
+test "the batches follow the moves" {
+  set_time_limit(120s)
+  tab = open_example()
+  tab.click("Select Eli Stone")
+  move_line(tab, "Ada Moss", "field", "January")
+  tab.type("Arrange by", "Batch")
+  expect shown(tab) == [
+    "Batch 1: Field, 6 GB (1 row)",
+    "January Ada Moss Finance Office → Field Stays on 6 GB",
+    "Batch 2: Field, 3 GB (1 row)",
+    "April Eli Stone Finance Office → Field Stays on 3 GB",
+  ]
+  change_plan(tab, "Ada Moss", "3 GB", "January")
+  expect headings(tab) == ["Batch 1: Field, 3 GB (2 rows)"] and proposed_total(tab) == "$1,592.50"
+}
+
+test "the choice outlasts an empty order and an empty proposal, but not a change of customer" {
+  set_time_limit(120s)
+  tab = open_example()
+  move_line(tab, "Ada Moss", "field", "January")
+  expect tab.is_visible("Arrange by")
+  tab.type("Arrange by", "Batch")
+  move_line(tab, "Ada Moss", "office", "January")
+  expect count(tab) == "Nothing to order" and not tab.is_visible("Arrange by")
+  tab.click("Undo")
+  expect count(tab) == "1 row in 1 batch"
+  tab.click("Undo")
+  expect tab.count(css("#order")) == 0
+  tab.click("Redo")
+  expect count(tab) == "1 row in 1 batch" and tab.value("Arrange by") == "batch"
+  tab.type("Customer", "Kestrel Wind Services (124 lines)")
+  tab.type("Customer", "Moss & Park (a worked example)")
+  expect count(tab) == "1 row" and tab.value("Arrange by") == "month"
+}
+
+const nine_batches: List<Text> = [
+  "Batch 1: Office, 3 GB (33 rows)",
+  "Batch 2: Office, 12 GB (5 rows)",
+  "Batch 3: Field, 3 GB (5 rows)",
+  "Batch 4: Global, 3 GB (1 row)",
+  "Batch 5: Global, 6 GB (1 row)",
+  "Batch 6: Global, 12 GB (4 rows)",
+  "Batch 7: Devices, 3 GB (6 rows)",
+  "Batch 8: Devices, 6 GB (21 rows)",
+  "Batch 9: Devices, 12 GB (1 row)",
+]
+
+test "the pages, the printout and the download have the batches in one sequence" {
+  set_time_limit(180s)
+  tab = open_with_both_searches()
+  by_month = downloaded(tab)
+  tab.type("Arrange by", "Batch")
+  for choice in ["Leadership", "Extreme", "March"] { tab.click(choice) }
+  expect count(tab) == "77 rows in 9 batches"
+
+  // These are the first and last batch on each page.
+  spans = [(1, 1), (1, 1), (1, 1), (1, 3), (3, 7), (7, 8), (8, 8), (8, 9)]
+  var paged = List<Text>()
+  for at, (first, last) in spans {
+    tab.click(css("#order nav button", text: "{at + 1}"))
+    expect headings(tab) == nine_batches[first - 1..last]
+    expect shown(tab)[0] == nine_batches[first - 1] and names(tab).size == min(10, 77 - paged.size)
+    paged.append(names(tab))
+  }
+
+  expect paged[10] == "Hiro Okafor"
+  rows = csv_lines(tab)[1..]
+  expect rows.last() == "9,January,Callum Quigley,Field service,Field,Devices,12 GB,12 GB"
+  expect rows.map(row => "{row.split(',').list()[2]}") == paged
+  expect rows.map(row => "{row.cut(',').1 else ""}").sorted() == by_month.sorted()
+  tab.set_printing(true)
+  expect names(tab) == paged and headings(tab) == nine_batches and shown(tab).size == 77 + 9
+}
+
+test "a change of arrangement goes back to the first page, and a reload back to months" {
+  set_time_limit(120s)
+  tab = open_with_both_searches()
+  (first_page, by_month) = (shown(tab), downloaded(tab))
+  tab.click(css("#order nav button", text: "3"))
+  tab.type("Arrange by", "Batch")
+  expect tab.texts(css("#order nav [aria-current]")) == ["1"]
+  tab.click(css("#order nav button", text: "8"))
+  tab.type("Arrange by", "Month")
+  expect count(tab) == "77 rows" and shown(tab) == first_page and downloaded(tab) == by_month
+  tab.type(page_size(), "25")
+  tab.type("Arrange by", "Batch")
+  expect names(tab).size == 25
+  tab.reload()
+  expect count(tab) == "77 rows" and shown(tab) == first_page
+  expect proposed_total(tab) == "$30,248.08"
+}
+
+test "one batch can end later in the year than the next begins" {
+  set_time_limit(120s)
+  tab = open_tab("/")
+  tab.click(css(".headline .find-plans"))
+  tab.type("Arrange by", "Batch")
+  expect count(tab) == "69 rows in 4 batches"
+  tab.click(css("#order nav button", text: "7"))
+  expect headings(tab) == [
+    "Batch 2: Field, 12 GB (10 rows)",
+    "Batch 3: Global, 12 GB (1 row)",
+    "Batch 4: Devices, 12 GB (1 row)",
+  ]
+  tab.click(css("#order nav button", text: "6"))
+  page = shown(tab)
+  expect page[0] == "Batch 1: Office, 3 GB (57 rows)" and page[7].starts_with("October Noor Iyer")
+  expect page[8] == "Batch 2: Field, 12 GB (10 rows)"
+  expect page[9].starts_with("January Bruno Delacroix")
 }
