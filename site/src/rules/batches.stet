@@ -6,6 +6,11 @@ pub data Batch { setup: Setup, rows: List<Change> }
 
 pub fn rows_in(batches: [Batch]) -> List<Change> { batches.flat_map(it => it.rows) }
 
+// Whether some pool and plan have more than one batch.
+pub fn is_any_split(batches: [Batch]) -> Bool {
+  Set.of(batches.map(it => it.setup)).size < batches.size
+}
+
 pub fn in_batches(order: [Change]) -> List<Batch> {
   // Taking the rows in this sequence puts both the batches and their rows in order.
   queue = order.sorted_by(it => (it.month, Int(it.now.pool), Int(it.now.plan), it.name[..]))

@@ -6,7 +6,7 @@ import ../change_order_csv { batches_csv, change_order_csv }
 import ../filtering
 import ../proposal
 import ../review { Arrangement }
-import ../rules/batches { Batch, in_batches, rows_in }
+import ../rules/batches { Batch, in_batches, is_any_split, rows_in }
 import ../rules/calendar { month_name }
 import ../rules/change_order { Change, change_order }
 import ../wording { plan_name }
@@ -71,6 +71,12 @@ view Order(order: List<Change>) {
       <Icon name={icons.download}/>"Download the change order"
     </button>
   </div>
+  if @batches is some(batches) and is_any_split(batches) {
+    <p class="hint split-note">
+      "Enter the batches in order. A pool and plan come up again where a line's later change has "
+      "to follow its earlier one."
+    </p>
+  }
   <OrderTable order={order} batches={@batches} query={edit @query}/>
 }
 

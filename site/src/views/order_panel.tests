@@ -210,6 +210,33 @@ test "the choice outlasts an empty order and an empty proposal, but not a change
   expect count(tab) == "1 row" and tab.value("Arrange by") == "month"
 }
 
+test "a pool and plan have a second batch if a line's months need it, and a note says why" {
+  set_time_limit(120s)
+  tab = open_example()
+  move_line(tab, "Dev Rao", "office", "January")
+  move_line(tab, "Ada Moss", "field", "January")
+  tab.type("Arrange by", "Batch")
+  note = css("#order .split-note")
+  expect count(tab) == "2 rows in 2 batches" and not tab.is_visible(note)
+  move_line(tab, "Ada Moss", "office", "June")
+  expect proposed_total(tab) == "$1,821.00" and tab.is_visible(note)
+  expect headings(tab) == [
+    "Batch 1: Office, 6 GB (1 row)",
+    "Batch 2: Field, 6 GB (1 row)",
+    "Batch 3: Office, 6 GB (1 row)",
+  ]
+  expect csv_lines(tab)[1..] == [
+    "1,January,Dev Rao,Leadership,Global,Office,6 GB,6 GB",
+    "2,January,Ada Moss,Finance,Office,Field,6 GB,6 GB",
+    "3,June,Ada Moss,Finance,Field,Office,6 GB,6 GB",
+  ]
+  tab.set_printing(true)
+  expect tab.is_visible(note)
+  tab.set_printing(false)
+  tab.type("Arrange by", "Month")
+  expect not tab.is_visible(note)
+}
+
 const nine_batches: List<Text> = [
   "Batch 1: Office, 3 GB (33 rows)",
   "Batch 2: Office, 12 GB (5 rows)",

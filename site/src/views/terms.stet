@@ -91,6 +91,12 @@ view Rules() {
     "one that starts after it leaves has no row."
   </p>
   <p>
+    <b>"Batches. "</b>
+    "A batch gathers the order's rows that have the same new pool and plan, for one of the "
+    "carrier's forms. The last change entered wins, so a row that would come above its line's "
+    "earlier row goes in a later batch instead."
+  </p>
+  <p>
     <b>"A line's share. "</b>
     "Overage is shared among the lines that drew more than they put in that month, by how much "
     "more. Expired data is shared among the lines that put it in."
