@@ -1,8 +1,9 @@
-.count { font-weight: 650; }
-.arrange { display: flex; align-items: center; gap: 0.5rem; margin: 0 0 0 auto; white-space: nowrap; }
+.row { align-items: center; }
+.count { flex: 1 0 auto; font-weight: 650; }
+.arrange { display: flex; align-items: center; gap: 0.5rem; margin: 0; white-space: nowrap; }
 .arrange select { width: auto; }
-.batch td { background: var(--paper); }
-.batch h3 { font: 650 0.9rem var(--font-sans); }
+.batch td { background: color-mix(in srgb, var(--foreground) 8%, var(--card)); }
+.batch h3 { padding-inline: 0.4rem; font: 650 0.9rem var(--font-sans); }
 .name { font-weight: 600; }
 small { display: block; color: var(--muted-foreground); font-size: 0.75rem; font-weight: 400; }
 .same { color: var(--muted-foreground); }
@@ -19,6 +20,8 @@ b, .same span { white-space: nowrap; }
 }
 
 @media (max-width: 40rem) {
+  .count { flex-basis: 100%; }
+  .row button { margin: 0; }
   .changed { flex-direction: column; margin-inline: 0; padding-inline: 0.3em; }
 }
 

@@ -1,5 +1,5 @@
 import test_tabs { BrowserTab, css, open_tab, wait }
-import ../helpers { change_plan, move_line, open_example, plan_button, proposed_total }
+import ../helpers { change_plan, destination, move_line, open_example, plan_button, proposed_total }
 
 with test_tabs
 
@@ -124,14 +124,15 @@ test "the search for plans alone orders a row for each of its lines" {
 }
 
 test "on a phone, every column of the order is in sight" {
-  set_time_limit(120s)
+  set_time_limit(240s)
   tab = open_with_both_searches()
+  tab.type("Arrange by", each("Month", "Batch"))
   for page in ["1", "8"] {
     tab.click(css("#order nav button", text: page))
     for width in [320, 360, 390] {
       tab.resize(width, 800)
       panel = tab.bounding_box(css("#order"))
-      for cell in tab.bounding_boxes(css("#order td")) {
+      for cell in tab.bounding_boxes(css("#order :is(td, .row > *)")) {
         expect cell.x + cell.width <= panel.x + panel.width
       }
     }
@@ -235,6 +236,26 @@ test "a pool and plan have a second batch if a line's months need it, and a note
   tab.set_printing(false)
   tab.type("Arrange by", "Month")
   expect not tab.is_visible(note)
+}
+
+test "a batch that starts a page has its heading there alone" {
+  set_time_limit(120s)
+  tab = open_example()
+  for (month, button) in [
+    ("May", plan_button("12 GB")),
+    ("May", destination("devices")),
+    ("June", destination("field")),
+    ("July", destination("global")),
+  ] {
+    tab.click("Select all 5")
+    tab.type("Starting month", "{month} 1")
+    tab.click(button)
+  }
+
+  tab.type("Arrange by", "Batch")
+  expect headings(tab) == ["Batch 1: Devices, 12 GB (5 rows)", "Batch 2: Field, 12 GB (5 rows)"]
+  tab.click(css("#order nav button", text: "2"))
+  expect headings(tab) == ["Batch 3: Global, 12 GB (5 rows)"] and shown(tab).size == 6
 }
 
 const nine_batches: List<Text> = [
