@@ -74,7 +74,16 @@ spec fn goes_by_month(order: [Change]) -> Bool {
   }
 }
 
-spec fn have_own_ids(lines: [Line]) -> Bool {
+// No line has a row above one of its own from an earlier month.
+pub spec fn each_line_goes_by_month(order: [Change]) -> Bool {
+  every later in 0..order.size {
+    every earlier in 0..later {
+      order[earlier].line_id != order[later].line_id or order[earlier].month <= order[later].month
+    }
+  }
+}
+
+pub spec fn have_own_ids(lines: [Line]) -> Bool {
   every later in 0..lines.size {
     every earlier in 0..later { lines[earlier].id != lines[later].id }
   }
@@ -151,7 +160,7 @@ fn setup_of(line: Line, month: Month, moves: [Move]) -> Setup {
 }
 
 // The moves that someone makes who enters the rows, from the top.
-spec fn carried_out(order: [Change]) -> [Move] {
+pub spec fn carried_out(order: [Change]) -> [Move] {
   decreases order.size
 
   row = order.last() else return []
@@ -169,8 +178,27 @@ pub proof fn the_order_gives_the_proposed_bill(proposed: Year, order: [Change], 
 
   claim year_bill(entered) == year_bill(proposed)
 
+  any_listing_gives_the_proposed_bill(proposed, order, order, entered)
+}
+
+// So does any other listing of its rows, so long as each line's are still by month.
+pub proof fn any_listing_gives_the_proposed_bill(
+  proposed: Year,
+  order: [Change],
+  listed: [Change],
+  entered: Year,
+) {
+  spec lines = proposed.lines.value
+
+  require have_own_ids(lines) and identical(order, change_order(lines, proposed.moves))
+  require is_permutation(order, listed) and each_line_goes_by_month(listed)
+  require identical(entered.lines, proposed.lines) and identical(entered.moves, carried_out(listed))
+
+  claim year_bill(entered) == year_bill(proposed)
+
   prove are_alike_in_service(lines, entered.moves, proposed.moves) by {
-    the_order_sets_up_every_line(order, lines, proposed.moves)
+    sorting_keeps_the_rows(order, listed, lines, proposed.moves)
+    the_order_sets_up_every_line(listed, lines, proposed.moves)
   }
 
   bills_go_by_months_in_service(entered, proposed)

@@ -41,7 +41,7 @@ proof fn a_month_with_a_row(order: [Change], line: Line, month: Month, now: Setu
     row.line_id != line.id or row.month != month or row.now == now
   }
 
-  require goes_by_month(order)
+  require each_line_goes_by_month(order)
   claim setup_after(order, line, month) == now
 
   last = order[order.size - 1]
@@ -53,7 +53,7 @@ proof fn a_month_with_a_row(order: [Change], line: Line, month: Month, now: Setu
 spec fn has_rows_of(order: [Change], line: Line, moves: [Move]) -> Bool {
   (every row in order { row.line_id != line.id or row.is_true_of(line, moves) })
     and has_each_row_of(order, line, moves)
-    and goes_by_month(order)
+    and each_line_goes_by_month(order)
 }
 
 // Until it leaves, a line has what's proposed. Before it joins, it has what it was billed on.
@@ -106,7 +106,9 @@ proof fn the_order_sets_up_a_line(order: [Change], line: Line, moves: [Move], mo
 }
 
 proof fn the_order_sets_up_every_line(order: [Change], lines: [Line], moves: [Move]) {
-  require have_own_ids(lines) and are_rows_for(order, lines, moves) and goes_by_month(order)
+  require have_own_ids(lines)
+    and are_rows_for(order, lines, moves)
+    and each_line_goes_by_month(order)
   claim are_alike_in_service(lines, carried_out(order), moves)
 
   prove every line in lines {
