@@ -76,6 +76,8 @@ pub fn in_batches(order: [Change]) -> List<Batch> {
   var batches = List<Batch>()
   for done, row in queue {
     invariant is_permutation(queue[..done], listing(batches)) and are_sound(batches)
+
+    // This is why a row can always go at the end of its batch, and a new batch after the rest.
     invariant every next in queue[done..] { all_go_before(batches, next) }
 
     add_row(edit batches, row)
@@ -97,10 +99,7 @@ fn add_row(edit batches: List<Batch>, row: Change) {
       proof joining_adds_the_row(before, batches, at, row)
       proof joining_is_sound(before, batches, at, row)
     }
-    none => {
-      batches.push(Batch { setup: row.now, rows: [row] })
-      proof starting_is_sound(before, batches, row)
-    }
+    none => batches.push(Batch { setup: row.now, rows: [row] })
   }
 }
 
@@ -112,10 +111,6 @@ fn batch_for(row: Change, batches: [Batch]) -> Int? {
 
   var found: Int? = none
   for at, batch in reverse batches {
-    invariant every below in at..batches.size { not batches[below].has_line(row.line_id) }
-    invariant if found is some(it) { at <= it < batches.size and batches[it].setup == row.now }
-    invariant every below in at..(found else batches.size) { batches[below].setup != row.now }
-
     if batch.rows.any(it => it.line_id == row.line_id) { break }
     if batch.setup == row.now { found = at }
   }

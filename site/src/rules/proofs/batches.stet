@@ -41,13 +41,7 @@ proof fn joining_adds_the_row(before: [Batch], after: [Batch], at: Int, row: Cha
   decreases before.size
 
   last = before.size - 1
-  prove identical(listing(before), listing(before[..last]) + before[last].rows)
-  prove identical(listing(after), listing(after[..last]) + after[last].rows)
-  if at < last {
-    joining_adds_the_row(before[..last], after[..last], at, row)
-  } else {
-    prove identical(before[..last], after[..last])
-  }
+  if at < last { joining_adds_the_row(before[..last], after[..last], at, row) }
 }
 
 proof fn joining_is_sound(before: [Batch], after: [Batch], at: Int, row: Change) {
@@ -65,27 +59,6 @@ proof fn joining_is_sound(before: [Batch], after: [Batch], at: Int, row: Change)
   }
 
   prove repeat_only_for_a_line(after)
-  prove keep_each_line_by_month(after)
-}
-
-proof fn starting_is_sound(before: [Batch], after: [Batch], row: Change) {
-  require after.size == before.size + 1 and identical(after[..before.size], before)
-  require after[before.size].setup == row.now and identical(after[before.size].rows, [row])
-  require every at in 0..before.size { not may_join(row, before, at) }
-  require are_sound(before) and all_go_before(before, row)
-  claim are_sound(after) and all_go_before(after, row)
-
-  prove are_in_order(after)
-  prove repeat_only_for_a_line(after)
-  prove keep_each_line_by_month(after)
-}
-
-proof fn a_batch_goes_by_month(batch: Batch, earlier: Int, later: Int) {
-  require batch.is_in_order() and 0 <= earlier <= later < batch.rows.size
-  claim batch.rows[earlier].month <= batch.rows[later].month
-  decreases later
-
-  if earlier < later { a_batch_goes_by_month(batch, earlier, later - 1) }
 }
 
 proof fn listing_keeps_each_line_by_month(batches: [Batch]) {
@@ -96,15 +69,8 @@ proof fn listing_keeps_each_line_by_month(batches: [Batch]) {
   if batches.size > 0 {
     (above, last) = (batches[..batches.size - 1], batches[batches.size - 1])
     listing_keeps_each_line_by_month(above)
-    prove identical(listing(batches), listing(above) + last.rows)
     prove every later in 0..last.rows.size {
       every earlier in 0..later { last.rows[earlier].month <= last.rows[later].month }
-    } by {
-      a_batch_goes_by_month(last, earlier, later)
-    }
-
-    prove every a in listing(above) {
-      every b in last.rows { a.line_id != b.line_id or a.month <= b.month }
     }
   }
 }
