@@ -20,7 +20,7 @@ At Moss & Park, move Dev Rao to Office and Ada Moss to Field from January, and A
 1. Click a **department**, a **usage band** or a **month** to reshape the charts, and again to let it go. **Play the year** steps through the months.
 2. Select lines in the table, and choose the month in which they move. Each pool's button and each plan's says what moving them there would save. Or click **Find a cheaper grouping** or **Find cheaper plans**.
 3. Compare **the two bills**, and see which charges were avoided, reduced, shifted or added. The top bar switches the charts between the groupings, and has Undo and Redo.
-4. Print or download **the change order**, which lists what to enter at the carrier, line by line.
+4. Print or download **the change order**, which lists what to enter at the carrier, line by line. Set **Arrange by** to **Batch** to gather the rows that go on one form.
 
 The moves are saved in the browser. The ledger at the bottom has the exact megabytes, and a CSV of every monthly statement. The second customer, Moss & Park, has five lines with round numbers that you can check by hand.
 
@@ -39,6 +39,8 @@ The rules are in site/src/rules, which has no vars or views. There, accounts.ste
 - **Find a cheaper grouping changes only pools.** Each of its moves saves more than $25 a line, and taking the suggestion lowers the bill.
 - **Find cheaper plans lowers the bill whenever it changes anything, and raises no month's overage charges,** summed across pools. It saves more than $25 in all, and adds at most one change for each plan, from January, smallest first. Which plan each line gets is only tested.
 - **Carrying out the change order on the lines as billed gives the proposed bill,** item by item, so long as no two lines share an id. It has a row for just the months of service in which a line's pool or plan changes, with the right old and new ones, by month and then name. No row changes nothing, and none comes twice.
+- **By batch, the order has exactly the rows that it has by month, each once.** No batch is empty, and every row has its batch's new pool and plan. Rows go by month and then name, and batches by first month, pool and plan.
+- **Entering the batches from the top gives the proposed bill too,** again so long as no two lines share an id. No line has a row above one of its own from an earlier month. A batch repeats an earlier one's pool and plan only if its first row's line already has a row in that batch or between the two. It isn't proved that the forms are the fewest possible.
 - **The lines' shares add up to their pool's statement.** Each share of overage or expired data is within a megabyte of its exact proportion, and a line's charge is within a cent of its proportion by those whole megabytes. No line is given more overage than it went over by, or more expired data than it put in.
 - **A filter only divides the totals.** Each share is counted on its own line's side of the filter, and in all five figures the two sides add up to the statements of the months shown. The table's rows are the chosen lines, each with its own shares, and its pool and plan at the end of the period.
 
@@ -56,7 +58,7 @@ It's only tested that the bills' and the order's panels draw those answers unfil
 
 **Checked at run time,** as each line is made: it has usage for every day of every month, and none outside its days in service. Saved moves are checked as they're read.
 
-**Only tested:** that each search finds a saving where one is on offer, and picks the best; saving, its notice and opening older saves; undo, double clicks and playing; the names of dates, the rounding of figures for display and both CSVs; and everything that's drawn. The replay, the bills, the charges' outcomes, the dry dates and the search for plans are also compared with a separate day-by-day model, on generated lines and moves. Page tests read the figures and shapes back against answers worked out by hand. They check which parts are printed, and that all of the order is, but not where the pages break.
+**Only tested:** that each search finds a saving where one is on offer, and picks the best; saving, its notice and opening older saves; undo, double clicks and playing; the names of dates, the rounding of figures for display and both CSVs; and everything that's drawn, which includes the batches' headings and numbers, and that the screen, the printout and the download list the rows in one sequence. The replay, the bills, the charges' outcomes, the dry dates and the search for plans are also compared with a separate day-by-day model, on generated lines and moves. The batches are compared with a model that has one for each pool and plan, and match it whenever that keeps each line's rows by month. Page tests read the figures and shapes back against answers worked out by hand. They check which parts are printed, and that all of the order is, but not where the pages break.
 
 ## What the owner has settled
 
@@ -102,4 +104,4 @@ Saved moves name lines by id, and Kestrel's ids go by position. So a change to i
 
 In site/src, customers/ invents the lines, review.stet, proposal.stet and filtering.stet hold the state, and views/ draws it. rules/proofs/ has the longer proofs' steps, which a reader can skip.
 
-The page uses Stet's look, data_table, undo, dialog, toasts, tooltips, shortcuts and icons. Stet has no part for charts, so those are SVG and CSS. The bills are description lists and not data tables, since an invoice's rows shouldn't be sorted. I left tabs, because the switch between groupings changes many sections and not one panel, and menus, because the two selects have only plain text. The notice of an unreadable save isn't a toast, since it has to be near the top and go when a move is made.
+The page uses Stet's look, data_table, undo, dialog, toasts, tooltips, shortcuts and icons. Stet has no part for charts, so those are SVG and CSS. The bills are description lists and not data tables, since an invoice's rows shouldn't be sorted. The batches aren't data_table's groups, since those can't be in pages. I left tabs, because the switch between groupings changes many sections and not one panel, and menus, because the two selects have only plain text. The notice of an unreadable save isn't a toast, since it has to be near the top and go when a move is made.
