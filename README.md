@@ -26,39 +26,47 @@ The moves are saved in the browser. The ledger at the bottom has the exact megab
 
 ## The rules, and what's proved
 
-The rules are in site/src/rules, which has no vars or views. There, accounts.stet says what each month's figures and each year's cost should be, and the code is proved to give them. All of this is proved for any lines and any moves, whether to a pool or to a plan.
+The rules are in site/src/rules, which has no vars or views. There, accounts.stet says what each month's figures and each year's cost should be, and the code is proved to give them. Each rule below is proved for any lines and any moves, whether to a pool or to a plan, within the limits under [Where the proofs stop](#where-the-proofs-stop).
 
 - **Data granted equals allowance used, expired and still available,** in whole megabytes, for each pool, both within a month and for the year so far. A partial month brings its share of the allowance and fees, by days in service.
 - **The oldest allowance is spent first.** A month's grant is touched only once every older one is empty. None expires early, and none outlives its pool's rollover.
-- **A move recalculates every later month, and no earlier one.** A year has one statement for each month of each pool, and looking one up finds the right one. It starts from what the month before left, with the usage of the lines that are then in the pool, and the allowances and fees of the plans that they're then on.
+- **A move recalculates every later month, and no earlier one.** Each pool has one statement for each month. That starts from what the month before left, with the usage of the lines that are then in the pool, and the allowances and fees of the plans that they're then on.
 - **A line has the last pool and the last plan that it was moved to,** or else those that it was billed on. It's never on the 1 GB plan unless it was billed on it. No move changes the lines' total usage, and no move between pools changes their total allowance or plan fees.
-- **A pool is charged overage exactly when its lines need more than it has,** and never in a month when it has data left or lets some expire. Just those months have a dry date, which is the day when the data ran out. Roaming is drawn from the pool or billed outside it, and never both.
+- **A pool is charged overage exactly when its lines need more than it has,** and never in a month when it has data left or lets some expire. Only a month with overage has a dry date, which is the first day that the pool couldn't cover. Roaming is drawn from the pool or billed outside it, and never both.
 - **A bill is the sum of its statements,** item by item. The list of overage charges has each one once, and adds up to each bill's overage.
-- **No charge is called avoided or reduced unless the customer would pay less overage in that month,** across all pools. A charge that's lower or gone is shifted if its month's overage is the same or higher. Otherwise it's avoided if none of it is left in its pool, and reduced if some is. This compares months' totals and doesn't follow lines, so a charge that has partly moved to another pool can still be "Avoided".
+- **No charge is called avoided or reduced unless the customer would pay less overage in that month,** across all pools. A charge that's lower or gone is shifted if its month's overage is the same or higher. Otherwise it's avoided if none of it is left in its pool, and reduced if some is. This compares months' totals and doesn't follow lines, so a charge can be "Avoided" even when most of it has moved to another pool.
 - **A button's preview is what its move then saves,** and there's none only if the move would change no line's pool or plan, or would put a line that isn't a tracker on 1 GB.
 - **Find a cheaper grouping changes only pools.** Each of its moves saves more than $25 a line, and taking the suggestion lowers the bill.
-- **Find cheaper plans lowers the bill whenever it changes anything, and raises no month's overage charges,** summed across pools. It saves more than $25 in all, and adds at most one change for each plan, from January, smallest first. Which plan each line gets is only tested.
-- **Carrying out the change order on the lines as billed gives the proposed bill,** item by item, so long as no two lines share an id. It has a row for just the months of service in which a line's pool or plan changes, with the right old and new ones, by month and then name. No row changes nothing, and none comes twice.
+- **Find cheaper plans lowers the bill whenever it changes anything, and raises no month's overage charges,** summed across pools. Both are measured against the proposal so far, and not the year as billed. It saves more than $25 in all, and adds at most one change for each plan, from January, smallest first. Which plan each line gets is only tested.
+- **The change order has one row for each month of service in which a line's pool or plan changes,** and no others. Each has the right old and new pool and plan, and they go by month and then name.
 - **By batch, the order has exactly the rows that it has by month, each once.** No batch is empty, and every row has its batch's new pool and plan. Rows go by month and then name, and batches by first month, pool and plan.
-- **Entering the batches from the top gives the proposed bill too,** again so long as no two lines share an id. No line has a row above one of its own from an earlier month. A batch repeats an earlier one's pool and plan only if its first row's line already has a row in that batch or between the two. It isn't proved that the forms are the fewest possible.
-- **The lines' shares add up to their pool's statement.** Each share of overage or expired data is within a megabyte of its exact proportion, and a line's charge is within a cent of its proportion by those whole megabytes. No line is given more overage than it went over by, or more expired data than it put in.
-- **A filter only divides the totals.** Each share is counted on its own line's side of the filter, and in all five figures the two sides add up to the statements of the months shown. The table's rows are the chosen lines, each with its own shares, and its pool and plan at the end of the period.
+- **Entering the order from the top, on the lines as billed, gives the proposed bill,** item by item, by month or by batch. Each line's rows always come earliest first. Forms that are entered in another sequence can give a different bill, since the last change entered wins.
+- **A pool and plan get another batch only to keep a line's rows earliest first.** It isn't proved that the forms are the fewest possible.
+- **The lines' shares add up to their pool's statement.** In each month, a line's share of overage or expired data is within a megabyte of its exact proportion. Its charge goes by those whole megabytes, to within a cent. No line is given more overage than it went over by, or more expired data than it put in.
+- **A filter only divides the totals.** Each line's share is counted either with the chosen lines or "elsewhere", as the filter says. In all five figures, the two add up to the statements of the months shown. The table has the chosen lines, each with its own shares, and its pool and plan at the end of the period. Searching, sorting and narrowing that table by pool aren't proved.
 
 ### Filtering only changes what is shown
 
-The compiler checks this, by the `never uses` claims. The code that works out the headline, the two bills, the charges, the statements' CSV, the change order's rows, a preview or a suggestion never reads the filter, whether the year is playing or which grouping is charted, and nor does the code that adds a move. The top bar's totals never read the first two. No control saves a change to the moves but those that move, suggest, remove, start over, undo and redo, so a filter can't, even one that's added later. Only the customer's select calls the function that opens a customer.
+The compiler checks these, by the `never uses` claims.
 
-It's only tested that the bills' and the order's panels draw those answers unfiltered, and that a move starts in the month that's chosen beside its buttons. A filter does decide which lines can be selected, and another tab can change the moves.
+- The filter and **Play the year** have no part in working out the headline, the top bar's totals, the two bills, the charges, the statements' CSV, the change order's rows, a preview or a suggestion, or in adding a move. Apart from the top bar, that code can't see which grouping is charted either.
+- Only the controls that move, suggest, remove, start over, undo and redo can save a change to the moves. So a filter can't, even one that's added later.
+- Only the customer's select opens another customer.
+
+It's only tested that the bills, the order and its download then show those answers unfiltered, and that a move starts in the month that's chosen beside its buttons. A filter does decide which lines can be selected, and another tab can change the moves.
 
 ### Where the proofs stop
 
 - They cover calls that return. A number too large for 64 bits would panic instead.
-- They take the tariff's prices as given. Moves and rows find a line by its id, and that no two lines share one is only tested.
+- They take the tariff's prices as given.
+- Moves, the table and the change order rely on no two lines sharing an id, which is only tested.
 - No claim says what a view draws. That each view passes a rule the right grouping, and shows or acts on its answer, is only tested.
 
-**Checked at run time,** as each line is made: it has usage for every day of every month, and none outside its days in service. Saved moves are checked as they're read.
+**Checked at run time:** that each line has usage for every day of every month, and none outside its days in service; that each line in the table has a share; and saved moves, as they're read.
 
-**Only tested:** that each search finds a saving where one is on offer, and picks the best; saving, its notice and opening older saves; undo, double clicks and playing; the names of dates, the rounding of figures for display and both CSVs; and everything that's drawn, which includes the batches' headings and numbers, and that the screen, the printout and the download list the rows in one sequence. The replay, the bills, the charges' outcomes, the dry dates and the search for plans are also compared with a separate day-by-day model, on generated lines and moves. The batches are compared with a model that has one for each pool and plan, and match it whenever that keeps each line's rows by month. Page tests read the figures and shapes back against answers worked out by hand. They check which parts are printed, and that all of the order is, but not where the pages break.
+**Only tested:** that each search finds a saving where one is on offer, and picks the best; saving, its notice and opening older saves; undo, double clicks and playing; the names of dates, the rounding of figures for display and both CSVs; and everything that's drawn, which includes the batches' headings and numbers, the note about a repeated batch, and that the screen, the printout and the download list the rows in one sequence.
+
+The replay, the bills, the charges' outcomes, the dry dates and the search for plans are also compared with a separate day-by-day model, on generated lines and moves. The batches are compared with a model that has one for each pool and plan, and match it whenever that keeps each line's rows by month. Page tests read the figures and shapes back against answers worked out by hand. They check which parts are printed, and that all of the order is, but not where the pages break.
 
 ## What the owner has settled
 
