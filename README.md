@@ -51,7 +51,7 @@ The compiler checks these, by the `never uses` claims.
 
 - The filter and **Play the year** have no part in working out the headline, the top bar's totals, the two bills, the charges, the statements' CSV, the change order's rows, a preview or a suggestion, or in adding a move. Apart from the top bar, that code can't see which grouping is charted either.
 - Only the controls that move, suggest, remove, start over, undo and redo can save a change to the moves. So a filter can't, even one that's added later.
-- Only the customer's select opens another customer.
+- Only the customer's select calls the function that opens a customer.
 
 It's only tested that the bills, the order and its download then show those answers unfiltered, and that a move starts in the month that's chosen beside its buttons. A filter does decide which lines can be selected, and another tab can change the moves.
 
