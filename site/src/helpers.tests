@@ -1,10 +1,16 @@
-import test_tabs { BrowserTab, css, open_tab }
+import test_tabs { BrowserTab, css, open_tab, wait }
 
 // Opens the five lines of customers/worked_example.stet, whose figures can be worked out by hand.
 pub fn open_example() -> BrowserTab {
   tab = open_tab("/")
   tab.type("Customer", "Moss & Park (a worked example)")
   tab
+}
+
+// The search box waits for a pause in the typing.
+pub fn search_lines(tab: BrowserTab, text: Str) {
+  tab.type("Search lines", text)
+  wait(1s)
 }
 
 pub fn destination(pool: Str) -> Text { css(".destination:has(.pool-{pool})") }

@@ -1,5 +1,5 @@
-import test_tabs { css, open_tab, wait }
-import ../helpers { destination, move_line, open_example }
+import test_tabs { BrowserTab, css, open_tab, wait }
+import ../helpers { destination, move_line, open_example, search_lines }
 
 with test_tabs
 
@@ -107,4 +107,36 @@ test "a second move is priced against the first" {
   move_line(tab, "Cleo Park", "office", "June")
   tab.click("Select Cleo Park")
   expect tab.texts(css(".destination small"))[..2] == ["Already there", "Costs $217.00 more"]
+}
+
+fn names(tab: BrowserTab) -> List<Text> { tab.texts(css("#lines .name")) }
+
+fn expect_counts(tab: BrowserTab, counts: [(Str, Int)]) {
+  for (text, count) in counts {
+    search_lines(tab, text)
+    expect (text, tab.texts(css("#lines button.end"))) == (text, ["Select all {count}"])
+  }
+}
+
+test "a number and GB find the lines on that plan, and other words narrow them" {
+  set_time_limit(120s)
+  tab = open_tab("/")
+  expect_counts(tab, [("1 GB", 10), ("3 GB", 23), ("6 GB", 74), ("12 GB", 17)])
+  expect_counts(tab, [("3gb", 23), ("2 GB", 0), ("sales 12 GB", 4)])
+
+  // Tessa is in Sales, on 6 GB until Sep 12.
+  expect not names(tab).has("Tessa Haddad")
+  search_lines(tab, "sales 12")
+  expect names(tab).has("Tessa Haddad")
+  search_lines(tab, "tablet 12")
+  expect names(tab) == ["Van tablet 12"]
+}
+
+test "a search goes by the plan that a row shows, and not the one that it was billed on" {
+  set_time_limit(120s)
+  tab = open_tab("/")
+  tab.click(css(".headline .find-plans"))
+  expect_counts(tab, [("6 GB", 17), ("3 GB", 72), ("12 GB", 26), ("1 GB", 9)])
+  tab.click("Chart as billed")
+  expect_counts(tab, [("6 GB", 74)])
 }
