@@ -1,5 +1,9 @@
+import random
 import test_tabs { BrowserTab, css, open_tab, wait }
-import ../helpers { destination, move_line, open_example, search_lines }
+import ../helpers {
+  change_plan, destination, move_line, open_example, propose, random_moves, search_lines,
+}
+import ../rules/calendar { month_count, month_name }
 
 with test_tabs
 
@@ -139,4 +143,62 @@ test "a search goes by the plan that a row shows, and not the one that it was bi
   expect_counts(tab, [("6 GB", 17), ("3 GB", 72), ("12 GB", 26), ("1 GB", 9)])
   tab.click("Chart as billed")
   expect_counts(tab, [("6 GB", 74)])
+}
+
+// The plan that a row shows comes first in its details, as in "Sales · 3 GB plan (billed on 6 GB)".
+fn names_on(tab: BrowserTab, gigabytes: Int) -> List<Text> {
+  var found = List<Text>()
+  details = tab.texts(css("#lines .details"))
+  for at, name in names(tab) {
+    if details[at].contains("· {gigabytes} GB plan") { found.push(name) }
+  }
+
+  found
+}
+
+// The cases come from one seed and share a tab, since opening a tab for each takes minutes in all.
+test "a plan narrows any search to the rows that show it, however it's typed, after any moves" {
+  set_time_limit(180s)
+  tab = open_example()
+  var rng = random.new(1), found_count = 0
+  for _ in 0..12 {
+    propose(tab, random_moves(6, edit rng))
+    tab.click(css(".filters [aria-label={month_name(rng.below(month_count))}]"))
+    tab.click(if rng.chance(0.25) { "Chart as billed" } else { "Chart proposed" })
+    others = ["", "", "finance", "office", "billed", "16", "o"][rng.below(7)]
+    search_lines(tab, others)
+    wanted = [1, 2, 3, 6, 12].map(gigabytes => (gigabytes, names_on(tab, gigabytes)))
+    for (gigabytes, expected) in wanted {
+      plan = "{gigabytes}" + [" GB", "GB", "gb", "  Gb", "\u{a0}gB", " GB)"][rng.below(6)]
+      text = if rng.chance(0.5) { "{plan} {others}" } else { "{others} {plan}" }
+      expect_counts(tab, [(text, expected.size)])
+      expect (text, names(tab), tab.value("Search lines")) == (text, expected, text)
+      found_count += expected.size
+    }
+  }
+
+  expect found_count > 20
+}
+
+test "a selected line that a search for a plan comes to hide isn't moved" {
+  set_time_limit(120s)
+  tab = open_example()
+  change_plan(tab, "Ada Moss", "3 GB", "June")
+  search_lines(tab, "3 GB")
+  tab.click("Select all 2")
+  tab.click(each("Undo", "April", "Chart as billed"))
+  expect names(tab) == ["Eli Stone"] and tab.is_visible("Move 1 line, starting")
+  tab.click(destination("devices"))
+  expect tab.texts(css(".moves li")).last() == "Eli Stone to Devices, from June"
+}
+
+test "a search for another plan starts the selection afresh, and one for no plan can be cleared" {
+  tab = open_example()
+  search_lines(tab, "6 GB")
+  tab.click("Select all 3")
+  search_lines(tab, "2 GB")
+  expect names(tab) == [] and tab.is_disabled(destination("devices"))
+  tab.click(css("#lines button", text: "Clear filters"))
+  expect names(tab).size == 5 and tab.value("Search lines") == ""
+  expect tab.is_visible("Move lines, starting")
 }
