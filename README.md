@@ -18,7 +18,7 @@ At Moss & Park, move Dev Rao to Office and Ada Moss to Field from January, and A
 ## Using it
 
 1. Click a **department**, a **usage band** or a **month** to reshape the charts, and again to let it go. **Play the year** steps through the months.
-2. Select lines in the table, and choose the month in which they move. Each pool's button and each plan's says what moving them there would save. Or click **Find a cheaper grouping** or **Find cheaper plans**.
+2. Select lines in the table, which you can search by name, department, pool or plan, as in "sales 12 GB". Choose the month in which they move. Each pool's button and each plan's says what moving them there would save. Or click **Find a cheaper grouping** or **Find cheaper plans**.
 3. Compare **the two bills**, and see which charges were avoided, reduced, shifted or added. The top bar switches the charts between the groupings, and has Undo and Redo.
 4. Print or download **the change order**, which lists what to enter at the carrier, line by line. Set **Arrange by** to **Batch** to gather the rows that go on one form.
 
@@ -43,7 +43,8 @@ The rules are in site/src/rules, which has no vars or views. There, accounts.ste
 - **Entering the order from the top, on the lines as billed, gives the proposed bill,** item by item, by month or by batch. Each line's rows always come earliest first. Forms that are entered in another sequence can give a different bill, since the last change entered wins.
 - **A pool and plan get another batch only to keep a line's rows earliest first.** It isn't proved that the forms are the fewest possible.
 - **The lines' shares add up to their pool's statement.** In each month, a line's share of overage or expired data is within a megabyte of its exact proportion. Its charge goes by those whole megabytes, to within a cent. No line is given more overage than it went over by, or more expired data than it put in.
-- **A filter only divides the totals.** Each line's share is counted either with the chosen lines or "elsewhere", as the filter says. In all five figures, the two add up to the statements of the months shown. The table has the chosen lines, each with its own shares, and its pool and plan at the end of the period. Searching, sorting and narrowing that table by pool aren't proved.
+- **A filter only divides the totals.** Each line's share is counted either with the chosen lines or "elsewhere", as the filter says. In all five figures, the two add up to the statements of the months shown. The table has the chosen lines, each with its own shares, and its pool and plan at the end of the period. Sorting that table, and narrowing it by pool or by words, aren't proved.
+- **A search for a plan keeps just the rows that are on it.** Reading the plan out of what's typed, and matching the other words, are only tested.
 
 ### Filtering only changes what is shown
 
@@ -84,6 +85,7 @@ The replay, the bills, the charges' outcomes, the dry dates and the search for p
 - The order can be arranged by batch instead. A batch is a run of rows with the same new pool and plan, gathered whatever their months, and they go by month and then name. Batches are numbered from 1, by first month, then pool (Office, Field, Global, Devices), then plan, smallest first.
 - Each batch has a heading, which isn't a row. It's repeated on a screen's page that starts partway through the batch, and printed once. The printout and the download follow the arrangement, and by batch the CSV starts with a `Batch` column.
 - Changing the arrangement goes back to the first page, and isn't a move or a step of Undo. It stays as moves are made or undone, and returns to "Month" on a reload or a change of customer.
+- In the lines' search, a whole number followed by "GB", in any case and with or without a space, names a plan. It finds only the lines whose row shows them on that plan, and not those that were merely billed on it. A number that's no plan's finds nothing, and any other words narrow the result.
 
 ## What I decided where the brief is silent
 
@@ -103,7 +105,8 @@ The replay, the bills, the charges' outcomes, the dry dates and the search for p
 - A line's share of overage goes by how much more it drew than it put in. Expired data is shared among the lines that put it in.
 - A line's band goes by its average use over its days in service, so no month or move changes it.
 - The bills always cover the whole account and year. The ledger follows only the month.
-- A line that a filter hides leaves the selection, and a search clears it, so a filtered-out line is never moved.
+- A line that a filter or the search hides leaves the selection, and a new search clears it, so a hidden line is never moved.
+- A search that names two different plans finds nothing. Punctuation just after "GB" is ignored.
 - The search for a grouping tries whole departments and their bands. It makes up to five moves, each of which has to save more than $25 a line. It's greedy, so it may miss the best grouping.
 
 ## The code

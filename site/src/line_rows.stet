@@ -13,7 +13,7 @@ pub data MonthUse { granted: Int, used: Int }
 pub MonthUse is fields.Fields
 
 // `pool` and `plan` are the line's at the end of the period that's shown, and `history` lists the
-// pools that it has left.
+// pools that it has left. `plan_words` isn't drawn, and is only for plan_search.stet.
 pub data LineRow {
   id: Int,
   name: Text,
@@ -26,6 +26,7 @@ pub data LineRow {
   used: Int,
   expired: Int,
   charge: Usd,
+  plan_words: Text = "",
 }
 
 pub LineRow is fields.Fields

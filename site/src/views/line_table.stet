@@ -2,6 +2,7 @@
 import extra/data_table { Query, column }
 import ../filtering
 import ../line_rows { LineRow, MonthUse, line_rows }
+import ../plan_search { on_named_plan }
 import ../review
 import ../wording { dollars, percent, volume }
 import ./move_bar { MoveBar }
@@ -10,8 +11,9 @@ import ./parts { Panel, PoolName }
 pub view LineTable() {
   var query = Query { page_size: 10 }
   live rows = line_rows(review.lines, review.year.moves, review.shares, filtering.filter())
+  live found = on_named_plan(@rows, @query.search_words())
   live columns = [
-    column("name", "Line", also_shows: ["details"]),
+    column("name", "Line", also_shows: ["details", "plan_words"]),
     column("pool", "Pool", filter: true),
     column("months", "Use against plan", has_data: false),
     column("granted", "Granted", searchable: false),
@@ -20,7 +22,7 @@ pub view LineTable() {
     column("charge", "Overage", searchable: false),
   ]
   live table = data_table.table(
-    @rows,
+    @found,
     row => "{row.id}",
     @columns,
     @query,

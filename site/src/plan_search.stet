@@ -1,0 +1,42 @@
+// In the lines' search, a whole number followed by "GB" names a plan.
+import ./line_rows { LineRow }
+import ./rules/tariff { mb_per_gb }
+
+// `gigabytes` is none for a number that's too large to read, which is no plan's either.
+data NamedPlan { gigabytes: Int?, words: Text }
+
+const digits = ascii_set("0123456789")
+const punctuation = ascii_set(".,;:)")
+
+// The words are in lower case. "GB" may be in the number's own word, or the next.
+fn named_plans(words: [Text]) -> List<NamedPlan> {
+  var named = List<NamedPlan>()
+  for at, word in words {
+    size = word.bytes.skip(0, digits)
+    unit = if size < word.size { word[size..] } else { words.get(at + 1) else continue }
+    if size > 0 and unit.trim_end_chars(punctuation) == "gb" {
+      number = word[..size]
+      named.push(NamedPlan { gigabytes: number.to_int(), words: "{number}{unit}" })
+    }
+  }
+
+  named
+}
+
+// The rows that are on the plan that a search names, or all of them if it names none. The table
+// then looks for every word in each row, so these rows get the plan's words as they were typed.
+pub fn on_named_plan(rows: [LineRow], words: [Text]) -> List<LineRow> {
+  spec wanted = rows.filter(row => every it in named_plans(words) {
+    it.gigabytes is some(count) and row.plan.allowance == count * 1000
+  })
+
+  claim result.size == wanted.size
+  claim every at, row in result {
+    identical(row, LineRow { ..wanted[at], plan_words: row.plan_words })
+  }
+
+  named = named_plans(words)
+  plan_words = named.map(it => it.words).join(" ")
+  found = rows.filter(row => named.all(it => it.gigabytes == row.plan.allowance / mb_per_gb))
+  found.map(row => LineRow { ..row, plan_words })
+}
