@@ -1,7 +1,7 @@
 import random { Rng }
 import test_tabs { BrowserTab, css, open_tab, wait }
 import ./customers/worked_example
-import ./helpers { destination, move_line, open_example, plan_button }
+import ./helpers { destination, move_line, open_example, plan_button, proposed_total }
 import ./rules/bills { year_bill }
 import ./rules/calendar { month_count, month_name }
 import ./rules/replay { Year }
@@ -361,4 +361,31 @@ test "moves that couldn't be saved outlast another tab's save for the other cust
   expect tab.count(css(".moves li")) == 3
   tab.click("Undo")
   expect tab.count(css(".moves li")) == 2 and other.count(css(".moves li")) == 1
+}
+
+const unsaved = "Your changes couldn't be saved on this device."
+
+fn unsaved_notices(tab: BrowserTab) -> Int { tab.screen().count(unsaved) }
+
+test "each change that can't be saved brings the notice back, until a save works" {
+  set_time_limit(120s)
+  tab = open_example()
+  tab.set_storage_full(true)
+  tab.click(css(".headline .find-grouping"))
+  expect proposed_total(tab) == "$1,668.00" and unsaved_notices(tab) == 1
+  tab.click("Dismiss")
+  expect unsaved_notices(tab) == 0
+  tab.click(css(".headline .find-plans"))
+  expect proposed_total(tab) == "$1,452.00" and unsaved_notices(tab) == 1
+  tab.click("Dismiss")
+  tab.click("Undo")
+  expect unsaved_notices(tab) == 1
+  tab.click("Redo")
+  expect unsaved_notices(tab) == 1
+  tab.set_storage_full(false)
+  tab.click("Undo")
+  expect unsaved_notices(tab) == 0
+  tab.reload()
+  tab.type("Customer", "Moss & Park (a worked example)")
+  expect proposed_total(tab) == "$1,668.00"
 }
