@@ -6,7 +6,7 @@ import ./rules/bills { year_bill }
 import ./rules/calendar { month_count, month_name }
 import ./rules/replay { Year }
 import ./rules/tariff { Pool }
-import ./wording { dollars }
+import ./wording { describe_move, dollars }
 
 with test_tabs
 
@@ -388,4 +388,63 @@ test "each change that can't be saved brings the notice back, until a save works
   tab.reload()
   tab.type("Customer", "Moss & Park (a worked example)")
   expect proposed_total(tab) == "$1,668.00"
+}
+
+// The moves that a reload would bring, as they'd be listed.
+fn stored_moves(tab: BrowserTab) -> List<Text> {
+  stored = json.decode<Saved>(tab.stored(:local, "proposals") else panic("a move has been saved"))
+  lines = worked_example.lines()
+  stored.moves_of(:worked_example).map(move => describe_move(move, lines))
+}
+
+test "after any change, there's one notice if a reload would lose it, and otherwise none" {
+  set_time_limit(300s)
+  tab = open_with_a_move()
+  controls = [
+    destination("devices"),
+    plan_button("12 GB"),
+    css(".headline .find-grouping"),
+    css(".headline .find-plans"),
+    "Remove move 1",
+    "Start over",
+    "Undo",
+    "Redo",
+  ]
+  var rng = random.new(1), warned_again = Set<Text>()
+  for _ in 0..100 {
+    was_dismissed = unsaved_notices(tab) == 1 and rng.chance(0.7)
+    if was_dismissed { tab.click("Dismiss") }
+    tab.set_storage_full(rng.chance(0.85))
+    if not tab.is_checked("Select Ben Okoro") { tab.click("Select Ben Okoro") }
+    (shown, notices) = (tab.texts(css(".moves li")), unsaved_notices(tab))
+    offered = controls.filter(it => tab.is_visible(it) and tab.is_enabled(it))
+    control = offered[rng.below(offered.size)]
+    tab.click(control)
+    wait(11s)  // A search that finds nothing has a toast of its own until then.
+    changed = tab.texts(css(".moves li"))
+    wanted = if changed == shown { notices } else if changed == stored_moves(tab) { 0 } else { 1 }
+    expect unsaved_notices(tab) == wanted
+    if was_dismissed and wanted == 1 { warned_again.add(control) }
+  }
+
+  expect warned_again.size == controls.size
+}
+
+test "the notice of an unsaved change stays in sight, for either customer, and isn't printed" {
+  set_time_limit(120s)
+  tab = open_example()
+  tab.set_storage_full(true)
+  tab.click(css(".headline .find-grouping"))
+  tab.type("Customer", "Kestrel Wind Services (124 lines)")
+  wait(10m)
+  for width in [320, 1024] {
+    tab.resize(width, 800)
+    button = tab.bounding_box("Dismiss")
+    expect 0.0 < button.y < 800.0 - button.height and 0.0 < button.x < F64(width) - button.width
+  }
+
+  tab.set_printing(true)
+  expect unsaved_notices(tab) == 0
+  tab.set_printing(false)
+  expect unsaved_notices(tab) == 1
 }
