@@ -65,7 +65,7 @@ It's only tested that the bills, the order and its download then show those answ
 
 **Checked at run time:** that each line has usage for every day of every month, and none outside its days in service; that each line in the table has a share; and saved moves, as they're read.
 
-**Only tested:** that each search finds a saving where one is on offer, and picks the best; saving, its notice and opening older saves; undo, double clicks and playing; the names of dates, the rounding of figures for display and both CSVs; and everything that's drawn, which includes the batches' headings and numbers, the note about a repeated batch, and that the screen, the printout and the download list the rows in one sequence.
+**Only tested:** that each search finds a saving where one is on offer, and picks the best; saving, its notices and opening older saves; undo, double clicks and playing; the names of dates, the rounding of figures for display and both CSVs; and everything that's drawn, which includes the batches' headings and numbers, the note about a repeated batch, and that the screen, the printout and the download list the rows in one sequence.
 
 The replay, the bills, the charges' outcomes, the dry dates and the search for plans are also compared with a separate day-by-day model, on generated lines and moves. The batches are compared with a model that has one for each pool and plan, and match it whenever that keeps each line's rows by month. Page tests read the figures and shapes back against answers worked out by hand. They check which parts are printed, and that all of the order is, but not where the pages break.
 
@@ -86,6 +86,7 @@ The replay, the bills, the charges' outcomes, the dry dates and the search for p
 - Each batch has a heading, which isn't a row. It's repeated on a screen's page that starts partway through the batch, and printed once. The printout and the download follow the arrangement, and by batch the CSV starts with a `Batch` column.
 - Changing the arrangement goes back to the first page, and isn't a move or a step of Undo. It stays as moves are made or undone, and returns to "Month" on a reload or a change of customer.
 - In the lines' search, a whole number followed by "GB", in any case and with or without a space, names a plan. It finds only the lines whose row shows them on that plan, and not those that were merely billed on it. A number that's no plan's finds nothing, and any other words narrow the result.
+- Every change to the moves that can't be saved, Undo and Redo included, is still made, and brings back the notice that says so. There's never more than one. It goes when a save works, and isn't printed.
 
 ## What I decided where the brief is silent
 

@@ -22,7 +22,19 @@ data Trail { history: History, moves: List<Move> }
 
 var trails = Map<Customer, Trail>()
 
-live saved = storage.slot("proposals", Saved {})
+live saved = storage.slot("proposals", Saved {}, shows_notice: false)
+
+var change_count = 0
+
+// The slot's own notice would stay dismissed for as long as saving went on failing. This toast has
+// a button because only that kind goes when its task is stopped, so there's never more than one.
+task warn_of_unsaved_change {
+  run while @saved.has_failed
+  restart on @change_count
+
+  text = "Your changes couldn't be saved on this device."
+  _ = await toasts.show_with_button(text, "OK", kind: :error, duration: 0s)
+}
 
 // Only what the page opens on counts. If the text is damaged later, its moves are still shown.
 pub var has_unread_notice = @saved.is_unreadable
@@ -83,13 +95,14 @@ fn change_to(next: List<Move>) {
 // made, since it would erase the newer ones, and its preview or position may be wrong for them.
 fn save(next: List<Move>, steps: History) {
   (customer, shown) = (review.customer, copy @moves)
-  is_saved = @saved.change(it => {
+  is_made = @saved.change(it => {
     is_current = it.moves_of(customer) == shown
     if is_current { it.moves_by_customer[customer.name] = next }
     is_current
   })
 
-  if is_saved {
+  if is_made {
+    @change_count += 1
     @trails[customer] = Trail { history: steps, moves: next }
   } else {
     toasts.show("Another tab had changed the moves, so that wasn't done. Here are the latest.")
