@@ -238,6 +238,34 @@ test "a pool and plan have a second batch if a line's months need it, and a note
   expect not tab.is_visible(note)
 }
 
+fn says_to_keep_the_order(tab: BrowserTab) -> Bool {
+  tab.has_text(css("#order"), "Enter the batches in order")
+}
+
+test "a line with two rows has the batches entered in order, though no pool and plan repeat" {
+  set_time_limit(120s)
+  tab = open_example()
+  move_line(tab, "Ada Moss", "field", "January")
+  move_line(tab, "Ada Moss", "global", "June")
+  tab.type("Arrange by", "Batch")
+  expect count(tab) == "2 rows in 2 batches" and proposed_total(tab) == "$1,723.00"
+  expect says_to_keep_the_order(tab)
+  tab.set_printing(true)
+  expect says_to_keep_the_order(tab)
+  tab.set_printing(false)
+  tab.type("Arrange by", "Month")
+  expect not says_to_keep_the_order(tab)
+}
+
+test "batches of different lines have no note" {
+  tab = open_example()
+  move_line(tab, "Ada Moss", "field", "January")
+  move_line(tab, "Ben Okoro", "global", "June")
+  tab.type("Arrange by", "Batch")
+  expect count(tab) == "2 rows in 2 batches" and proposed_total(tab) == "$1,730.00"
+  expect not says_to_keep_the_order(tab)
+}
+
 test "a batch that starts a page has its heading there alone" {
   set_time_limit(120s)
   tab = open_example()
