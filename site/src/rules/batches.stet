@@ -20,6 +20,19 @@ pub fn rows_in(batches: [Batch]) -> List<Change> {
   batches.flat_map(it => it.rows)
 }
 
+spec fn has_a_line_twice(rows: [Change]) -> Bool {
+  any later in 0..rows.size {
+    any earlier in 0..later { rows[earlier].line_id == rows[later].line_id }
+  }
+}
+
+// Whether the order has to say that its batches are to be entered from the top.
+pub fn must_go_in_order(batches: [Batch]) -> Bool {
+  claim result == has_a_line_twice(listing(batches))
+
+  is_any_split(batches)
+}
+
 // Whether some pool and plan have more than one batch.
 pub fn is_any_split(batches: [Batch]) -> Bool {
   Set.of(batches.map(it => it.setup)).size < batches.size
@@ -134,4 +147,23 @@ pub proof fn the_batches_give_the_proposed_bill(
   claim year_bill(entered) == year_bill(proposed)
 
   any_listing_gives_the_proposed_bill(proposed, order, listed, entered)
+}
+
+// Where the order doesn't say that its sequence matters, any sequence gives the proposed bill.
+pub proof fn without_the_note_any_sequence_will_do(
+  proposed: Year,
+  order: [Change],
+  shuffled: [Change],
+  entered: Year,
+) {
+  spec lines = proposed.lines.value
+
+  require have_own_ids(lines) and identical(order, change_order(lines, proposed.moves))
+  require not must_go_in_order(in_batches(order)) and is_permutation(order, shuffled)
+  require identical(entered.lines, proposed.lines)
+  require identical(entered.moves, carried_out(shuffled))
+
+  claim year_bill(entered) == year_bill(proposed)
+
+  any_listing_gives_the_proposed_bill(proposed, order, shuffled, entered)
 }
