@@ -41,6 +41,7 @@ The rules are in site/src/rules, which has no vars or views. There, accounts.ste
 - **The change order has one row for each month of service in which a line's pool or plan changes,** and no others. Each has the right old and new pool and plan, and they go by month and then name.
 - **By batch, the order has exactly the rows that it has by month, each once.** No batch is empty, and every row has its batch's new pool and plan. Rows go by month and then name, and batches by first month, pool and plan.
 - **Entering the order from the top, on the lines as billed, gives the proposed bill,** item by item, by month or by batch. Each line's rows always come earliest first. Forms that are entered in another sequence can give a different bill, since the last change entered wins.
+- **The batches have a note about their sequence exactly when some line has more than one row.** Without it, any sequence gives the proposed bill. Drawing the note is only tested.
 - **A pool and plan get another batch only to keep a line's rows earliest first.** It isn't proved that the forms are the fewest possible.
 - **The lines' shares add up to their pool's statement.** In each month, a line's share of overage or expired data is within a megabyte of its exact proportion. Its charge goes by those whole megabytes, to within a cent. No line is given more overage than it went over by, or more expired data than it put in.
 - **A filter only divides the totals.** Each line's share is counted either with the chosen lines or "elsewhere", as the filter says. In all five figures, the two add up to the statements of the months shown. The table has the chosen lines, each with its own shares, and its pool and plan at the end of the period. Sorting that table, and narrowing it by pool or by words, aren't proved.
@@ -65,7 +66,7 @@ It's only tested that the bills, the order and its download then show those answ
 
 **Checked at run time:** that each line has usage for every day of every month, and none outside its days in service; that each line in the table has a share; and saved moves, as they're read.
 
-**Only tested:** that each search finds a saving where one is on offer, and picks the best; saving, its notices and opening older saves; undo, double clicks and playing; the names of dates, the rounding of figures for display and both CSVs; and everything that's drawn, which includes the batches' headings and numbers, the note about a repeated batch, and that the screen, the printout and the download list the rows in one sequence.
+**Only tested:** that each search finds a saving where one is on offer, and picks the best; saving, its notices and opening older saves; undo, double clicks and playing; the names of dates, the rounding of figures for display and both CSVs; and everything that's drawn, which includes the batches' headings and numbers, the words of their note, and that the screen, the printout and the download list the rows in one sequence.
 
 The replay, the bills, the charges' outcomes, the dry dates and the search for plans are also compared with a separate day-by-day model, on generated lines and moves. The batches are compared with a model that has one for each pool and plan, and match it whenever that keeps each line's rows by month. Page tests read the figures and shapes back against answers worked out by hand. They check which parts are printed, and that all of the order is, but not where the pages break.
 
@@ -84,6 +85,7 @@ The replay, the bills, the charges' outcomes, the dry dates and the search for p
 - The change order has a row for each month in which a line is in service, and its pool or plan differs from its previous month in service, or at first from how it was billed. Rows go by month and then name. No filter affects it, and it's printed and downloaded whole.
 - The order can be arranged by batch instead. A batch is a run of rows with the same new pool and plan, gathered whatever their months, and they go by month and then name. Batches are numbered from 1, by first month, then pool (Office, Field, Global, Devices), then plan, smallest first.
 - Each batch has a heading, which isn't a row. It's repeated on a screen's page that starts partway through the batch, and printed once. The printout and the download follow the arrangement, and by batch the CSV starts with a `Batch` column.
+- By batch, on screen and on paper, a note says to enter the batches in order, and why, exactly when some line has more than one row. Where a pool and plan repeat, it explains that too.
 - Changing the arrangement goes back to the first page, and isn't a move or a step of Undo. It stays as moves are made or undone, and returns to "Month" on a reload or a change of customer.
 - In the lines' search, a whole number followed by "GB", in any case and with or without a space, names a plan. It finds only the lines whose row shows them on that plan, and not those that were merely billed on it. A number that's no plan's finds nothing, and any other words narrow the result.
 - Every change to the moves that can't be saved, Undo and Redo included, is still made, and brings back the notice that says so. There's never more than one. It goes when a save works, and isn't printed.
@@ -98,7 +100,7 @@ The replay, the bills, the charges' outcomes, the dry dates and the search for p
 - A suggested move names only the lines that it changes.
 - If a save has been edited to put a line that isn't a tracker on 1 GB, that move skips the line.
 - The order shows ten rows a page and can't be sorted by a column. With nothing to order, it has no download. Changing its arrangement keeps the number of rows to a page.
-- A row joins the first batch of its pool and plan that's below all of its line's earlier rows, and otherwise starts a new one. When that gives a pool and plan a second batch, a note on the screen and the printout says why.
+- A row joins the first batch of its pool and plan that's below all of its line's earlier rows, and otherwise starts a new one.
 - A double click or double tap on a move's × removes that move alone. The browser says what counts as one, and a third click in the same run is ignored too. Every press of a key counts.
 - Each customer has its own Undo, in each tab. It ends at a reload, or when another tab changes that customer's moves.
 - A tab that has missed another's change to the same customer's moves makes no change of its own over it. It says so, and shows the latest.

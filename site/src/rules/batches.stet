@@ -30,7 +30,18 @@ spec fn has_a_line_twice(rows: [Change]) -> Bool {
 pub fn must_go_in_order(batches: [Batch]) -> Bool {
   claim result == has_a_line_twice(listing(batches))
 
-  is_any_split(batches)
+  rows = rows_in(batches)
+  var seen = Set<Int>()
+  for at, row in rows {
+    invariant every id in seen {
+      any earlier in 0..at { rows[earlier].line_id == id }
+    }
+
+    if seen.has(row.line_id) { return true }
+    seen.add(row.line_id)
+  }
+
+  false
 }
 
 // Whether some pool and plan have more than one batch.

@@ -6,7 +6,7 @@ import ../change_order_csv { batches_csv, change_order_csv }
 import ../filtering
 import ../proposal
 import ../review { Arrangement }
-import ../rules/batches { Batch, in_batches, must_go_in_order, rows_in }
+import ../rules/batches { Batch, in_batches, is_any_split, must_go_in_order, rows_in }
 import ../rules/calendar { month_name }
 import ../rules/change_order { Change, change_order }
 import ../wording { plan_name }
@@ -72,9 +72,11 @@ view Order(order: List<Change>) {
     </button>
   </div>
   if @batches is some(batches) and must_go_in_order(batches) {
-    <p class="hint split-note">
-      "Enter the batches in order. A pool and plan come up again where a line's later change has "
-      "to follow its earlier one."
+    <p class="hint sequence-note">
+      "Enter the batches in order. A line has more than one row, and the last change entered wins."
+      if is_any_split(batches) {
+        " A pool and plan come up again where a line's later change has to follow its earlier one."
+      }
     </p>
   }
   <OrderTable order={order} batches={@batches} query={edit @query}/>

@@ -217,10 +217,14 @@ test "a pool and plan have a second batch if a line's months need it, and a note
   move_line(tab, "Dev Rao", "office", "January")
   move_line(tab, "Ada Moss", "field", "January")
   tab.type("Arrange by", "Batch")
-  note = css("#order .split-note")
+  note = css("#order .sequence-note")
   expect count(tab) == "2 rows in 2 batches" and not tab.is_visible(note)
   move_line(tab, "Ada Moss", "office", "June")
   expect proposed_total(tab) == "$1,821.00" and tab.is_visible(note)
+  expect tab.texts(note) == [
+    "Enter the batches in order. A line has more than one row, and the last change entered wins. "
+      + "A pool and plan come up again where a line's later change has to follow its earlier one.",
+  ]
   expect headings(tab) == [
     "Batch 1: Office, 6 GB (1 row)",
     "Batch 2: Field, 6 GB (1 row)",
@@ -249,7 +253,9 @@ test "a line with two rows has the batches entered in order, though no pool and 
   move_line(tab, "Ada Moss", "global", "June")
   tab.type("Arrange by", "Batch")
   expect count(tab) == "2 rows in 2 batches" and proposed_total(tab) == "$1,723.00"
-  expect says_to_keep_the_order(tab)
+  expect tab.texts(css("#order .sequence-note")) == [
+    "Enter the batches in order. A line has more than one row, and the last change entered wins.",
+  ]
   tab.set_printing(true)
   expect says_to_keep_the_order(tab)
   tab.set_printing(false)
