@@ -1,7 +1,8 @@
 import random
 import test_tabs { BrowserTab, css, open_tab, wait }
 import ../helpers {
-  change_plan, destination, move_line, open_example, propose, random_moves, search_lines,
+  change_plan, destination, move_line, open_example, propose, proposed_total, random_moves,
+  search_lines,
 }
 import ../rules/calendar { month_count, month_name }
 
@@ -201,4 +202,22 @@ test "a search for another plan starts the selection afresh, and one for no plan
   tab.click(css("#lines button", text: "Clear filters"))
   expect names(tab).size == 5 and tab.value("Search lines") == ""
   expect tab.is_visible("Move lines, starting")
+}
+
+test "a line that joins later leaves its pool in its joining month, as the order says" {
+  tab = open_example()
+  move_line(tab, "Eli Stone", "field", "January")
+  expect tab.texts(css("#lines .history")) == ["Left Office in Apr"]
+  move_line(tab, "Eli Stone", "global", "March")
+  expect tab.texts(css("#lines .history")) == ["Left Office in Apr"]
+  expect proposed_total(tab) == "$1,940.00"
+}
+
+test "a line whose service has ended leaves no pool, though its row still names the new one" {
+  set_time_limit(120s)
+  tab = open_tab("/")
+  search_lines(tab, "Bruno Novak")
+  move_line(tab, "Bruno Novak", "field", "September")
+  expect tab.is_visible("Nothing to order") and tab.texts(css("#lines .history")) == []
+  expect tab.texts(css("#lines tbody .pool-name")) == ["Field"]
 }
