@@ -1,7 +1,8 @@
 // The rows of the table of lines.
 import fields
 import ./rules/bands { band_by_pace, band_of }
-import ./rules/calendar { Month, day_name, month_count, short_month_name }
+import ./rules/calendar { Month, day_name, month_count }
+import ./rules/change_order { Departure, are_departures_of, departures }
 import ./rules/filter { Filter }
 import ./rules/grouping { Move, plan_of, plan_under, pool_of, pool_under }
 import ./rules/lines { Line, Service }
@@ -12,15 +13,15 @@ import ./wording { plan_name }
 pub data MonthUse { granted: Int, used: Int }
 pub MonthUse is fields.Fields
 
-// `pool` and `plan` are the line's at the end of the period that's shown, and `history` lists the
-// pools that it has left. `plan_words` isn't drawn, and is only for plan_search.stet.
+// `pool` and `plan` are the line's at the end of the period that's shown, and `departures` are
+// for the whole year. `plan_words` isn't drawn, and is only for plan_search.stet.
 pub data LineRow {
   id: Int,
   name: Text,
   details: Text,
   pool: Pool,
   plan: Plan,
-  history: Text,
+  departures: List<Departure>,
   months: List<MonthUse>,
   granted: Int,
   used: Int,
@@ -43,6 +44,7 @@ spec fn LineRow.is_true_of(
   (@id, @name) == (line.id, line.name)
     and @pool == pool_under(line, filter.month else 11, moves)
     and @plan == plan_under(line, filter.month else 11, moves)
+    and are_departures_of(@departures, line, moves)
     and @granted == own.sum(it => it.amounts.granted)
     and @used == own.sum(it => it.amounts.used)
     and @expired == own.sum(it => it.amounts.expired)
@@ -106,7 +108,7 @@ fn row_for(line: Line, moves: [Move], last_month: Month, amounts: Amounts) -> Li
     details: "{line.department.label} · {plan_note(plan, line.plan)}{service_note(line.service)}",
     pool: pool_of(line, last_month, moves),
     plan,
-    history: history(line, moves),
+    departures: departures(line, moves),
     months: List.filled_by(month_count, month => MonthUse {
       granted: line.granted(plan_of(line, month, moves), month),
       used: line.used(month),
@@ -126,15 +128,4 @@ fn plan_note(plan: Plan, billed: Plan) -> Text {
 fn service_note(service: Service) -> Text {
   if service == (Service {}) { return "" }
   " · {day_name(service.first)} to {day_name(service.last)}"
-}
-
-fn history(line: Line, moves: [Move]) -> Text {
-  var steps = List<Text>(), current = line.pool
-  for month in 0..month_count {
-    pool = pool_of(line, month, moves)
-    if pool != current { steps.push("{current.label} in {short_month_name(month)}") }
-    current = pool
-  }
-
-  if steps.is_empty() { "" } else { "Left {steps.join(", ")}" }
 }

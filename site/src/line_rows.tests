@@ -1,4 +1,5 @@
 import ./rules/bills { year_bill }
+import ./rules/change_order { change_order }
 import ./rules/samples { Sample }
 import ./rules/shares { share_out }
 
@@ -11,5 +12,16 @@ test "the table's columns add up to the year, for any lines and moves" (sample: 
   for row in rows {
     expect row.granted == row.months.sum(it => it.granted)
     expect row.used == row.months.sum(it => it.used)
+  }
+}
+
+test "a row's departures are its line's changes of pool in the order, for any moves" (
+  sample: Sample,
+) {
+  year = sample.year()
+  order = change_order(year.lines.value, year.moves)
+  for row in line_rows(year.lines.value, year.moves, share_out(year), Filter {}) {
+    own = order.filter(it => it.line_id == row.id and it.was.pool != it.now.pool)
+    expect row.departures == own.map(it => Departure { pool: it.was.pool, month: it.month })
   }
 }

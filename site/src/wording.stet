@@ -1,6 +1,7 @@
 // How figures are written on the page.
 import ./rules/bands { band_of }
-import ./rules/calendar { month_name }
+import ./rules/calendar { month_name, short_month_name }
+import ./rules/change_order { Departure }
 import ./rules/filter { Filter }
 import ./rules/grouping { Move }
 import ./rules/lines { Line }
@@ -52,6 +53,10 @@ pub fn lines_shown(filter: Filter) -> Text {
 }
 
 pub fn period_shown(filter: Filter) -> Text { filter.month.map(month_name) else "Whole year" }
+
+pub fn describe_departures(departures: [Departure]) -> Text {
+  "Left {departures.map(it => "{it.pool.label} in {short_month_name(it.month)}").join(", ")}"
+}
 
 pub fn describe_move(move: Move, lines: [Line]) -> Text {
   moved = lines.filter(line => move.takes(line))

@@ -159,6 +159,57 @@ fn setup_of(line: Line, month: Month, moves: [Move]) -> Setup {
   Setup { pool: pool_of(line, month, moves), plan: plan_of(line, month, moves) }
 }
 
+// A line leaves this pool in this month.
+pub data Departure { pool: Pool, month: Month }
+pub Departure is fields.Fields
+
+spec fn leaves_its_pool(line: Line, month: Month, moves: [Move]) -> Bool {
+  is_in_service(line, month)
+    and pool_under(line, month, moves) != setup_before(line, month, moves).pool
+}
+
+// Each is true, none is missing, and they come earliest first.
+pub spec fn are_departures_of(left: [Departure], line: Line, moves: [Move]) -> Bool {
+  (every it in left {
+    leaves_its_pool(line, it.month, moves) and it.pool == setup_before(line, it.month, moves).pool
+  }) and (every month in 0..month_count {
+    if leaves_its_pool(line, month, moves) { any it in left { it.month == month } }
+  }) and every at in 1..left.size { left[at - 1].month < left[at].month }
+}
+
+pub fn departures(line: Line, moves: [Move]) -> List<Departure> {
+  claim are_departures_of(result, line, moves)
+
+  var left = List<Departure>(), current = line.pool
+  for month in 0..month_count {
+    pool = pool_of(line, month, moves)
+    if pool != current { left.push(Departure { pool: current, month }) }
+    current = pool
+  }
+
+  left
+}
+
+// A line's departures are just its changes of pool in the order, with the order's months.
+pub proof fn departures_agree_with_the_order(
+  lines: [Line],
+  moves: [Move],
+  order: [Change],
+  at: Int,
+  left: [Departure],
+) {
+  require have_own_ids(lines) and identical(order, change_order(lines, moves))
+  require 0 <= at < lines.size and are_departures_of(left, lines[at], moves)
+
+  claim every pool: Pool {
+    every month in 0..month_count {
+      left.has(Departure { pool, month }) == any row in order {
+        (row.line_id, row.month, row.was.pool) == (lines[at].id, month, pool) and row.now.pool != pool
+      }
+    }
+  }
+}
+
 // The moves that someone makes who enters the rows, from the top.
 pub spec fn carried_out(order: [Change]) -> [Move] {
   decreases order.size

@@ -4,7 +4,7 @@ import ../filtering
 import ../line_rows { LineRow, MonthUse, line_rows }
 import ../plan_search { on_named_plan }
 import ../review
-import ../wording { dollars, percent, volume }
+import ../wording { describe_departures, dollars, percent, volume }
 import ./move_bar { MoveBar }
 import ./parts { Panel, PoolName }
 
@@ -66,7 +66,9 @@ view Cell(row: LineRow, field: Str) {
     </div>
     "pool" => <div>
       <PoolName pool={row.pool}/>
-      if row.history != "" { <small class="history">{row.history}</small> }
+      if not row.departures.is_empty() {
+        <small class="history">{describe_departures(row.departures)}</small>
+      }
     </div>
     "months" => <Sparkline months={row.months}/>
     "granted" => <span class="granted">{volume(row.granted)}</span>
