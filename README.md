@@ -39,6 +39,7 @@ The rules are in site/src/rules, which has no vars or views. There, accounts.ste
 - **Find a cheaper grouping changes only pools.** Each of its moves saves more than $25 a line, and taking the suggestion lowers the bill.
 - **Find cheaper plans lowers the bill whenever it changes anything, and raises no month's overage charges,** summed across pools. Both are measured against the proposal so far, and not the year as billed. It saves more than $25 in all, and adds at most one change for each plan, from January, smallest first. Which plan each line gets is only tested.
 - **The change order has one row for each month of service in which a line's pool or plan changes,** and no others. Each has the right old and new pool and plan, and they go by month and then name.
+- **A line's row and the change order agree on which pools it left, and when.** The row has just the line's changes of pool that the order has, earliest first. Putting them into words is only tested.
 - **By batch, the order has exactly the rows that it has by month, each once.** No batch is empty, and every row has its batch's new pool and plan. Rows go by month and then name, and batches by first month, pool and plan.
 - **Entering the order from the top, on the lines as billed, gives the proposed bill,** item by item, by month or by batch. Each line's rows always come earliest first. Forms that are entered in another sequence can give a different bill, since the last change entered wins.
 - **The batches have a note about their sequence exactly when some line has more than one row.** Without it, any sequence gives the proposed bill. Drawing the note is only tested.
@@ -89,6 +90,7 @@ The replay, the bills, the charges' outcomes, the dry dates and the search for p
 - Changing the arrangement goes back to the first page, and isn't a move or a step of Undo. It stays as moves are made or undone, and returns to "Month" on a reload or a change of customer.
 - In the lines' search, a whole number followed by "GB", in any case and with or without a space, names a plan. It finds only the lines whose row shows them on that plan, and not those that were merely billed on it. A number that's no plan's finds nothing, and any other words narrow the result.
 - Every change to the moves that can't be saved, Undo and Redo included, is still made, and brings back the notice that says so. There's never more than one. It goes when a save works, and isn't printed.
+- A row's note, such as "Left Office in Apr", lists exactly the line's changes of pool that the change order has, with the order's months. With none, there's no note. The pool above it is the last that the line was moved to, even out of service.
 
 ## What I decided where the brief is silent
 
@@ -107,6 +109,7 @@ The replay, the bills, the charges' outcomes, the dry dates and the search for p
 - If the page opens on saved moves that it can't read, both customers are shown as billed, and a notice in the top bar says so. It stays until it's dismissed or a move is made, in any tab, and isn't printed. The next move puts the old text aside in the browser as `proposals.unread`, so until then a reload brings the notice back. Fields and customers that the page doesn't know are ignored, with no notice.
 - A line's share of overage goes by how much more it drew than it put in. Expired data is shared among the lines that put it in.
 - A line's band goes by its average use over its days in service, so no month or move changes it.
+- While the year is charted as billed, the table has no moves in it, so no row says that it left a pool.
 - The bills always cover the whole account and year. The ledger follows only the month.
 - A line that a filter or the search hides leaves the selection, and a new search clears it, so a hidden line is never moved.
 - A search that names two different plans finds nothing. Punctuation just after "GB" is ignored.

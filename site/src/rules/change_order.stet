@@ -180,11 +180,10 @@ pub spec fn are_departures_of(left: [Departure], line: Line, moves: [Move]) -> B
 pub fn departures(line: Line, moves: [Move]) -> List<Departure> {
   claim are_departures_of(result, line, moves)
 
-  var left = List<Departure>(), current = line.pool
+  var left = List<Departure>()
   for month in 0..month_count {
-    pool = pool_of(line, month, moves)
-    if pool != current { left.push(Departure { pool: current, month }) }
-    current = pool
+    row = change_in(line, month, moves) else continue
+    if row.now.pool != row.was.pool { left.push(Departure { pool: row.was.pool, month }) }
   }
 
   left
