@@ -221,3 +221,31 @@ test "a line whose service has ended leaves no pool, though its row still names 
   expect tab.is_visible("Nothing to order") and tab.texts(css("#lines .history")) == []
   expect tab.texts(css("#lines tbody .pool-name")) == ["Field"]
 }
+
+// The label of the only row's chart, the positions of its red months, and its Used.
+fn use_against_plan(tab: BrowserTab) -> (Text, List<Int>, Text) {
+  label = tab.attribute(css("#lines tbody svg[role=img]"), "aria-label") else panic("it's labeled")
+  red = List
+    .filled_by(month_count, month => month)
+    .filter(month => tab.count(css("#lines .beyond[x='{month * 10}']")) == 1)
+  (label, red, tab.texts(css("#lines .used")).join(""))
+}
+
+test "roaming counts against a line's plan only in the months when its pool covers it" {
+  set_time_limit(120s)
+  tab = open_tab("/")
+  search_lines(tab, "Zoe Marsh")
+  (label, red, _) = use_against_plan(tab)
+  expect (label, red) == ("Over its plan in 0 of 12 months", [])
+
+  // She drew 4,513 MB of her 12 GB in March.
+  expect tab.attribute(css("#lines .within[x='20']"), "height") == "37.6"
+
+  // He roams in June and October.
+  search_lines(tab, "Darius Ueda")
+  expect use_against_plan(tab) == ("Over its plan in 0 of 12 months", [], "126 GB")
+  move_line(tab, "Darius Ueda", "global", "July")
+  expect use_against_plan(tab) == ("Over its plan in 1 of 12 months", [9], "126 GB")
+  tab.click("Chart as billed")
+  expect use_against_plan(tab) == ("Over its plan in 0 of 12 months", [], "126 GB")
+}
