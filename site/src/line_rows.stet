@@ -1,12 +1,13 @@
 // The rows of the table of lines.
 import fields
+import ./rules/accounts { granted_by }
 import ./rules/bands { band_by_pace, band_of }
 import ./rules/calendar { Month, day_name, month_count }
 import ./rules/change_order { Departure, are_departures_of, departures }
 import ./rules/filter { Filter }
 import ./rules/grouping { Move, plan_of, plan_under, pool_of, pool_under }
 import ./rules/lines { Line, Service }
-import ./rules/shares { Amounts, Share }
+import ./rules/shares { Amounts, Share, drawn_by }
 import ./rules/tariff { Plan, Pool, Usd }
 import ./wording { plan_name }
 
@@ -45,10 +46,19 @@ spec fn LineRow.is_true_of(
     and @pool == pool_under(line, filter.month else 11, moves)
     and @plan == plan_under(line, filter.month else 11, moves)
     and are_departures_of(@departures, line, moves)
+    and are_months_of(@months, line, moves)
     and @granted == own.sum(it => it.amounts.granted)
     and @used == own.sum(it => it.amounts.used)
     and @expired == own.sum(it => it.amounts.expired)
     and @charge.units == own.sum(it => it.amounts.charge.units)
+}
+
+// Each month has what the line put into the pool that it was then in, and what it asked of it.
+spec fn are_months_of(months: [MonthUse], line: Line, moves: [Move]) -> Bool {
+  months.size == month_count and every month in 0..month_count {
+    months[month].granted == granted_by(line, month, moves)
+      and months[month].used == drawn_by(line, pool_under(line, month, moves), month)
+  }
 }
 
 spec fn own_shares(shares: [Share], line_id: Int, filter: Filter) -> [Share] {

@@ -25,3 +25,15 @@ test "a row's departures are its line's changes of pool in the order, for any mo
     expect row.departures == own.map(it => Departure { pool: it.was.pool, month: it.month })
   }
 }
+
+test "each month's bars add up to what its pools were granted, and were asked for" (
+  sample: Sample,
+) {
+  year = sample.year()
+  rows = line_rows(year.lines.value, year.moves, share_out(year), Filter {})
+  for month in 0..month_count {
+    loads = year.statements.filter(it => it.month == month).map(it => it.load)
+    expect rows.sum(row => row.months[month].granted) == loads.sum(it => it.granted)
+    expect rows.sum(row => row.months[month].used) == loads.sum(it => it.demand)
+  }
+}

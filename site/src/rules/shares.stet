@@ -117,7 +117,7 @@ spec fn Share.belongs_to(self, line: Line, statement: Statement) -> Bool {
     and (@pool, @month) == (statement.pool, statement.month)
 }
 
-spec fn drawn_by(line: Line, pool: Pool, month: Month) -> Int {
+pub spec fn drawn_by(line: Line, pool: Pool, month: Month) -> Int {
   line.home(month) + if pool.covers_roaming { line.roaming(month) } else { 0 }
 }
 
