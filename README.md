@@ -46,6 +46,7 @@ The rules are in site/src/rules, which has no vars or views. There, accounts.ste
 - **A pool and plan get another batch only to keep a line's rows earliest first.** It isn't proved that the forms are the fewest possible.
 - **The lines' shares add up to their pool's statement.** In each month, a line's share of overage or expired data is within a megabyte of its exact proportion. Its charge goes by those whole megabytes, to within a cent. No line is given more overage than it went over by, or more expired data than it put in.
 - **A filter only divides the totals.** Each line's share is counted either with the chosen lines or "elsewhere", as the filter says. In all five figures, the two add up to the statements of the months shown. The table has the chosen lines, each with its own shares, and its pool and plan at the end of the period. Sorting that table, and narrowing it by pool or by words, aren't proved.
+- **"Use against plan" has, for each month, what a line put into its pool and what it asked of it.** Roaming counts only if the pool that it was then in covers it. The bars, their red and the label are only tested.
 - **A search for a plan keeps just the rows that are on it.** Reading the plan out of what's typed, and matching the other words, are only tested.
 
 ### Filtering only changes what is shown
@@ -91,6 +92,7 @@ The replay, the bills, the charges' outcomes, the dry dates and the search for p
 - In the lines' search, a whole number followed by "GB", in any case and with or without a space, names a plan. It finds only the lines whose row shows them on that plan, and not those that were merely billed on it. A number that's no plan's finds nothing, and any other words narrow the result.
 - Every change to the moves that can't be saved, Undo and Redo included, is still made, and brings back the notice that says so. There's never more than one. It goes when a save works, and isn't printed.
 - A row's note, such as "Left Office in Apr", lists exactly the line's changes of pool that the change order has, with the order's months. With none, there's no note. The pool above it is the last that the line was moved to, even out of service.
+- In "Use against plan", a month's bar, its red and the label count only what the line asked of its pool, in the grouping that's shown. The Used column, the five figures and the bands count all use.
 
 ## What I decided where the brief is silent
 

@@ -11,7 +11,8 @@ import ./rules/shares { Amounts, Share, drawn_by }
 import ./rules/tariff { Plan, Pool, Usd }
 import ./wording { plan_name }
 
-pub data MonthUse { granted: Int, used: Int }
+// `drawn` is what the line asked of its pool, which leaves out any roaming that's billed apart.
+pub data MonthUse { granted: Int, drawn: Int }
 pub MonthUse is fields.Fields
 
 // `pool` and `plan` are the line's at the end of the period that's shown, and `departures` are
@@ -57,7 +58,7 @@ spec fn LineRow.is_true_of(
 spec fn are_months_of(months: [MonthUse], line: Line, moves: [Move]) -> Bool {
   months.size == month_count and every month in 0..month_count {
     months[month].granted == granted_by(line, month, moves)
-      and months[month].used == drawn_by(line, pool_under(line, month, moves), month)
+      and months[month].drawn == drawn_by(line, pool_under(line, month, moves), month)
   }
 }
 
@@ -119,15 +120,21 @@ fn row_for(line: Line, moves: [Move], last_month: Month, amounts: Amounts) -> Li
     pool: pool_of(line, last_month, moves),
     plan,
     departures: departures(line, moves),
-    months: List.filled_by(month_count, month => MonthUse {
-      granted: line.granted(plan_of(line, month, moves), month),
-      used: line.used(month),
-    }),
+    months: months_of(line, moves),
     granted: amounts.granted,
     used: amounts.used,
     expired: amounts.expired,
     charge: amounts.charge,
   }
+}
+
+fn months_of(line: Line, moves: [Move]) -> List<MonthUse> {
+  claim are_months_of(result, line, moves)
+
+  List.filled_by(month_count, month => MonthUse {
+    granted: line.granted(plan_of(line, month, moves), month),
+    drawn: line.usage[month].total.drawn_from(pool_of(line, month, moves)),
+  })
 }
 
 fn plan_note(plan: Plan, billed: Plan) -> Text {

@@ -11,7 +11,7 @@ test "the table's columns add up to the year, for any lines and moves" (sample: 
   expect rows.sum(row => row.expired) == year.statements.sum(it => it.expired)
   for row in rows {
     expect row.granted == row.months.sum(it => it.granted)
-    expect row.used == row.months.sum(it => it.used)
+    expect row.used == year.lines[row.id].usage.sum(it => it.total.home + it.total.roaming)
   }
 }
 
@@ -34,6 +34,6 @@ test "each month's bars add up to what its pools were granted, and were asked fo
   for month in 0..month_count {
     loads = year.statements.filter(it => it.month == month).map(it => it.load)
     expect rows.sum(row => row.months[month].granted) == loads.sum(it => it.granted)
-    expect rows.sum(row => row.months[month].used) == loads.sum(it => it.demand)
+    expect rows.sum(row => row.months[month].drawn) == loads.sum(it => it.demand)
   }
 }

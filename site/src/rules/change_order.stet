@@ -172,9 +172,13 @@ spec fn leaves_its_pool(line: Line, month: Month, moves: [Move]) -> Bool {
 pub spec fn are_departures_of(left: [Departure], line: Line, moves: [Move]) -> Bool {
   (every it in left {
     leaves_its_pool(line, it.month, moves) and it.pool == setup_before(line, it.month, moves).pool
-  }) and (every month in 0..month_count {
-    if leaves_its_pool(line, month, moves) { any it in left { it.month == month } }
-  }) and every at in 1..left.size { left[at - 1].month < left[at].month }
+  })
+    and (every month in 0..month_count {
+      if leaves_its_pool(line, month, moves) {
+        any it in left { it.month == month }
+      }
+    })
+    and every at in 1..left.size { left[at - 1].month < left[at].month }
 }
 
 pub fn departures(line: Line, moves: [Move]) -> List<Departure> {
@@ -203,7 +207,8 @@ pub proof fn departures_agree_with_the_order(
   claim every pool: Pool {
     every month in 0..month_count {
       left.has(Departure { pool, month }) == any row in order {
-        (row.line_id, row.month, row.was.pool) == (lines[at].id, month, pool) and row.now.pool != pool
+        (row.line_id, row.month, row.was.pool) == (lines[at].id, month, pool)
+          and row.now.pool != pool
       }
     }
   }

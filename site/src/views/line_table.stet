@@ -78,26 +78,26 @@ view Cell(row: LineRow, field: Str) {
   }
 }
 
-// Each month's allowance is a pale bar, with its use in front. Use beyond the allowance is red.
+// Each month's allowance is a pale bar, with what was drawn in front. Any excess is red.
 view Sparkline(months: [MonthUse]) {
-  most = months.map(it => max(it.granted, it.used)).max() else 0
+  most = months.map(it => max(it.granted, it.drawn)).max() else 0
 
   <svg
     viewBox="0 0 120 100"
     preserveAspectRatio="none"
     role="img"
-    aria-label="Over its plan in {months.count(it => it.used > it.granted)} of 12 months"
+    aria-label="Over its plan in {months.count(it => it.drawn > it.granted)} of 12 months"
   >
     for month, it in months key month {
       <rect class="plan" x={month * 10} width="8" height={percent(it.granted, most)}/>
-      if it.used > it.granted {
-        <rect class="beyond" x={month * 10} width="8" height={percent(it.used, most)}/>
+      if it.drawn > it.granted {
+        <rect class="beyond" x={month * 10} width="8" height={percent(it.drawn, most)}/>
       }
       <rect
         class="within"
         x={month * 10}
         width="8"
-        height={percent(min(it.used, it.granted), most)}
+        height={percent(min(it.drawn, it.granted), most)}
       />
     }
   </svg>
