@@ -9,12 +9,6 @@ It's a web page with no server, written in Stet. Stet's pages are experimental, 
     stet prove          # proves the claims
     stet release        # writes the site to site/dist
 
-## A question for the owner
-
-**May a pool and plan have more than one batch?** I've assumed so, but only where one batch would put a line's later row above its earlier one. The order is entered from the top and the last change wins, so the earlier row would then undo the later.
-
-At Moss & Park, move Dev Rao to Office and Ada Moss to Field from January, and Ada back to Office from June. With both Office rows in the first batch, Ada would stay in Field, and the bill would be $1,828.00 and not the proposed $1,821.00. So her June row gets a third batch. If the carrier goes by starting months, in whatever order the forms arrive, that one isn't needed.
-
 ## Using it
 
 1. Click a **department**, a **usage band** or a **month** to reshape the charts, and again to let it go. **Play the year** steps through the months.
@@ -23,6 +17,11 @@ At Moss & Park, move Dev Rao to Office and Ada Moss to Field from January, and A
 4. Print or download **the change order**, which lists what to enter at the carrier, line by line. Set **Arrange by** to **Batch** to gather the rows that go on one form.
 
 The moves are saved in the browser. The ledger at the bottom has the exact megabytes, and a CSV of every monthly statement. The second customer, Moss & Park, has five lines with round numbers that you can check by hand.
+
+### Limits
+
+- At a width of 320 px, the table of charges scrolls sideways, and its Outcome column can be cut off until it's scrolled. It fits at 360 px.
+- The printout shows a few buttons: "Start over", each move's × and, with a filter on, "Clear filters".
 
 ## The rules, and what's proved
 
@@ -80,12 +79,14 @@ The replay, the bills, the charges' outcomes, the dry dates and the search for p
 - Rollover stays in the pool that it was granted to, after a move.
 - A pool's overage falls on the lines that drew more than they put in that month.
 - Any line may join any pool.
+- "Avoided" goes by the month's total overage, and doesn't follow lines.
 - A plan change is a move too. From its month a line brings the new plan's allowance and fee, and data that was granted earlier keeps its amount and expiry. Plan and pool are independent, and for each the last move that applies wins.
 - The 1 GB plan is only for lines that were billed on it.
 - **Find a cheaper grouping** changes only pools, priced with the proposed plans.
 - **Find cheaper plans** takes each line once, least use first and ties by name, and tries each plan from January on top of its choices so far. A plan has to save more than $25 and raise no month's overage charges. The largest saving wins, and a tie goes to the larger plan. It adds one move for each plan, smallest first, as one step of Undo.
 - The change order has a row for each month in which a line is in service, and its pool or plan differs from its previous month in service, or at first from how it was billed. Rows go by month and then name. No filter affects it, and it's printed and downloaded whole.
 - The order can be arranged by batch instead. A batch is a run of rows with the same new pool and plan, gathered whatever their months, and they go by month and then name. Batches are numbered from 1, by first month, then pool (Office, Field, Global, Devices), then plan, smallest first.
+- A pool and plan may have more than one batch, since the last change entered wins. A row joins the first batch of its pool and plan that's below all of its line's earlier rows, and otherwise starts a new one.
 - Each batch has a heading, which isn't a row. It's repeated on a screen's page that starts partway through the batch, and printed once. The printout and the download follow the arrangement, and by batch the CSV starts with a `Batch` column.
 - By batch, on screen and on paper, a note says to enter the batches in order, and why, exactly when some line has more than one row. Where a pool and plan repeat, it explains that too.
 - Changing the arrangement goes back to the first page, and isn't a move or a step of Undo. It stays as moves are made or undone, and returns to "Month" on a reload or a change of customer.
@@ -104,7 +105,6 @@ The replay, the bills, the charges' outcomes, the dry dates and the search for p
 - A suggested move names only the lines that it changes.
 - If a save has been edited to put a line that isn't a tracker on 1 GB, that move skips the line.
 - The order shows ten rows a page and can't be sorted by a column. With nothing to order, it has no download. Changing its arrangement keeps the number of rows to a page.
-- A row joins the first batch of its pool and plan that's below all of its line's earlier rows, and otherwise starts a new one.
 - A double click or double tap on a move's × removes that move alone. The browser says what counts as one, and a third click in the same run is ignored too. Every press of a key counts.
 - Each customer has its own Undo, in each tab. It ends at a reload, or when another tab changes that customer's moves.
 - A tab that has missed another's change to the same customer's moves makes no change of its own over it. It says so, and shows the latest.
