@@ -137,6 +137,12 @@ test "a number and GB find the lines on that plan, and other words narrow them" 
   expect names(tab) == ["Van tablet 12"]
 }
 
+test "a plan is still named when one of its words has come before" {
+  set_time_limit(120s)
+  tab = open_tab("/")
+  expect_counts(tab, [("12 sales 12 GB", 4), ("gb 1 GB", 10), ("3 GB 6 GB", 0)])
+}
+
 test "a search goes by the plan that a row shows, and not the one that it was billed on" {
   set_time_limit(120s)
   tab = open_tab("/")
@@ -162,11 +168,10 @@ test "a plan narrows any search to the rows that show it, however it's typed, af
   set_time_limit(180s)
   tab = open_example()
   var rng = random.new(1), found_count = 0
-  for _ in 0..12 {
+  for others in ["", "", "", "", "finance", "office", "billed", "16", "o", "gb", "6 o", "1 3"] {
     propose(tab, random_moves(6, edit rng))
     tab.click(css(".filters [aria-label={month_name(rng.below(month_count))}]"))
     tab.click(if rng.chance(0.25) { "Chart as billed" } else { "Chart proposed" })
-    others = ["", "", "finance", "office", "billed", "16", "o"][rng.below(7)]
     search_lines(tab, others)
     wanted = [1, 2, 3, 6, 12].map(gigabytes => (gigabytes, names_on(tab, gigabytes)))
     for (gigabytes, expected) in wanted {
