@@ -1,4 +1,5 @@
 // In the lines' search, a whole number followed by "GB" names a plan.
+import text_search
 import ./line_rows { LineRow }
 import ./rules/tariff { mb_per_gb }
 
@@ -8,8 +9,11 @@ data NamedPlan { gigabytes: Int?, words: Text }
 const digits = ascii_set("0123456789")
 const punctuation = ascii_set(".,;:)")
 
-// The words are in lower case. "GB" may be in the number's own word, or the next.
-fn named_plans(words: [Text]) -> List<NamedPlan> {
+// "GB" may be in the number's own word, or the next. So the table's `search_words` won't do, since
+// it drops repeats.
+fn named_plans(search: Str) -> List<NamedPlan> {
+  folded = text_search.fold(search)
+  words = folded.words().list()
   var named = List<NamedPlan>()
   for at, word in words {
     size = word.bytes.skip(0, digits)
@@ -25,8 +29,8 @@ fn named_plans(words: [Text]) -> List<NamedPlan> {
 
 // The rows that are on the plan that a search names, or all of them if it names none. The table
 // then looks for every word in each row, so these rows get the plan's words as they were typed.
-pub fn on_named_plan(rows: [LineRow], words: [Text]) -> List<LineRow> {
-  spec wanted = rows.filter(row => every it in named_plans(words) {
+pub fn on_named_plan(rows: [LineRow], search: Str) -> List<LineRow> {
+  spec wanted = rows.filter(row => every it in named_plans(search) {
     it.gigabytes is some(count) and row.plan.allowance == count * 1000
   })
 
@@ -35,7 +39,7 @@ pub fn on_named_plan(rows: [LineRow], words: [Text]) -> List<LineRow> {
     identical(row, LineRow { ..wanted[at], plan_words: row.plan_words })
   }
 
-  named = named_plans(words)
+  named = named_plans(search)
   plan_words = named.map(it => it.words).join(" ")
   found = rows.filter(row => named.all(it => it.gigabytes == row.plan.allowance / mb_per_gb))
   found.map(row => LineRow { ..row, plan_words })

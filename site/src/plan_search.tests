@@ -1,9 +1,7 @@
-fn numbers(search: Str) -> List<Int?> {
-  named_plans(search.words().list().map(word => "{word}")).map(it => it.gigabytes)
-}
+fn numbers(search: Str) -> List<Int?> { named_plans(search).map(it => it.gigabytes) }
 
 test "a plan is named by a whole number and GB, wherever they come" {
-  for search in ["3 gb", "3gb", "03 gb", "sales 3 gb plan", "tablet 12 3 gb", "(billed on 3 gb)"] {
+  for search in ["3 GB", "3gb", "03 Gb", "sales 3 gb plan", "tablet 12 3 gb", "(billed on 3 gb)"] {
     expect numbers(search) == [3]
   }
 

@@ -11,7 +11,7 @@ import ./parts { Panel, PoolName }
 pub view LineTable() {
   var query = Query { page_size: 10 }
   live rows = line_rows(review.lines, review.year.moves, review.shares, filtering.filter())
-  live found = on_named_plan(@rows, @query.search_words())
+  live found = on_named_plan(@rows, @query.search)
   live columns = [
     column("name", "Line", also_shows: ["details", "plan_words"]),
     column("pool", "Pool", filter: true),
