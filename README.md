@@ -92,7 +92,7 @@ The replay, the bills, the charges' outcomes, the dry dates and the search for p
 - Changing the arrangement goes back to the first page, and isn't a move or a step of Undo. It stays as moves are made or undone, and returns to "Month" on a reload or a change of customer.
 - In the lines' search, a whole number followed by "GB", in any case and with or without a space, names a plan. It finds only the lines whose row shows them on that plan, and not those that were merely billed on it. A number that's no plan's finds nothing, and any other words narrow the result.
 - Every change to the moves that can't be saved, Undo and Redo included, is still made, and brings back the notice that says so. There's never more than one. It goes when a save works, and isn't printed.
-- A row's note, such as "Left Office in Apr", lists exactly the line's changes of pool that the change order has, with the order's months. With none, there's no note. The pool above it is the last that the line was moved to, even out of service.
+- A row's note, such as "Left Office in Apr", lists exactly the line's changes of pool that the change order has, with the order's months. With none, there's no note. The pool above it is the one that the moves give at the end of the period, even if the line is out of service by then.
 - In "Use against plan", a month's bar, its red and the label count only what the line asked of its pool, in the grouping that's shown. The Used column, the five figures and the bands count all use.
 
 ## What I decided where the brief is silent
