@@ -448,3 +448,51 @@ test "the notice of an unsaved change stays in sight, for either customer, and i
   tab.set_printing(false)
   expect unsaved_notices(tab) == 1
 }
+
+test "the keys undo and redo a move, and the line's row follows" {
+  tab = open_with_a_move()
+  move_line(tab, "Cleo Park", "field", "September")
+  note = css("#lines .history")
+  expect proposed_total(tab) == "$1,677.00"
+  expect tab.texts(note) == ["Left Field in Jun, Office in Sep"]
+  tab.press("ctrl+z")
+  expect proposed_total(tab) == "$1,673.00" and tab.texts(note) == ["Left Field in Jun"]
+  tab.press("ctrl+shift+z")
+  expect proposed_total(tab) == "$1,677.00"
+}
+
+test "OK ends the notice of an unsaved change, and only a change to the moves brings it back" {
+  set_time_limit(120s)
+  tab = open_example()
+  tab.set_storage_full(true)
+  tab.click(css(".headline .find-grouping"))
+  tab.click("OK")
+  expect unsaved_notices(tab) == 0
+  tab.click("Sales")
+  tab.click("Chart as billed")
+  tab.type("Arrange by", "Batch")
+  expect unsaved_notices(tab) == 0
+  tab.click("Start over")
+  expect unsaved_notices(tab) == 1 and totals(tab) == "$1,890.00"
+}
+
+test "moves to a pool and to a plan open from the text that the page saves today" {
+  tab = open_tab("/")
+  to_office = `{"stet_version":2,"line_ids":[3],"to":{"pool":"office"},"from":5}`
+  to_basic = `{"stet_version":2,"line_ids":[1],"to":{"plan":"basic"},"from":2}`
+  text = `{"moves_by_customer":{"worked_example":[` + to_office + "," + to_basic + "]}}"
+  tab.store(:local, "proposals", text, is_heard: false)
+  tab.reload()
+  tab.type("Customer", "Moss & Park (a worked example)")
+  expect tab.texts(css(".moves li"))
+    == ["Cleo Park to Office, from June", "Ada Moss to the 3 GB plan, from March"]
+}
+
+test "a change that's refused for another tab's still brings the proposal back to the charts" {
+  tab = open_with_a_move()
+  tab.click("Chart as billed")
+  save_unheard(tab, [Move { line_ids: [5], to: :pool(:global), from: 8 }])
+  tab.click("Start over")
+  expect tab.has_text(css(".toast"), "Another tab had changed the moves")
+  expect tab.texts(css(".showing .badge")) == ["Proposed"]
+}

@@ -254,3 +254,40 @@ test "roaming counts against a line's plan only in the months when its pool cove
   tab.click("Chart as billed")
   expect use_against_plan(tab) == ("Over its plan in 0 of 12 months", [], "126 GB")
 }
+
+test "a selected line that the pool filter comes to hide leaves the selection" {
+  tab = open_example()
+  move_line(tab, "Cleo Park", "office", "June")
+  tab.click("Filter by Pool")
+  tab.click("Office")
+  tab.press("escape")
+  expect names(tab).sorted() == ["Ada Moss", "Ben Okoro", "Cleo Park", "Eli Stone"]
+  tab.click("Select all 4")
+  tab.click("April")
+  expect names(tab).sorted() == ["Ada Moss", "Ben Okoro", "Eli Stone"]
+  expect tab.is_visible("Move 3 lines, starting")
+}
+
+test "a column's heading sorts the lines, and a second click reverses them" {
+  tab = open_example()
+  heading = css("#lines th button", text: "Used")
+  least_first: List<Text> = ["Eli Stone", "Ada Moss", "Dev Rao", "Ben Okoro", "Cleo Park"]
+  tab.click(heading)
+  expect names(tab) == least_first
+  tab.click(heading)
+  expect names(tab) == least_first.reversed()
+}
+
+test "a band, a plan and a pool's name narrow the lines together, and what's found can be priced" {
+  tab = open_example()
+  tab.click("Moderate")
+  search_lines(tab, "6 GB")
+  expect names(tab) == ["Dev Rao", "Ben Okoro"]
+  search_lines(tab, "office 6gb")
+  expect names(tab) == ["Ben Okoro"]
+  tab.click("Select Ben Okoro")
+  previews = tab.texts(css(".destination"))
+  expect previews[1..4]
+    == ["To Field Saves $198.00", "To Global Costs $28.00 more", "To Devices Saves $12.00"]
+  expect previews[5] == "To 3 GB Saves $108.00"
+}

@@ -367,3 +367,31 @@ test "one batch can end later in the year than the next begins" {
   expect page[8] == "Batch 2: Field, 12 GB (10 rows)"
   expect page[9].starts_with("January Bruno Delacroix")
 }
+
+test "a change of plan and a later move are two batches, and only the move leaves a pool" {
+  set_time_limit(120s)
+  tab = open_example()
+  change_plan(tab, "Ben Okoro", "3 GB", "March")
+  expect proposed_total(tab) == "$1,800.00" and tab.texts(css("#lines .history")) == []
+  move_line(tab, "Ben Okoro", "global", "May")
+  expect proposed_total(tab) == "$1,796.00"
+
+  // Ben is the only line in Sales.
+  tab.click("Sales")
+  expect tab.texts(css("#lines .history")) == ["Left Office in May"]
+  expect tab.attribute(css("#lines tbody svg[role=img]"), "aria-label")
+    == "Over its plan in 10 of 12 months"
+  tab.type("Arrange by", "Batch")
+  expect count(tab) == "2 rows in 2 batches" and says_to_keep_the_order(tab)
+  expect headings(tab) == ["Batch 1: Office, 3 GB (1 row)", "Batch 2: Global, 3 GB (1 row)"]
+}
+
+test "both downloads are named for the customer" {
+  tab = open_example()
+  move_line(tab, "Cleo Park", "office", "June")
+  move_line(tab, "Cleo Park", "field", "September")
+  tab.click("Download the change order")
+  tab.click("Download the monthly statements")
+  expect tab.downloads().map(file => file.name)
+    == ["worked_example-change-order.csv", "worked_example-statements.csv"]
+}
