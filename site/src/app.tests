@@ -1,4 +1,5 @@
 import test_tabs { css, open_blank_tab, open_tab }
+import ./helpers { cheaper_grouping, open_with_a_cheaper_grouping }
 
 with test_tabs
 
@@ -21,7 +22,7 @@ test "the page fits the window, with the bills still side by side" {
   set_time_limit(120s)
   tab = open_tab("/")
   tab.resize(each(360, 820, 1024), 800)
-  tab.click(css(".headline .find-grouping"))
+  tab.click(cheaper_grouping)
   tab.click("Field service")
   expect not tab.overflows_horizontally(css("html"))
   expect tab.bounding_box(css(".billed")).y == tab.bounding_box(css(".proposed")).y
@@ -44,8 +45,7 @@ test "before any move, the page fits a phone, and what's in the empty bill stays
 
 test "a printout has the charts, both bills and the ledger, at a page's width" {
   set_time_limit(120s)
-  tab = open_tab("/")
-  tab.click(css(".headline .find-grouping"))
+  tab = open_with_a_cheaper_grouping()
   on_screen = [".top-bar", ".filters", "#lines", ".download"]
   expect on_screen.all(part => tab.is_visible(css(part)))
   tab.resize(720, 1000)

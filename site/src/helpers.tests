@@ -1,3 +1,4 @@
+// Steps and questions that the page's tests share.
 import json { Json }
 import random { Rng }
 import test_tabs { BrowserTab, css, open_tab, wait }
@@ -5,10 +6,41 @@ import ./rules/calendar { month_count }
 import ./rules/grouping { Move, Target }
 import ./rules/tariff { Plan, Pool }
 
+// The headline's buttons for the two searches.
+pub const cheaper_grouping = css(".headline .find-grouping")
+pub const cheaper_plans = css(".headline .find-plans")
+
+pub fn pool_button(pool: Str) -> Text { css(".destination:has(.pool-{pool})") }
+
+pub fn plan_button(allowance: Str) -> Text { css(".destination", showing: "To {allowance}") }
+
+// One of each kind of control that adds moves. The first two need a line to be selected.
+pub fn move_makers(plan: Str) -> List<Text> {
+  [pool_button("devices"), plan_button(plan), cheaper_grouping, cheaper_plans]
+}
+
+pub fn choose_example(tab: BrowserTab) { tab.type("Customer", "Moss & Park (a worked example)") }
+
+pub fn choose_kestrel(tab: BrowserTab) { tab.type("Customer", "Kestrel Wind Services (124 lines)") }
+
 // Opens the five lines of customers/worked_example.stet, whose figures can be worked out by hand.
 pub fn open_example() -> BrowserTab {
   tab = open_tab("/")
-  tab.type("Customer", "Moss & Park (a worked example)")
+  choose_example(tab)
+  tab
+}
+
+// The example with Cleo in Office from June, which takes its bill from $1,890 to $1,673.
+pub fn open_with_a_move() -> BrowserTab {
+  tab = open_example()
+  move_line(tab, "Cleo Park", "office", "June")
+  tab
+}
+
+// Kestrel, with the five moves that the search for a grouping finds.
+pub fn open_with_a_cheaper_grouping() -> BrowserTab {
+  tab = open_tab("/")
+  tab.click(cheaper_grouping)
   tab
 }
 
@@ -18,15 +50,11 @@ pub fn search_lines(tab: BrowserTab, text: Str) {
   wait(1s)
 }
 
-pub fn destination(pool: Str) -> Text { css(".destination:has(.pool-{pool})") }
-
 pub fn move_line(tab: BrowserTab, name: Str, pool: Str, month: Str) {
   tab.click("Select {name}")
   tab.type("Starting month", "{month} 1")
-  tab.click(destination(pool))
+  tab.click(pool_button(pool))
 }
-
-pub fn plan_button(allowance: Str) -> Text { css(".destination", showing: "To {allowance}") }
 
 pub fn change_plan(tab: BrowserTab, name: Str, allowance: Str, month: Str) {
   tab.click("Select {name}")
@@ -34,7 +62,12 @@ pub fn change_plan(tab: BrowserTab, name: Str, allowance: Str, month: Str) {
   tab.click(plan_button(allowance))
 }
 
+pub fn listed_moves(tab: BrowserTab) -> List<Text> { tab.texts(css(".moves li")) }
+
 pub fn proposed_total(tab: BrowserTab) -> Text { tab.texts(css(".proposed .sum .amount")).join("") }
+
+// The total as billed, and then the proposed one if there is one.
+pub fn totals(tab: BrowserTab) -> Text { tab.texts(css(".sum .amount")).join(" ") }
 
 // Moves for the five lines, each of which takes one or two of them to any pool or plan.
 pub fn random_moves(count: Int, edit rng: Rng) -> List<Move> {

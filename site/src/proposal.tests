@@ -1,7 +1,11 @@
 import random { Rng }
 import test_tabs { BrowserTab, css, open_tab, wait }
 import ./customers/worked_example
-import ./helpers { destination, move_line, open_example, plan_button, proposed_total }
+import ./helpers {
+  cheaper_grouping, cheaper_plans, choose_example, choose_kestrel, listed_moves, move_line,
+  move_makers, open_example, open_with_a_cheaper_grouping, open_with_a_move, plan_button,
+  pool_button, proposed_total, totals,
+}
 import ./rules/bills { year_bill }
 import ./rules/calendar { month_count, month_name }
 import ./rules/replay { Year }
@@ -9,14 +13,6 @@ import ./rules/tariff { Pool }
 import ./wording { describe_move, dollars }
 
 with test_tabs
-
-fn totals(tab: BrowserTab) -> Text { tab.texts(css(".sum .amount")).join(" ") }
-
-fn open_with_a_move() -> BrowserTab {
-  tab = open_example()
-  move_line(tab, "Cleo Park", "office", "June")
-  tab
-}
 
 test "the charts can show either grouping" {
   tab = open_with_a_move()
@@ -52,7 +48,7 @@ test "charting the year as billed changes no bill, preview, download or suggesti
   expect tab.texts(money) == shown
   tab.click("Download the monthly statements")
   expect tab.downloads()[1].text() == tab.downloads()[0].text()
-  tab.click(css(".headline .find-grouping"))
+  tab.click(cheaper_grouping)
   expect tab.has_text(css(".toast"), "No other move")
 }
 
@@ -84,7 +80,7 @@ test "a move keeps all the lines that were selected, when an earlier move is rem
 
   // Cleo saves $217. Dev adds $250 of roaming, and saves $18 of overage and $56 in fees.
   expect totals(tab) == "$1,890.00 $1,849.00"
-  expect tab.texts(css(".moves li")) == ["Cleo Park and Dev Rao to Office, from June"]
+  expect listed_moves(tab) == ["Cleo Park and Dev Rao to Office, from June"]
 }
 
 // Moves two of three lines, so that any two moves have a line in common. It's none if they're both
@@ -95,12 +91,12 @@ fn make_random_move(tab: BrowserTab, edit rng: Rng) -> Move? {
   (pool, from) = (Pool.all[rng.below(Pool.all.size)], rng.below(month_count))
   for (_, name) in people[..2] { tab.click("Select {name}") }
   tab.type("Starting month", "{month_name(from)} 1")
-  if tab.is_disabled(destination(pool.name)) {
+  if tab.is_disabled(pool_button(pool.name)) {
     for (_, name) in people[..2] { tab.click("Select {name}") }
     return none
   }
 
-  tab.click(destination(pool.name))
+  tab.click(pool_button(pool.name))
   Move { line_ids: people[..2].map(it => it.0), to: :pool(pool), from }
 }
 
@@ -116,27 +112,19 @@ test "the proposed bill is that of the moves as they were asked for, less any th
     position = rng.below(asked.size)
     tab.click("Remove move {position + 1}")
     asked.remove(position)
-    expect tab.texts(css(".proposed .sum .amount"))
-      == [dollars(year_bill(Year(lines, asked)).total())]
+    expect proposed_total(tab) == dollars(year_bill(Year(lines, asked)).total())
   }
-}
-
-fn open_with_the_suggestion() -> BrowserTab {
-  tab = open_tab("/")
-  tab.click(css(".headline .find-grouping"))
-  tab
 }
 
 test "a double click removes just the move that was clicked, as one step of Undo" {
   set_time_limit(120s)
-  tab = open_with_the_suggestion()
+  tab = open_with_a_cheaper_grouping()
   tab.double_click("Remove move 1")
-  expect tab.count(css(".moves li")) == 4
-  expect tab.texts(css(".moves li"))[0]
-    == "16 moderate-use Engineering lines to Devices, from January"
+  expect listed_moves(tab).size == 4
+  expect listed_moves(tab)[0] == "16 moderate-use Engineering lines to Devices, from January"
   expect tab.texts(css(".comparison .saving")) == ["Saves $5,252.57"]
   tab.click("Undo")
-  expect tab.count(css(".moves li")) == 5
+  expect listed_moves(tab).size == 5
   expect tab.texts(css(".comparison .saving")) == ["Saves $9,421.49"]
 }
 
@@ -149,23 +137,16 @@ test "a double click on any control that makes or removes moves does just what o
   move_line(tab, "Dev Rao", "office", "January")
   move_line(tab, "Ada Moss", "global", "July")
   tab.click("Remove move 2")
-  rows = css(".moves li")
-  before = tab.texts(rows)
+  before = listed_moves(tab)
   removers = List.filled_by(before.size, at => "Remove move {at + 1}")
-  makers = [
-    destination("devices"),
-    plan_button("12 GB"),
-    css(".headline .find-grouping"),
-    css(".headline .find-plans"),
-  ]
-  for control in removers + ["Start over"] + makers {
+  for control in removers + ["Start over"] + move_makers("12 GB") {
     var results = List<List<Text>>()
     for is_double in [false, true] {
       if not tab.is_checked("Select Ben Okoro") { tab.click("Select Ben Okoro") }
       if is_double { tab.double_click(control) } else { tab.click(control) }
-      results.push(tab.texts(rows))
+      results.push(listed_moves(tab))
       tab.click("Undo")
-      expect tab.texts(rows) == before
+      expect listed_moves(tab) == before
     }
 
     expect results[0] != before and results[1] == results[0]
@@ -187,38 +168,38 @@ test "a double click on a plan's button doesn't start over, when that has come u
   expect (tab.bounding_box(button).y - spot.y).abs() < 2.0
   tab.point_at(button, spot.x + 10.0 - tab.bounding_box(button).x, 10.0)
   tab.double_click(button)
-  expect tab.count(css(".moves li")) == 2
+  expect listed_moves(tab).size == 2
 }
 
 test "two separate clicks remove two moves" {
   set_time_limit(120s)
-  tab = open_with_the_suggestion()
+  tab = open_with_a_cheaper_grouping()
   tab.click("Remove move 1")
   wait(1s)
   tab.click("Remove move 1")
-  expect tab.count(css(".moves li")) == 3
+  expect listed_moves(tab).size == 3
   expect tab.texts(css(".comparison .saving")) == ["Saves $1,602.73"]
 }
 
 test "two presses of a key remove two moves, however quick" {
   set_time_limit(120s)
   key = each("enter", "space")
-  tab = open_with_the_suggestion()
+  tab = open_with_a_cheaper_grouping()
   tab.press_in("Remove move 1", key)
   tab.press(key)
-  expect tab.count(css(".moves li")) == 3
+  expect listed_moves(tab).size == 3
   expect tab.texts(css(".comparison .saving")) == ["Saves $1,602.73"]
 }
 
 test "each customer has its own moves, and they outlast a reload" {
   tab = open_with_a_move()
-  tab.type("Customer", "Kestrel Wind Services (124 lines)")
-  expect tab.count(css(".moves li")) == 0 and tab.is_disabled("Undo")
+  choose_kestrel(tab)
+  expect listed_moves(tab).size == 0 and tab.is_disabled("Undo")
   tab.click("Select all 124")
-  tab.click(destination("office"))
+  tab.click(pool_button("office"))
   tab.reload()
-  expect tab.count(css(".moves li")) == 1
-  tab.type("Customer", "Moss & Park (a worked example)")
+  expect listed_moves(tab).size == 1
+  choose_example(tab)
   expect totals(tab) == "$1,890.00 $1,673.00"
 }
 
@@ -227,20 +208,19 @@ test "moves that were saved before plans could be changed still open, and can be
   earlier = `{"moves_by_customer":{"worked_example":[{"line_ids":[3],"pool":"office","from":5}]}}`
   tab.store(:local, "proposals", earlier, is_heard: false)
   tab.reload()
-  tab.type("Customer", "Moss & Park (a worked example)")
+  choose_example(tab)
   expect totals(tab) == "$1,890.00 $1,673.00"
   move_line(tab, "Dev Rao", "office", "January")
   tab.reload()
-  tab.type("Customer", "Moss & Park (a worked example)")
-  expect tab.texts(css(".moves li"))
-    == ["Cleo Park to Office, from June", "Dev Rao to Office, from January"]
+  choose_example(tab)
+  expect listed_moves(tab) == ["Cleo Park to Office, from June", "Dev Rao to Office, from January"]
 }
 
 test "two tabs build one proposal, and neither can undo the other's move" {
   first = open_with_a_move()
   second = open_example()
   move_line(second, "Ada Moss", "global", "October")
-  expect first.texts(css(".moves li"))
+  expect listed_moves(first)
     == ["Cleo Park to Office, from June", "Ada Moss to Global, from October"]
   expect first.is_disabled("Undo")
 }
@@ -250,11 +230,11 @@ test "a fresh start can still be undone after a move for the other customer, in 
   tab.click("Start over")
   other = open_tab("/")
   other.click("Select all 124")
-  other.click(destination("office"))
+  other.click(pool_button("office"))
   expect tab.is_enabled("Undo")
   tab.click("Undo")
   expect totals(tab) == "$1,890.00 $1,673.00"
-  expect other.count(css(".moves li")) == 1
+  expect listed_moves(other).size == 1
 }
 
 test "nothing that's done for one customer changes what Undo and Redo do for the other" {
@@ -264,10 +244,10 @@ test "nothing that's done for one customer changes what Undo and Redo do for the
   tab.click("Undo")
 
   elsewhere = if each(true, false) { tab } else { open_tab("/") }
-  elsewhere.type("Customer", "Kestrel Wind Services (124 lines)")
-  steps = ["Select all 124", destination("office"), "Undo"]
+  choose_kestrel(elsewhere)
+  steps = ["Select all 124", pool_button("office"), "Undo"]
   for step in steps[..each(0, 2, 3)] { elsewhere.click(step) }
-  tab.type("Customer", "Moss & Park (a worked example)")
+  choose_example(tab)
 
   expect tab.is_enabled("Undo") and tab.is_enabled("Redo")
   tab.click("Redo")
@@ -287,25 +267,16 @@ test "a tab that missed another's move doesn't erase it by making its own" {
   tab = open_example()
   save_unheard(tab, [Move { line_ids: [3], to: :pool(:office), from: 5 }])
   move_line(tab, "Dev Rao", "office", "January")
-  expect tab.texts(css(".moves li")).first() == "Cleo Park to Office, from June"
+  expect listed_moves(tab).first() == "Cleo Park to Office, from June"
   expect tab.has_text(css(".toast"), "Another tab had changed the moves")
   move_line(tab, "Dev Rao", "office", "January")
-  expect tab.texts(css(".moves li"))
-    == ["Cleo Park to Office, from June", "Dev Rao to Office, from January"]
+  expect listed_moves(tab) == ["Cleo Park to Office, from June", "Dev Rao to Office, from January"]
 }
 
 test "no control erases a move that its tab hasn't shown, or removes one by a stale position" {
   set_time_limit(120s)
-  control = each(
-    destination("devices"),
-    plan_button("3 GB"),
-    css(".headline .find-grouping"),
-    css(".headline .find-plans"),
-    "Remove move 1",
-    "Start over",
-    "Undo",
-    "Redo",
-  )
+  controls = move_makers("3 GB") + ["Remove move 1", "Start over", "Undo", "Redo"]
+  control = controls[each(0..controls.size)]
   tab = open_example()
   move_line(tab, "Dev Rao", "office", "January")
   move_line(tab, "Ada Moss", "field", "July")
@@ -314,7 +285,7 @@ test "no control erases a move that its tab hasn't shown, or removes one by a st
   save_unheard(tab, [Move { line_ids: [5], to: :pool(:global), from: 8 }])
   theirs = tab.stored(:local, "proposals")
   tab.click(control)
-  expect tab.texts(css(".moves li")) == ["Eli Stone to Global, from September"]
+  expect listed_moves(tab) == ["Eli Stone to Global, from September"]
   expect tab.stored(:local, "proposals") == theirs
   expect tab.is_disabled("Undo") and tab.is_disabled("Redo")
 }
@@ -324,7 +295,7 @@ test "a damaged save is ignored while the page is open, and leaves the year as b
   tab.store(:local, "proposals", (tab.stored(:local, "proposals") else "").replace(":5", ":12"))
   expect totals(tab) == "$1,890.00 $1,673.00"
   tab.reload()
-  tab.type("Customer", "Moss & Park (a worked example)")
+  choose_example(tab)
   expect totals(tab) == "$1,890.00"
 }
 
@@ -344,9 +315,9 @@ test "a save that's failed or damaged isn't mistaken for another tab's change" {
 
   move_line(tab, "Dev Rao", "office", "January")
   move_line(tab, "Ada Moss", "field", "July")
-  expect tab.count(css(".moves li")) == 3
+  expect listed_moves(tab).size == 3
   tab.click("Undo")
-  expect tab.count(css(".moves li")) == 2
+  expect listed_moves(tab).size == 2
 }
 
 test "moves that couldn't be saved outlast another tab's save for the other customer" {
@@ -357,10 +328,10 @@ test "moves that couldn't be saved outlast another tab's save for the other cust
   tab.set_storage_full(false)
   other = open_tab("/")
   other.click("Select all 124")
-  other.click(destination("office"))
-  expect tab.count(css(".moves li")) == 3
+  other.click(pool_button("office"))
+  expect listed_moves(tab).size == 3
   tab.click("Undo")
-  expect tab.count(css(".moves li")) == 2 and other.count(css(".moves li")) == 1
+  expect listed_moves(tab).size == 2 and listed_moves(other).size == 1
 }
 
 const unsaved = "Your changes couldn't be saved on this device."
@@ -371,11 +342,11 @@ test "each change that can't be saved brings the notice back, until a save works
   set_time_limit(120s)
   tab = open_example()
   tab.set_storage_full(true)
-  tab.click(css(".headline .find-grouping"))
+  tab.click(cheaper_grouping)
   expect proposed_total(tab) == "$1,668.00" and unsaved_notices(tab) == 1
   tab.click("Dismiss")
   expect unsaved_notices(tab) == 0
-  tab.click(css(".headline .find-plans"))
+  tab.click(cheaper_plans)
   expect proposed_total(tab) == "$1,452.00" and unsaved_notices(tab) == 1
   tab.click("Dismiss")
   tab.click("Undo")
@@ -386,7 +357,7 @@ test "each change that can't be saved brings the notice back, until a save works
   tab.click("Undo")
   expect unsaved_notices(tab) == 0
   tab.reload()
-  tab.type("Customer", "Moss & Park (a worked example)")
+  choose_example(tab)
   expect proposed_total(tab) == "$1,668.00"
 }
 
@@ -400,28 +371,19 @@ fn stored_moves(tab: BrowserTab) -> List<Text> {
 test "after any change, there's one notice if a reload would lose it, and otherwise none" {
   set_time_limit(300s)
   tab = open_with_a_move()
-  controls = [
-    destination("devices"),
-    plan_button("12 GB"),
-    css(".headline .find-grouping"),
-    css(".headline .find-plans"),
-    "Remove move 1",
-    "Start over",
-    "Undo",
-    "Redo",
-  ]
+  controls = move_makers("12 GB") + ["Remove move 1", "Start over", "Undo", "Redo"]
   var rng = random.new(1), warned_again = Set<Text>()
   for _ in 0..100 {
     was_dismissed = unsaved_notices(tab) == 1 and rng.chance(0.7)
     if was_dismissed { tab.click("Dismiss") }
     tab.set_storage_full(rng.chance(0.85))
     if not tab.is_checked("Select Ben Okoro") { tab.click("Select Ben Okoro") }
-    (shown, notices) = (tab.texts(css(".moves li")), unsaved_notices(tab))
+    (shown, notices) = (listed_moves(tab), unsaved_notices(tab))
     offered = controls.filter(it => tab.is_visible(it) and tab.is_enabled(it))
     control = offered[rng.below(offered.size)]
     tab.click(control)
     wait(11s)  // A search that finds nothing has a toast of its own until then.
-    changed = tab.texts(css(".moves li"))
+    changed = listed_moves(tab)
     wanted = if changed == shown { notices } else if changed == stored_moves(tab) { 0 } else { 1 }
     expect unsaved_notices(tab) == wanted
     if was_dismissed and wanted == 1 { warned_again.add(control) }
@@ -434,8 +396,8 @@ test "the notice of an unsaved change stays in sight, for either customer, and i
   set_time_limit(120s)
   tab = open_example()
   tab.set_storage_full(true)
-  tab.click(css(".headline .find-grouping"))
-  tab.type("Customer", "Kestrel Wind Services (124 lines)")
+  tab.click(cheaper_grouping)
+  choose_kestrel(tab)
   wait(10m)
   for width in [320, 1024] {
     tab.resize(width, 800)
@@ -465,7 +427,7 @@ test "OK ends the notice of an unsaved change, and only a change to the moves br
   set_time_limit(120s)
   tab = open_example()
   tab.set_storage_full(true)
-  tab.click(css(".headline .find-grouping"))
+  tab.click(cheaper_grouping)
   tab.click("OK")
   expect unsaved_notices(tab) == 0
   tab.click("Sales")
@@ -483,8 +445,8 @@ test "moves to a pool and to a plan open from the text that the page saves today
   text = `{"moves_by_customer":{"worked_example":[` + to_office + "," + to_basic + "]}}"
   tab.store(:local, "proposals", text, is_heard: false)
   tab.reload()
-  tab.type("Customer", "Moss & Park (a worked example)")
-  expect tab.texts(css(".moves li"))
+  choose_example(tab)
+  expect listed_moves(tab)
     == ["Cleo Park to Office, from June", "Ada Moss to the 3 GB plan, from March"]
 }
 

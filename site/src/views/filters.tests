@@ -1,5 +1,5 @@
 import test_tabs { css, wait }
-import ../helpers { move_line, open_example }
+import ../helpers { choose_kestrel, open_example, open_with_a_move }
 
 with test_tabs
 
@@ -31,8 +31,7 @@ test "a filter draws its lines' use over the pool, and moves no dry date" {
 }
 
 test "a band's use is drawn in whichever pool its lines are in that month" {
-  tab = open_example()
-  move_line(tab, "Cleo Park", "office", "June")
+  tab = open_with_a_move()
   tab.click("Extreme")
   expect ["field", "office", "global"].map(pool => tab.count(css(".lane.pool-{pool} polyline")))
     == [5, 7, 0]
@@ -95,7 +94,7 @@ test "playing starts from the chosen month, and another customer starts with no 
   tab.click("Play the year")
   wait(2s)
   expect tab.texts(css(".showing p")) == ["Sales · July"]
-  tab.type("Customer", "Kestrel Wind Services (124 lines)")
+  choose_kestrel(tab)
   wait(2s)
   expect tab.texts(css(".showing p")) == ["All lines · Whole year"]
 }

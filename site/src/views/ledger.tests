@@ -1,6 +1,6 @@
 import csv
 import test_tabs { css }
-import ../helpers { move_line, open_example }
+import ../helpers { open_example, open_with_a_move }
 
 with test_tabs
 
@@ -21,16 +21,14 @@ test "it stops at the chosen month, and a department doesn't change it" {
 }
 
 test "it follows a move" {
-  tab = open_example()
-  move_line(tab, "Cleo Park", "office", "June")
+  tab = open_with_a_move()
   tab.click(css(".month", text: "Jun"))
   expect tab.texts(css("#ledger .entry"))[6..12].join(" ")
     == "Field 60,000 50,000 0 10,000 May: 10,000"
 }
 
 test "the download has both groupings' statements" {
-  tab = open_example()
-  move_line(tab, "Cleo Park", "office", "June")
+  tab = open_with_a_move()
   tab.click("Download the monthly statements")
   rows = csv.rows(tab.downloads()[0].text(), ',').map(row => row.join(" "))
   expect rows.size == 1 + 2 * 48

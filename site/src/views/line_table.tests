@@ -1,8 +1,8 @@
 import random
-import test_tabs { BrowserTab, css, open_tab, wait }
+import test_tabs { BrowserTab, css, open_tab, role }
 import ../helpers {
-  change_plan, destination, move_line, open_example, propose, proposed_total, random_moves,
-  search_lines,
+  change_plan, cheaper_plans, choose_example, listed_moves, move_line, open_example,
+  open_with_a_move, pool_button, propose, proposed_total, random_moves, search_lines,
 }
 import ../rules/calendar { month_count, month_name }
 
@@ -37,29 +37,27 @@ test "each pool's button says what the move would save" {
   // From June, Office avoids $210 and costs $1 less for seven months. Devices saves $14 in fees,
   // but has 24 GB of overage at $20.
   tab = open_example()
-  expect tab.is_disabled(destination("office"))
+  expect tab.is_disabled(pool_button("office"))
   tab.click("Select Cleo Park")
   tab.type("Starting month", "June 1")
   previews = tab.texts(css(".destination small"))
   expect (previews[0], previews[1], previews[3])
     == ("Saves $217.00", "Already there", "Costs $256.00 more")
-  expect tab.is_disabled(destination("field"))
+  expect tab.is_disabled(pool_button("field"))
 }
 
 test "a move replays the later months, and clears the selection" {
-  tab = open_example()
-  move_line(tab, "Cleo Park", "office", "June")
+  tab = open_with_a_move()
   expect tab.texts(css(".lane.pool-office .note")).join(" ") == "2 7 6.5 7.5 2 11 11 11"
   expect tab.texts(css(".lane.pool-field .note")) == ["10"]
   expect tab.count(css(".cell.spared")) == 2
     and tab.count(css(".pool-field .spared:nth-child(7)")) == 1
   expect tab.texts(css("#lines .history")) == ["Left Field in Jun"]
-  expect not tab.is_checked("Select Cleo Park") and tab.is_disabled(destination("global"))
+  expect not tab.is_checked("Select Cleo Park") and tab.is_disabled(pool_button("global"))
 }
 
 test "a moved line is listed in the pool that it was in during the chosen month" {
-  tab = open_example()
-  move_line(tab, "Cleo Park", "office", "June")
+  tab = open_with_a_move()
   tab.click("Field service")
   expect tab.texts(css("#lines tbody .pool-name")) == ["Office"]
   tab.click("April")
@@ -72,31 +70,30 @@ test "a selected line that a filter hides isn't moved" {
   tab.click("Select Ada Moss")
   tab.click("Finance")
   expect tab.is_visible("Move 1 line, starting")
-  tab.click(destination("devices"))
+  tab.click(pool_button("devices"))
   expect tab.texts(css(".lane.pool-field .note")) == ["Jul 23", "Aug 22"]
 }
 
 test "a search starts the selection afresh, so it can't hide a selected line either" {
   tab = open_example()
   tab.click("Select Cleo Park")
-  tab.type("Search lines", "finance")
-  wait(1s)
+  search_lines(tab, "finance")
   expect tab.texts(css("#lines .name")) == ["Ada Moss", "Eli Stone"]
-  expect tab.is_visible("Move lines, starting") and tab.is_disabled(destination("devices"))
+  expect tab.is_visible("Move lines, starting") and tab.is_disabled(pool_button("devices"))
 }
 
 test "a whole department can be moved, though it fills several pages" {
   tab = open_tab("/")
   tab.click("Field service")
   tab.click("Select all 33")
-  tab.click(destination("office"))
+  tab.click(pool_button("office"))
   expect tab.texts(css(".lane.pool-field .total")) == ["0 GB over", "0 GB expired"]
 }
 
 test "a selection doesn't carry over to another customer" {
   tab = open_tab("/")
   tab.click("Select all 124")
-  tab.type("Customer", "Moss & Park (a worked example)")
+  choose_example(tab)
   expect tab.is_visible("Move lines, starting")
 }
 
@@ -108,8 +105,7 @@ test "a filter that leaves fewer pages doesn't leave the table blank" {
 }
 
 test "a second move is priced against the first" {
-  tab = open_example()
-  move_line(tab, "Cleo Park", "office", "June")
+  tab = open_with_a_move()
   tab.click("Select Cleo Park")
   expect tab.texts(css(".destination small"))[..2] == ["Already there", "Costs $217.00 more"]
 }
@@ -146,7 +142,7 @@ test "a plan is still named when one of its words has come before" {
 test "a search goes by the plan that a row shows, and not the one that it was billed on" {
   set_time_limit(120s)
   tab = open_tab("/")
-  tab.click(css(".headline .find-plans"))
+  tab.click(cheaper_plans)
   expect_counts(tab, [("6 GB", 17), ("3 GB", 72), ("12 GB", 26), ("1 GB", 9)])
   tab.click("Chart as billed")
   expect_counts(tab, [("6 GB", 74)])
@@ -194,8 +190,8 @@ test "a selected line that a search for a plan comes to hide isn't moved" {
   tab.click("Select all 2")
   tab.click(each("Undo", "April", "Chart as billed"))
   expect names(tab) == ["Eli Stone"] and tab.is_visible("Move 1 line, starting")
-  tab.click(destination("devices"))
-  expect tab.texts(css(".moves li")).last() == "Eli Stone to Devices, from June"
+  tab.click(pool_button("devices"))
+  expect listed_moves(tab).last() == "Eli Stone to Devices, from June"
 }
 
 test "a search for another plan starts the selection afresh, and one for no plan can be cleared" {
@@ -203,7 +199,7 @@ test "a search for another plan starts the selection afresh, and one for no plan
   search_lines(tab, "6 GB")
   tab.click("Select all 3")
   search_lines(tab, "2 GB")
-  expect names(tab) == [] and tab.is_disabled(destination("devices"))
+  expect names(tab) == [] and tab.is_disabled(pool_button("devices"))
   tab.click(css("#lines button", text: "Clear filters"))
   expect names(tab).size == 5 and tab.value("Search lines") == ""
   expect tab.is_visible("Move lines, starting")
@@ -256,8 +252,7 @@ test "roaming counts against a line's plan only in the months when its pool cove
 }
 
 test "a selected line that the pool filter comes to hide leaves the selection" {
-  tab = open_example()
-  move_line(tab, "Cleo Park", "office", "June")
+  tab = open_with_a_move()
   tab.click("Filter by Pool")
   tab.click("Office")
   tab.press("escape")

@@ -1,6 +1,9 @@
 import csv
-import test_tabs { BrowserTab, css, open_tab, wait }
-import ../helpers { change_plan, move_line, open_example, plan_button, proposed_total }
+import test_tabs { BrowserTab, css, open_tab }
+import ../helpers {
+  change_plan, choose_example, listed_moves, move_line, open_example, plan_button, proposed_total,
+  search_lines, totals,
+}
 
 with test_tabs
 
@@ -15,7 +18,7 @@ test "each plan's button says what it would save, or why it's disabled" {
   expect ["1 GB", "3 GB", "6 GB", "12 GB"].map(it => tab.is_disabled(plan_button(it)))
     == [true, false, true, false]
   tab.click(plan_button("3 GB"))
-  expect tab.texts(css(".moves li")) == ["Ada Moss to the 3 GB plan, from January"]
+  expect listed_moves(tab) == ["Ada Moss to the 3 GB plan, from January"]
   expect tab.texts(css(".proposed .amount"))
     == ["$1,339.50", "$164.50", "$50.00", "$228.00", "$1,782.00"]
   ledger = tab.texts(css(".equation strong"))
@@ -25,8 +28,7 @@ test "each plan's button says what it would save, or why it's disabled" {
 test "the 1 GB plan is offered to trackers, even on another plan, but not with any other line" {
   set_time_limit(120s)
   tab = open_tab("/")
-  tab.type("Search lines", "logistics 01")
-  wait(1s)
+  search_lines(tab, "logistics 01")
   change_plan(tab, "Trailer tracker 01", "3 GB", "January")
   tab.click("Select Trailer tracker 01")
   expect tab.is_enabled(plan_button("1 GB"))
@@ -76,12 +78,12 @@ test "plan changes share the list with pool moves, and are removed, undone and s
   tab.click("Remove move 1")
   expect proposed_total(tab) == "$2,270.00"
   change_plan(tab, "Cleo Park", "12 GB", "January")
-  expect proposed_total(tab) == "$1,890.00" and tab.count(css(".moves li")) == 3
+  expect proposed_total(tab) == "$1,890.00" and listed_moves(tab).size == 3
   tab.click("Undo")
   tab.reload()
-  tab.type("Customer", "Moss & Park (a worked example)")
-  expect tab.texts(css(".moves li"))
+  choose_example(tab)
+  expect listed_moves(tab)
     == ["Cleo Park to the 6 GB plan, from January", "Cleo Park to the 12 GB plan, from June"]
   tab.click("Start over")
-  expect tab.texts(css(".sum .amount")) == ["$1,890.00"]
+  expect totals(tab) == "$1,890.00"
 }

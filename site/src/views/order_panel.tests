@@ -1,5 +1,9 @@
-import test_tabs { BrowserTab, css, open_tab, wait }
-import ../helpers { change_plan, destination, move_line, open_example, plan_button, proposed_total }
+import test_tabs { BrowserTab, css, open_tab, role }
+import ../helpers {
+  change_plan, cheaper_grouping, cheaper_plans, choose_example, choose_kestrel, move_line,
+  open_example, open_with_a_cheaper_grouping, open_with_a_move, plan_button, pool_button,
+  proposed_total, search_lines,
+}
 
 with test_tabs
 
@@ -27,10 +31,9 @@ fn downloaded(tab: BrowserTab) -> List<Text> {
 }
 
 fn open_with_both_searches() -> BrowserTab {
-  tab = open_tab("/")
-  tab.click(css(".headline .find-grouping"))
+  tab = open_with_a_cheaper_grouping()
   expect count(tab) == "39 rows"
-  tab.click(css(".headline .find-plans"))
+  tab.click(cheaper_plans)
   tab
 }
 
@@ -73,8 +76,7 @@ test "a line that joins later has its row in its joining month" {
 test "a change that starts after a line has left costs the same, and has no row" {
   set_time_limit(120s)
   tab = open_tab("/")
-  tab.type("Search lines", "Wes Lindqvist")
-  wait(1s)
+  search_lines(tab, "Wes Lindqvist")
   change_plan(tab, "Wes Lindqvist", "6 GB", "January")
   expect proposed_total(tab) == "$43,387.61"
   expect shown(tab) == ["May Wes Lindqvist Field service Stays in Field 3 GB → 6 GB"]
@@ -119,7 +121,7 @@ test "it's printed whole from any page, and an order that gets shorter isn't lef
 test "the search for plans alone orders a row for each of its lines" {
   set_time_limit(120s)
   tab = open_tab("/")
-  tab.click(css(".headline .find-plans"))
+  tab.click(cheaper_plans)
   expect count(tab) == "69 rows"
 }
 
@@ -142,8 +144,8 @@ test "on a phone, every column of the order is in sight" {
 test "by batch, rows come under numbered headings, and the CSV starts with the number" {
   set_time_limit(120s)
   tab = open_example()
-  tab.click(css(".headline .find-grouping"))
-  tab.click(css(".headline .find-plans"))
+  tab.click(cheaper_grouping)
+  tab.click(cheaper_plans)
   expect count(tab) == "3 rows" and headings(tab) == []
   tab.type("Arrange by", "Batch")
   expect count(tab) == "3 rows in 2 batches" and proposed_total(tab) == "$1,452.00"
@@ -206,8 +208,8 @@ test "the choice outlasts an empty order and an empty proposal, but not a change
   expect tab.count(css("#order")) == 0
   tab.click("Redo")
   expect count(tab) == "1 row in 1 batch" and tab.value("Arrange by") == "batch"
-  tab.type("Customer", "Kestrel Wind Services (124 lines)")
-  tab.type("Customer", "Moss & Park (a worked example)")
+  choose_kestrel(tab)
+  choose_example(tab)
   expect count(tab) == "1 row" and tab.value("Arrange by") == "month"
 }
 
@@ -277,9 +279,9 @@ test "a batch that starts a page has its heading there alone" {
   tab = open_example()
   for (month, button) in [
     ("May", plan_button("12 GB")),
-    ("May", destination("devices")),
-    ("June", destination("field")),
-    ("July", destination("global")),
+    ("May", pool_button("devices")),
+    ("June", pool_button("field")),
+    ("July", pool_button("global")),
   ] {
     tab.click("Select all 5")
     tab.type("Starting month", "{month} 1")
@@ -352,7 +354,7 @@ test "a change of arrangement goes back to the first page, and a reload back to 
 test "one batch can end later in the year than the next begins" {
   set_time_limit(120s)
   tab = open_tab("/")
-  tab.click(css(".headline .find-plans"))
+  tab.click(cheaper_plans)
   tab.type("Arrange by", "Batch")
   expect count(tab) == "69 rows in 4 batches"
   tab.click(css("#order nav button", text: "7"))
@@ -387,8 +389,7 @@ test "a change of plan and a later move are two batches, and only the move leave
 }
 
 test "both downloads are named for the customer" {
-  tab = open_example()
-  move_line(tab, "Cleo Park", "office", "June")
+  tab = open_with_a_move()
   move_line(tab, "Cleo Park", "field", "September")
   tab.click("Download the change order")
   tab.click("Download the monthly statements")

@@ -1,5 +1,5 @@
 import test_tabs { css }
-import ../helpers { move_line, open_example }
+import ../helpers { open_example, open_with_a_move }
 
 with test_tabs
 
@@ -34,8 +34,7 @@ test "what expires is drawn on top of what's kept" {
 }
 
 test "a lane keeps its scale when the grouping is switched" {
-  tab = open_example()
-  move_line(tab, "Cleo Park", "office", "June")
+  tab = open_with_a_move()
   january = css(".lane.pool-office .cell:first-child svg")
   proposed = tab.attribute(january, "viewBox")
   tab.click("Chart as billed")

@@ -1,6 +1,9 @@
 import random
-import test_tabs { BrowserTab, css, open_blank_tab, open_tab, role, wait }
-import ../helpers { move_line, open_example }
+import test_tabs { BrowserTab, css, open_blank_tab, role, wait }
+import ../helpers {
+  cheaper_grouping, choose_example, choose_kestrel, listed_moves, move_line, open_example,
+  open_with_a_cheaper_grouping, proposed_total, totals,
+}
 
 with test_tabs
 
@@ -10,27 +13,25 @@ fn alerts(tab: BrowserTab) -> List<Text> { tab.texts(role(:alert)).filter(it => 
 
 test "a save that can't be read gets a notice, for either customer, until a move is made" {
   set_time_limit(120s)
-  tab = open_tab("/")
-  tab.click(css(".headline .find-grouping"))
+  tab = open_with_a_cheaper_grouping()
   tab.store(:local, "proposals", "not moves")
   tab.reload()
-  expect tab.texts(css(".sum .amount")) == ["$43,547.87"]
+  expect totals(tab) == "$43,547.87"
   expect alerts(tab) == [notice]
-  tab.type("Customer", "Moss & Park (a worked example)")
+  choose_example(tab)
   expect alerts(tab) == [notice]
   move_line(tab, "Cleo Park", "office", "January")
   expect alerts(tab) == []
   expect tab.stored(:local, "proposals.unread") == "not moves"
   tab.reload()
   expect alerts(tab) == []
-  tab.type("Customer", "Moss & Park (a worked example)")
-  expect tab.texts(css(".proposed .sum .amount")) == ["$1,668.00"]
+  choose_example(tab)
+  expect proposed_total(tab) == "$1,668.00"
 }
 
 test "however a save is damaged, the page opens with its moves or says that it can't" {
   set_time_limit(120s)
-  tab = open_tab("/")
-  tab.click(css(".headline .find-grouping"))
+  tab = open_with_a_cheaper_grouping()
   whole = tab.stored(:local, "proposals") else panic("the suggestion is saved")
   var damaged: List<Text> = [
     "",
@@ -59,7 +60,7 @@ test "however a save is damaged, the page opens with its moves or says that it c
   for (text, move_count, has_notice) in saves {
     tab.store(:local, "proposals", text, is_heard: false)
     tab.reload()
-    expect tab.count(css(".moves li")) == move_count
+    expect listed_moves(tab).size == move_count
     expect alerts(tab) == if has_notice { [notice] } else { [] }
     expect tab.stored(:local, "proposals") == text
   }
@@ -69,7 +70,7 @@ fn open_on_a_damaged_save() -> BrowserTab {
   tab = open_blank_tab()
   tab.store(:local, "proposals", "not moves")
   tab.visit("/")
-  tab.type("Customer", "Moss & Park (a worked example)")
+  choose_example(tab)
   expect alerts(tab) == [notice]
   tab
 }
@@ -84,7 +85,7 @@ test "the notice stays until it's dismissed, which leaves the saved text alone" 
   expect alerts(tab) == [notice]
   tab.click("Dismiss")
   expect alerts(tab) == []
-  tab.type("Customer", "Kestrel Wind Services (124 lines)")
+  choose_kestrel(tab)
   expect alerts(tab) == []
   expect tab.stored(:local, "proposals") == "not moves"
   tab.reload()
@@ -98,15 +99,15 @@ test "any move ends the notice, and Undo doesn't bring it back" {
   mover = if how == "in another tab" { open_example() } else { tab }
   if how == "not saved" { tab.set_storage_full(true) }
   if how == "suggested" {
-    mover.click(css(".headline .find-grouping"))
+    mover.click(cheaper_grouping)
   } else {
     move_line(mover, "Cleo Park", "office", "January")
   }
 
-  expect tab.texts(css(".proposed .sum .amount")) == ["$1,668.00"]
+  expect proposed_total(tab) == "$1,668.00"
   expect not alerts(tab).has(notice)
   mover.click("Undo")
-  expect tab.texts(css(".sum .amount")) == ["$1,890.00"]
+  expect totals(tab) == "$1,890.00"
   expect not alerts(tab).has(notice)
 }
 
@@ -122,7 +123,7 @@ test "there's no notice for a save that's damaged while its moves are still show
   tab = open_example()
   move_line(tab, "Cleo Park", "office", "January")
   tab.store(:local, "proposals", "not moves")
-  expect tab.texts(css(".proposed .sum .amount")) == ["$1,668.00"]
+  expect proposed_total(tab) == "$1,668.00"
   expect alerts(tab) == []
 }
 

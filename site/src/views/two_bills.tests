@@ -1,5 +1,8 @@
 import test_tabs { BrowserTab, css, open_tab, wait }
-import ../helpers { destination, move_line, open_example }
+import ../helpers {
+  listed_moves, move_line, open_example, open_with_a_cheaper_grouping, open_with_a_move,
+  pool_button, proposed_total, totals,
+}
 
 with test_tabs
 
@@ -16,15 +19,14 @@ test "before any move there's one bill, and its charges" {
 }
 
 test "a move sets the two bills side by side, and names the charges that it avoids" {
-  tab = open_example()
-  move_line(tab, "Cleo Park", "office", "June")
+  tab = open_with_a_move()
   expect tab.is_focused(css("#bills"))
   expect tab.texts(css(".billed .sum .amount")) == ["$1,890.00"]
   expect tab.texts(css(".proposed .amount"))
     == ["$1,447.50", "$157.50", "$50.00", "$18.00", "$1,673.00"]
   expect tab.texts(css(".proposed .change")) == ["−$7.00", "−$210.00", "−$217.00"]
   expect tab.texts(css(".verdict")) == ["Saves $217.00 over the year"]
-  expect tab.texts(css(".moves li")) == ["Cleo Park to Office, from June"]
+  expect listed_moves(tab) == ["Cleo Park to Office, from June"]
   expect tab.texts(css(".outcomes")) == ["2 avoided, 1 unchanged"]
   expect charges(tab, 5) == [
     "July Field $90.00 $0.00 Avoided",
@@ -44,7 +46,7 @@ test "a move that avoids overage can still cost more" {
 test "a charge that comes back in another pool is shifted, which the list explains" {
   tab = open_example()
   move_line(tab, "Cleo Park", "devices", "January")
-  expect tab.texts(css(".proposed .sum .amount")) == ["$2,136.00"]
+  expect proposed_total(tab) == "$2,136.00"
   expect tab.texts(css(".outcomes")) == ["2 shifted, 1 unchanged, 3 new"]
   expect charges(tab, 5) == [
     "June Devices $0.00 $160.00 New",
@@ -65,7 +67,7 @@ test "a charge is shifted when its month's overage is the same on both bills" {
   tab = open_example()
   tab.click("Select Ben Okoro")
   move_line(tab, "Cleo Park", "devices", "January")
-  expect tab.texts(css(".proposed .sum .amount")) == ["$2,004.00"]
+  expect proposed_total(tab) == "$2,004.00"
   expect tab.texts(css(".outcomes")) == ["2 shifted, 1 unchanged, 3 new"]
   expect charges(tab, 5).filter(it => it.starts_with("August"))
     == ["August Field $120.00 $0.00 Shifted", "August Devices $0.00 $120.00 New"]
@@ -75,7 +77,7 @@ test "each charge goes by its own month's overage, and not the year's" {
   tab = open_tab("/")
   tab.click("Field service")
   tab.click("Select all 33")
-  tab.click(destination("devices"))
+  tab.click(pool_button("devices"))
   expect tab.texts(css(".verdict")) == ["Costs $1,561.80 more over the year"]
   expect tab.texts(css(".outcomes")) == ["3 avoided, 5 shifted, 2 unchanged, 1 increased, 6 new"]
   expect charges(tab, 5).filter(it => it.ends_with("Shifted") or it.ends_with("Avoided")) == [
@@ -92,7 +94,7 @@ test "each charge goes by its own month's overage, and not the year's" {
 
 test "a charge that's only lower is reduced if its month's overage falls, and otherwise shifted" {
   tab = open_tab("/")
-  for step in ["Field service", "Extreme", "Select all 5", destination("devices")] {
+  for step in ["Field service", "Extreme", "Select all 5", pool_button("devices")] {
     tab.click(step)
   }
 
@@ -107,8 +109,7 @@ test "a charge that's only lower is reduced if its month's overage falls, and ot
 }
 
 test "a charge is avoided beside a smaller new one, and then nothing is said of shifted charges" {
-  tab = open_tab("/")
-  tab.click(css(".headline .find-grouping"))
+  tab = open_with_a_cheaper_grouping()
   expect tab.texts(css(".outcomes")) == ["11 avoided, 1 new"]
   expect charges(tab, 5).filter(it => it.starts_with("July"))
     == ["July Field $2,263.80 $0.00 Avoided", "July Devices $0.00 $47.70 New"]
@@ -146,7 +147,7 @@ test "a move that's made under a filter still replays every line and month" {
   tab.click("Field service")
   tab.click("December")
   move_line(tab, "Cleo Park", "office", "June")
-  expect tab.texts(css(".sum .amount")) == ["$1,890.00", "$1,673.00"]
+  expect totals(tab) == "$1,890.00 $1,673.00"
 }
 
 test "removing one move keeps the others" {
@@ -154,7 +155,7 @@ test "removing one move keeps the others" {
   move_line(tab, "Dev Rao", "office", "January")
   move_line(tab, "Cleo Park", "office", "June")
   tab.click("Remove move 1")
-  expect tab.texts(css(".sum .amount")) == ["$1,890.00", "$1,673.00"]
+  expect totals(tab) == "$1,890.00 $1,673.00"
 }
 
 test "removing a later move keeps the earlier ones" {
