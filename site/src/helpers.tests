@@ -1,10 +1,5 @@
 // Steps and questions that the page's tests share.
-import json { Json }
-import random { Rng }
 import test_tabs { BrowserTab, css, open_tab, wait }
-import ./rules/calendar { month_count }
-import ./rules/grouping { Move, Target }
-import ./rules/tariff { Plan, Pool }
 
 // The headline's buttons for the two searches.
 pub const cheaper_grouping = css(".headline .find-grouping")
@@ -68,22 +63,3 @@ pub fn proposed_total(tab: BrowserTab) -> Text { tab.texts(css(".proposed .sum .
 
 // The total as billed, and then the proposed one if there is one.
 pub fn totals(tab: BrowserTab) -> Text { tab.texts(css(".sum .amount")).join(" ") }
-
-// Moves for the five lines, each of which takes one or two of them to any pool or plan.
-pub fn random_moves(count: Int, edit rng: Rng) -> List<Move> {
-  targets = Pool.all.map(it => Target.pool(it)) + Plan.all.map(it => Target.plan(it))
-  List.filled_by(count, _ => Move {
-    line_ids: [1 + rng.below(5), 1 + rng.below(5)],
-    to: targets[rng.below(targets.size)],
-    from: rng.below(month_count),
-  })
-}
-
-data Proposals { moves_by_customer: Map<Text, List<Move>> }
-Proposals is Json { is_saved = true }
-
-// Gives the five lines a whole proposal at once, as another tab would.
-pub fn propose(tab: BrowserTab, moves: [Move]) {
-  moves_by_customer = Map.of(["worked_example"], name => ("{name}", copy moves))
-  tab.store(:local, "proposals", json.encode(Proposals { moves_by_customer }))
-}

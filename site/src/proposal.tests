@@ -1,13 +1,13 @@
-import random { Rng }
+import random
 import test_tabs { BrowserTab, css, open_tab, wait }
-import ./customers/worked_example
+import ./customers/worked_example { random_moves }
 import ./helpers {
   cheaper_grouping, cheaper_plans, choose_example, choose_kestrel, listed_moves, move_line,
   move_makers, open_example, open_with_a_cheaper_grouping, open_with_a_move, plan_button,
   pool_button, proposed_total, totals,
 }
 import ./rules/bills { year_bill }
-import ./rules/calendar { month_count, month_name }
+import ./rules/calendar { month_name }
 import ./rules/replay { Year }
 import ./rules/tariff { Pool }
 import ./wording { describe_move, dollars }
@@ -83,21 +83,21 @@ test "a move keeps all the lines that were selected, when an earlier move is rem
   expect listed_moves(tab) == ["Cleo Park and Dev Rao to Office, from June"]
 }
 
-// Moves two of three lines, so that any two moves have a line in common. It's none if they're both
-// there already.
-fn make_random_move(tab: BrowserTab, edit rng: Rng) -> Move? {
-  var people = [(1, "Ada Moss"), (3, "Cleo Park"), (4, "Dev Rao")]
-  rng.shuffle(edit people)
-  (pool, from) = (Pool.all[rng.below(Pool.all.size)], rng.below(month_count))
-  for (_, name) in people[..2] { tab.click("Select {name}") }
-  tab.type("Starting month", "{month_name(from)} 1")
+// Any two such moves have a line in common.
+fn takes_two_of_three(move: Move) -> Bool { [1, 3, 4].count(id => move.line_ids.has(id)) == 2 }
+
+// Makes the move on the page. It's false if its lines are all in that pool already.
+fn try_moving(tab: BrowserTab, move: Move, pool: Pool) -> Bool {
+  names = worked_example.lines().filter(line => move.takes(line)).map(line => line.name)
+  for name in names { tab.click("Select {name}") }
+  tab.type("Starting month", "{month_name(move.from)} 1")
   if tab.is_disabled(pool_button(pool.name)) {
-    for (_, name) in people[..2] { tab.click("Select {name}") }
-    return none
+    for name in names { tab.click("Select {name}") }
+    return false
   }
 
   tab.click(pool_button(pool.name))
-  Move { line_ids: people[..2].map(it => it.0), to: :pool(pool), from }
+  true
 }
 
 // The cases come from one seed and share a tab, since opening a tab for each takes minutes in all.
@@ -107,7 +107,11 @@ test "the proposed bill is that of the moves as they were asked for, less any th
   tab = open_example()
   var rng = random.new(1), asked = List<Move>()
   for _ in 0..25 {
-    while asked.size < 3 { asked.push(make_random_move(tab, edit rng) else continue) }
+    while asked.size < 3 {
+      move = random_moves(1, edit rng)[0]
+      :pool(pool) = move.to else continue
+      if takes_two_of_three(move) and try_moving(tab, move, pool) { asked.push(move) }
+    }
 
     position = rng.below(asked.size)
     tab.click("Remove move {position + 1}")
@@ -257,15 +261,16 @@ test "nothing that's done for one customer changes what Undo and Redo do for the
   expect totals(tab) == "$1,890.00" and tab.is_disabled("Undo")
 }
 
-// A tab that's frozen, or in the back/forward cache, isn't told of what other tabs save.
-fn save_unheard(tab: BrowserTab, moves: [Move]) {
+// Saves a whole proposal for the example, as another tab would. A tab that's frozen, or in the
+// back/forward cache, doesn't hear of it.
+pub fn save_elsewhere(tab: BrowserTab, moves: [Move], is_heard: Bool = true) {
   theirs = Saved { moves_by_customer: Map.of(["worked_example"], name => ("{name}", copy moves)) }
-  tab.store(:local, "proposals", json.encode(theirs), is_heard: false)
+  tab.store(:local, "proposals", json.encode(theirs), is_heard: is_heard)
 }
 
 test "a tab that missed another's move doesn't erase it by making its own" {
   tab = open_example()
-  save_unheard(tab, [Move { line_ids: [3], to: :pool(:office), from: 5 }])
+  save_elsewhere(tab, [Move { line_ids: [3], to: :pool(:office), from: 5 }], is_heard: false)
   move_line(tab, "Dev Rao", "office", "January")
   expect listed_moves(tab).first() == "Cleo Park to Office, from June"
   expect tab.has_text(css(".toast"), "Another tab had changed the moves")
@@ -282,7 +287,7 @@ test "no control erases a move that its tab hasn't shown, or removes one by a st
   move_line(tab, "Ada Moss", "field", "July")
   tab.click("Undo")
   tab.click("Select Ben Okoro")
-  save_unheard(tab, [Move { line_ids: [5], to: :pool(:global), from: 8 }])
+  save_elsewhere(tab, [Move { line_ids: [5], to: :pool(:global), from: 8 }], is_heard: false)
   theirs = tab.stored(:local, "proposals")
   tab.click(control)
   expect listed_moves(tab) == ["Eli Stone to Global, from September"]
@@ -453,7 +458,7 @@ test "moves to a pool and to a plan open from the text that the page saves today
 test "a change that's refused for another tab's still brings the proposal back to the charts" {
   tab = open_with_a_move()
   tab.click("Chart as billed")
-  save_unheard(tab, [Move { line_ids: [5], to: :pool(:global), from: 8 }])
+  save_elsewhere(tab, [Move { line_ids: [5], to: :pool(:global), from: 8 }], is_heard: false)
   tab.click("Start over")
   expect tab.has_text(css(".toast"), "Another tab had changed the moves")
   expect tab.texts(css(".showing .badge")) == ["Proposed"]

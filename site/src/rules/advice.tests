@@ -1,4 +1,4 @@
-import ../customers/worked_example
+import ../customers/worked_example { ExampleMoves }
 import ./samples { Sample }
 
 test "it moves the one line that matters, and leaves savings that aren't worth the trouble" {
@@ -8,9 +8,9 @@ test "it moves the one line that matters, and leaves savings that aren't worth t
   expect suggest_moves(Year(lines, suggested)).is_empty()
 }
 
-test "every suggested move lowers the bill, whatever came before it" (drawn: List<Move>) {
+test "every suggested move lowers the bill, whatever came before it" (drawn: ExampleMoves) {
   lines = worked_example.lines()
-  var moves = drawn.map(move => Move { ..move, line_ids: move.line_ids.map(id => id.floor_mod(7)) })
+  var moves = drawn.list()
   for move in suggest_moves(Year(lines, moves)) {
     expect saving_from(move, Year(lines, moves)) > 25.00
     moves.push(move)

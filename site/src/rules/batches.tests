@@ -1,4 +1,4 @@
-import ../customers/worked_example
+import ../customers/worked_example { ExampleMoves }
 import ./bills { month_bill }
 import ./calendar { Month, month_count }
 import ./change_order { change_order }
@@ -77,12 +77,6 @@ test "a line's second row joins a batch that's below its first" {
   ]) == ["field standard: Ada Moss 0", "global standard: Ben Okoro 0, Ada Moss 6"]
 }
 
-// Moves of just five lines, so that a line often has several rows and a batch several lines.
-type LineId = Int where 1 <= it <= 5
-data Step { line_id: LineId, to: Target, from: Month }
-
-fn moves_of(steps: [Step]) -> List<Move> { steps.map(it => move(it.line_id, it.to, it.from)) }
-
 // A slow model, with one batch for each pool and plan.
 fn gathered(order: [Change]) -> List<Batch> {
   var batches = List<Batch>()
@@ -100,8 +94,10 @@ fn gathered(order: [Change]) -> List<Batch> {
   batches
 }
 
-test "rows are wholly gathered unless that puts a line's months out of order" (steps: List<Step>) {
-  order = change_order(worked_example.lines(), moves_of(steps))
+test "rows are wholly gathered unless that puts a line's months out of order" (
+  drawn: ExampleMoves,
+) {
+  order = change_order(worked_example.lines(), drawn.list())
   model = gathered(order)
   keeps_months = worked_example.lines().all(line => {
     months = rows_in(model).filter(it => it.line_id == line.id).map(it => it.month)
@@ -111,8 +107,8 @@ test "rows are wholly gathered unless that puts a line's months out of order" (s
   expect (in_batches(order) == model) == keeps_months
 }
 
-test "someone who fills in the forms from the top gets the proposed bill" (steps: List<Step>) {
-  proposed = Year(worked_example.lines(), moves_of(steps))
+test "someone who fills in the forms from the top gets the proposed bill" (drawn: ExampleMoves) {
+  proposed = Year(worked_example.lines(), drawn.list())
   var entered = List<Move>()
   for batch in in_batches(change_order(proposed.lines.value, proposed.moves)) {
     for row in batch.rows {

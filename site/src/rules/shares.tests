@@ -1,4 +1,4 @@
-import ../customers/worked_example
+import ../customers/worked_example { ExampleMoves }
 
 fn shares_after(moves: [Move]) -> List<Share> {
   lines = worked_example.lines()
@@ -35,8 +35,8 @@ test "overage is shared by that month's plans, and expired data by those that gr
   expect february.map(it => (it.line_id, it.amounts.expired)) == [(1, 1000), (2, 1000)]
 }
 
-test "each statement's shares add up to it, after any moves" (drawn: List<Move>) {
-  moves = drawn.map(move => Move { ..move, line_ids: move.line_ids.map(id => id.floor_mod(7)) })
+test "each statement's shares add up to it, after any moves" (drawn: ExampleMoves) {
+  moves = drawn.list()
   shares = shares_after(moves)
   for it in Year(worked_example.lines(), moves).statements {
     var total = Amounts {}

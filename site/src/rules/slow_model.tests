@@ -1,7 +1,7 @@
 // A second, plainer account of the rules. It goes a day and a line at a time, dates each grant, and
 // shares no arithmetic with the replay.
 import ../customers/kestrel
-import ../customers/worked_example
+import ../customers/worked_example { ExampleMoves }
 import ../lanes { stretches }
 import ./bills { bill_for, compare_charges }
 import ./calendar { days_in }
@@ -122,9 +122,8 @@ test "the figures, dry dates and bills agree with the slow model's, for any line
   expect_agreement(year.lines.value, year.moves)
 }
 
-test "the replay agrees with the slow model, after any moves" (drawn: List<Move>) {
-  moves = drawn.map(move => Move { ..move, line_ids: move.line_ids.map(id => id.floor_mod(7)) })
-  expect_agreement(worked_example.lines(), moves)
+test "the replay agrees with the slow model, after any moves" (drawn: ExampleMoves) {
+  expect_agreement(worked_example.lines(), drawn.list())
 }
 
 test "it agrees for the large customer too" {
@@ -170,9 +169,9 @@ fn slow_outcomes(lines: [Line], moves: [Move]) -> List<Text> {
   outcomes
 }
 
-test "each charge's outcome agrees with the slow model's, after any moves" (drawn: List<Move>) {
+test "each charge's outcome agrees with the slow model's, after any moves" (drawn: ExampleMoves) {
   lines = worked_example.lines()
-  moves = drawn.map(move => Move { ..move, line_ids: move.line_ids.map(id => id.floor_mod(7)) })
+  moves = drawn.list()
   charges = compare_charges(Year(lines, []), Year(lines, moves))
   expect charges.map(it => "{it.month} {it.pool.name} {it.outcome().label}")
     == slow_outcomes(lines, moves)

@@ -1,9 +1,11 @@
 import random
 import test_tabs { BrowserTab, css, open_tab, role }
+import ../customers/worked_example { random_moves }
 import ../helpers {
   change_plan, cheaper_plans, choose_example, listed_moves, move_line, open_example,
-  open_with_a_move, pool_button, propose, proposed_total, random_moves, search_lines,
+  open_with_a_move, pool_button, proposed_total, search_lines,
 }
+import ../proposal { save_elsewhere }
 import ../rules/calendar { month_count, month_name }
 
 with test_tabs
@@ -165,7 +167,7 @@ test "a plan narrows any search to the rows that show it, however it's typed, af
   tab = open_example()
   var rng = random.new(1), found_count = 0
   for others in ["", "", "", "", "finance", "office", "billed", "16", "o", "gb", "6 o", "1 3"] {
-    propose(tab, random_moves(6, edit rng))
+    save_elsewhere(tab, random_moves(6, edit rng))
     tab.click(css(".filters [aria-label={month_name(rng.below(month_count))}]"))
     tab.click(if rng.chance(0.25) { "Chart as billed" } else { "Chart proposed" })
     search_lines(tab, others)
