@@ -10,10 +10,11 @@ import ../rules/calendar { month_count, month_name }
 
 with test_tabs
 
+fn names(tab: BrowserTab) -> List<Text> { tab.texts(css("#lines .name")) }
+
 test "each line has its own figures, with the largest overage first" {
   tab = open_example()
-  expect tab.texts(css("#lines .name"))
-    == ["Cleo Park", "Dev Rao", "Ada Moss", "Ben Okoro", "Eli Stone"]
+  expect names(tab) == ["Cleo Park", "Dev Rao", "Ada Moss", "Ben Okoro", "Eli Stone"]
   expect tab.texts(css("#lines .granted")) == ["144 GB", "72 GB", "72 GB", "72 GB", "25.5 GB"]
   expect tab.texts(css("#lines .used")) == ["150 GB", "46 GB", "12 GB", "50 GB", "8.5 GB"]
   expect tab.texts(css("#lines .charge")) == ["$210.00", "$18.00", "$0.00", "$0.00", "$0.00"]
@@ -24,38 +25,25 @@ test "each line has its own figures, with the largest overage first" {
   expect tab.attribute(css("#lines svg[aria-label*='in 3 of'] .within[x='50']"), "height") == "60"
 }
 
+test "a column's heading sorts the lines, and a second click reverses them" {
+  tab = open_example()
+  heading = css("#lines th button", text: "Used")
+  least_first: List<Text> = ["Eli Stone", "Ada Moss", "Dev Rao", "Ben Okoro", "Cleo Park"]
+  tab.click(heading)
+  expect names(tab) == least_first
+  tab.click(heading)
+  expect names(tab) == least_first.reversed()
+}
+
 test "the table follows the filters" {
   // Of the 9 GB that expired in July, Ada put in two fifths and Eli one fifth.
   tab = open_example()
   tab.click("Finance")
   tab.click("July")
-  expect tab.texts(css("#lines .name")) == ["Ada Moss", "Eli Stone"]
+  expect names(tab) == ["Ada Moss", "Eli Stone"]
   expect tab.texts(css("#lines .expired")) == ["3.6 GB", "1.8 GB"]
   tab.click("Extreme")
   expect tab.is_visible("No lines match these filters.")
-}
-
-test "each pool's button says what the move would save" {
-  // From June, Office avoids $210 and costs $1 less for seven months. Devices saves $14 in fees,
-  // but has 24 GB of overage at $20.
-  tab = open_example()
-  expect tab.is_disabled(pool_button("office"))
-  tab.click("Select Cleo Park")
-  tab.type("Starting month", "June 1")
-  previews = tab.texts(css(".destination small"))
-  expect (previews[0], previews[1], previews[3])
-    == ("Saves $217.00", "Already there", "Costs $256.00 more")
-  expect tab.is_disabled(pool_button("field"))
-}
-
-test "a move replays the later months, and clears the selection" {
-  tab = open_with_a_move()
-  expect tab.texts(css(".lane.pool-office .note")).join(" ") == "2 7 6.5 7.5 2 11 11 11"
-  expect tab.texts(css(".lane.pool-field .note")) == ["10"]
-  expect tab.count(css(".cell.spared")) == 2
-    and tab.count(css(".pool-field .spared:nth-child(7)")) == 1
-  expect tab.texts(css("#lines .history")) == ["Left Field in Jun"]
-  expect not tab.is_checked("Select Cleo Park") and tab.is_disabled(pool_button("global"))
 }
 
 test "a moved line is listed in the pool that it was in during the chosen month" {
@@ -64,6 +52,21 @@ test "a moved line is listed in the pool that it was in during the chosen month"
   expect tab.texts(css("#lines tbody .pool-name")) == ["Office"]
   tab.click("April")
   expect tab.texts(css("#lines tbody .pool-name")) == ["Field"]
+}
+
+test "a row has its plan at the end of the period, and what it was billed on if that differs" {
+  tab = open_example()
+  change_plan(tab, "Cleo Park", "6 GB", "November")
+  tab.click("Extreme")
+  row = css("#lines :is(.details, .granted, .used)")
+  expect tab.texts(row) == ["Field service · 6 GB plan (billed on 12 GB)", "132 GB", "150 GB"]
+  expect tab.count(css("#lines rect.beyond")) == 5
+  tab.click("October")
+  expect tab.texts(row) == ["Field service · 12 GB plan", "12 GB", "10 GB"]
+  tab.click("November")
+  expect tab.texts(row) == ["Field service · 6 GB plan (billed on 12 GB)", "6 GB", "10 GB"]
+  tab.click("Chart as billed")
+  expect tab.texts(row) == ["Field service · 12 GB plan", "12 GB", "10 GB"]
 }
 
 test "a selected line that a filter hides isn't moved" {
@@ -76,20 +79,24 @@ test "a selected line that a filter hides isn't moved" {
   expect tab.texts(css(".lane.pool-field .note")) == ["Jul 23", "Aug 22"]
 }
 
+test "a selected line that the pool filter comes to hide leaves the selection" {
+  tab = open_with_a_move()
+  tab.click("Filter by Pool")
+  tab.click("Office")
+  tab.press("escape")
+  expect names(tab).sorted() == ["Ada Moss", "Ben Okoro", "Cleo Park", "Eli Stone"]
+  tab.click("Select all 4")
+  tab.click("April")
+  expect names(tab).sorted() == ["Ada Moss", "Ben Okoro", "Eli Stone"]
+  expect tab.is_visible("Move 3 lines, starting")
+}
+
 test "a search starts the selection afresh, so it can't hide a selected line either" {
   tab = open_example()
   tab.click("Select Cleo Park")
   search_lines(tab, "finance")
-  expect tab.texts(css("#lines .name")) == ["Ada Moss", "Eli Stone"]
+  expect names(tab) == ["Ada Moss", "Eli Stone"]
   expect tab.is_visible("Move lines, starting") and tab.is_disabled(pool_button("devices"))
-}
-
-test "a whole department can be moved, though it fills several pages" {
-  tab = open_tab("/")
-  tab.click("Field service")
-  tab.click("Select all 33")
-  tab.click(pool_button("office"))
-  expect tab.texts(css(".lane.pool-field .total")) == ["0 GB over", "0 GB expired"]
 }
 
 test "a selection doesn't carry over to another customer" {
@@ -105,14 +112,6 @@ test "a filter that leaves fewer pages doesn't leave the table blank" {
   tab.click("Leadership")
   expect tab.count(css("#lines .name")) == 7
 }
-
-test "a second move is priced against the first" {
-  tab = open_with_a_move()
-  tab.click("Select Cleo Park")
-  expect tab.texts(css(".destination small"))[..2] == ["Already there", "Costs $217.00 more"]
-}
-
-fn names(tab: BrowserTab) -> List<Text> { tab.texts(css("#lines .name")) }
 
 fn expect_counts(tab: BrowserTab, counts: [(Str, Int)]) {
   for (text, count) in counts {
@@ -133,6 +132,20 @@ test "a number and GB find the lines on that plan, and other words narrow them" 
   expect names(tab).has("Tessa Haddad")
   search_lines(tab, "tablet 12")
   expect names(tab) == ["Van tablet 12"]
+}
+
+test "a band, a plan and a pool's name narrow the lines together, and what's found can be priced" {
+  tab = open_example()
+  tab.click("Moderate")
+  search_lines(tab, "6 GB")
+  expect names(tab) == ["Dev Rao", "Ben Okoro"]
+  search_lines(tab, "office 6gb")
+  expect names(tab) == ["Ben Okoro"]
+  tab.click("Select Ben Okoro")
+  previews = tab.texts(css(".destination"))
+  expect previews[1..4]
+    == ["To Field Saves $198.00", "To Global Costs $28.00 more", "To Devices Saves $12.00"]
+  expect previews[5] == "To 3 GB Saves $108.00"
 }
 
 test "a plan is still named when one of its words has come before" {
@@ -251,40 +264,4 @@ test "roaming counts against a line's plan only in the months when its pool cove
   expect use_against_plan(tab) == ("Over its plan in 1 of 12 months", [9], "126 GB")
   tab.click("Chart as billed")
   expect use_against_plan(tab) == ("Over its plan in 0 of 12 months", [], "126 GB")
-}
-
-test "a selected line that the pool filter comes to hide leaves the selection" {
-  tab = open_with_a_move()
-  tab.click("Filter by Pool")
-  tab.click("Office")
-  tab.press("escape")
-  expect names(tab).sorted() == ["Ada Moss", "Ben Okoro", "Cleo Park", "Eli Stone"]
-  tab.click("Select all 4")
-  tab.click("April")
-  expect names(tab).sorted() == ["Ada Moss", "Ben Okoro", "Eli Stone"]
-  expect tab.is_visible("Move 3 lines, starting")
-}
-
-test "a column's heading sorts the lines, and a second click reverses them" {
-  tab = open_example()
-  heading = css("#lines th button", text: "Used")
-  least_first: List<Text> = ["Eli Stone", "Ada Moss", "Dev Rao", "Ben Okoro", "Cleo Park"]
-  tab.click(heading)
-  expect names(tab) == least_first
-  tab.click(heading)
-  expect names(tab) == least_first.reversed()
-}
-
-test "a band, a plan and a pool's name narrow the lines together, and what's found can be priced" {
-  tab = open_example()
-  tab.click("Moderate")
-  search_lines(tab, "6 GB")
-  expect names(tab) == ["Dev Rao", "Ben Okoro"]
-  search_lines(tab, "office 6gb")
-  expect names(tab) == ["Ben Okoro"]
-  tab.click("Select Ben Okoro")
-  previews = tab.texts(css(".destination"))
-  expect previews[1..4]
-    == ["To Field Saves $198.00", "To Global Costs $28.00 more", "To Devices Saves $12.00"]
-  expect previews[5] == "To 3 GB Saves $108.00"
 }

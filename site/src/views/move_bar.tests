@@ -1,11 +1,48 @@
 import csv
 import test_tabs { BrowserTab, css, open_tab }
 import ../helpers {
-  change_plan, choose_example, listed_moves, move_line, open_example, plan_button, proposed_total,
-  search_lines, totals,
+  change_plan, choose_example, listed_moves, move_line, open_example, open_with_a_move, plan_button,
+  pool_button, proposed_total, search_lines, totals,
 }
 
 with test_tabs
+
+test "each pool's button says what the move would save" {
+  // From June, Office avoids $210 and costs $1 less for seven months. Devices saves $14 in fees,
+  // but has 24 GB of overage at $20.
+  tab = open_example()
+  expect tab.is_disabled(pool_button("office"))
+  tab.click("Select Cleo Park")
+  tab.type("Starting month", "June 1")
+  previews = tab.texts(css(".destination small"))
+  expect (previews[0], previews[1], previews[3])
+    == ("Saves $217.00", "Already there", "Costs $256.00 more")
+  expect tab.is_disabled(pool_button("field"))
+}
+
+test "a second move is priced against the first" {
+  tab = open_with_a_move()
+  tab.click("Select Cleo Park")
+  expect tab.texts(css(".destination small"))[..2] == ["Already there", "Costs $217.00 more"]
+}
+
+test "a move replays the later months, and clears the selection" {
+  tab = open_with_a_move()
+  expect tab.texts(css(".lane.pool-office .note")).join(" ") == "2 7 6.5 7.5 2 11 11 11"
+  expect tab.texts(css(".lane.pool-field .note")) == ["10"]
+  expect tab.count(css(".cell.spared")) == 2
+    and tab.count(css(".pool-field .spared:nth-child(7)")) == 1
+  expect tab.texts(css("#lines .history")) == ["Left Field in Jun"]
+  expect not tab.is_checked("Select Cleo Park") and tab.is_disabled(pool_button("global"))
+}
+
+test "a whole department can be moved, though it fills several pages" {
+  tab = open_tab("/")
+  tab.click("Field service")
+  tab.click("Select all 33")
+  tab.click(pool_button("office"))
+  expect tab.texts(css(".lane.pool-field .total")) == ["0 GB over", "0 GB expired"]
+}
 
 fn plan_previews(tab: BrowserTab) -> List<Text> { tab.texts(css(".destination small"))[4..] }
 
@@ -50,21 +87,6 @@ test "the chart, the charges and the statements follow each month's plan" {
   tab.click("Download the monthly statements")
   expect csv.rows(tab.downloads()[0].text(), ',')[71].join(" ")
     == "Proposed Field November 4000 6000 10000 0 0 0 0 24.00 2.00 0.00 0.00 26.00"
-}
-
-test "a row has its plan at the end of the period, and what it was billed on if that differs" {
-  tab = open_example()
-  change_plan(tab, "Cleo Park", "6 GB", "November")
-  tab.click("Extreme")
-  row = css("#lines :is(.details, .granted, .used)")
-  expect tab.texts(row) == ["Field service · 6 GB plan (billed on 12 GB)", "132 GB", "150 GB"]
-  expect tab.count(css("#lines rect.beyond")) == 5
-  tab.click("October")
-  expect tab.texts(row) == ["Field service · 12 GB plan", "12 GB", "10 GB"]
-  tab.click("November")
-  expect tab.texts(row) == ["Field service · 6 GB plan (billed on 12 GB)", "6 GB", "10 GB"]
-  tab.click("Chart as billed")
-  expect tab.texts(row) == ["Field service · 12 GB plan", "12 GB", "10 GB"]
 }
 
 test "plan changes share the list with pool moves, and are removed, undone and saved as they are" {

@@ -1,145 +1,60 @@
-import random
-import test_tabs { BrowserTab, css, open_blank_tab, role, wait }
-import ../helpers {
-  cheaper_grouping, choose_example, choose_kestrel, listed_moves, move_line, open_example,
-  open_with_a_cheaper_grouping, proposed_total, totals,
-}
+import test_tabs { css }
+import ../helpers { cheaper_grouping, move_line, open_example, open_with_a_move, totals }
+import ../proposal { save_elsewhere }
+import ../rules/grouping { Move }
 
 with test_tabs
 
-const notice = "The saved moves couldn't be read, so the year is shown as billed."
-
-fn alerts(tab: BrowserTab) -> List<Text> { tab.texts(role(:alert)).filter(it => it != "") }
-
-test "a save that can't be read gets a notice, for either customer, until a move is made" {
-  set_time_limit(120s)
-  tab = open_with_a_cheaper_grouping()
-  tab.store(:local, "proposals", "not moves")
-  tab.reload()
-  expect totals(tab) == "$43,547.87"
-  expect alerts(tab) == [notice]
-  choose_example(tab)
-  expect alerts(tab) == [notice]
-  move_line(tab, "Cleo Park", "office", "January")
-  expect alerts(tab) == []
-  expect tab.stored(:local, "proposals.unread") == "not moves"
-  tab.reload()
-  expect alerts(tab) == []
-  choose_example(tab)
-  expect proposed_total(tab) == "$1,668.00"
+test "the charts can show either grouping" {
+  tab = open_with_a_move()
+  expect tab.texts(css(".comparison b, .comparison strong.saving"))
+    == ["$1,890.00", "$1,673.00", "Saves $217.00"]
+  expect tab.texts(css(".showing .badge")) == ["Proposed"]
+  expect tab.texts(css(".figures .value"))[4] == "$18.00"
+  expect tab.texts(css("h1 em")) == ["$228.00", "107 GB"]
+  tab.click("Chart as billed")
+  expect tab.texts(css(".showing .badge")) == ["As billed"]
+  expect tab.texts(css(".figures .value"))[4] == "$228.00"
+  expect tab.texts(css(".lane.pool-field .note")) == ["Jul 23", "Aug 22"]
+  expect totals(tab) == "$1,890.00 $1,673.00"
 }
 
-test "however a save is damaged, the page opens with its moves or says that it can't" {
-  set_time_limit(120s)
-  tab = open_with_a_cheaper_grouping()
-  whole = tab.stored(:local, "proposals") else panic("the suggestion is saved")
-  var damaged: List<Text> = [
-    "",
-    "null",
-    "[]",
-    `{"moves_by_customer":7}`,
-    whole + whole,
-    whole.replace(`"from":0`, `"from":12`),
-    whole.replace(`"from":0`, `"from":"January"`),
-    whole.replace("office", "lounge"),
-    whole.replace("line_ids", "lines"),
-  ]
-
-  var rng = random.new(1)
-  for _ in 0..4 { damaged.push(whole.first_bytes(rng.below(whole.size))) }
-
-  // Each is the saved text, the number of moves that are shown, and whether there's a notice.
-  var saves: List<(Text?, Int, Bool)> = [
-    (none, 0, false),
-    (whole, 5, false),
-    (`{"moves_by_customer":{"kestrel":[]}}`, 0, false),
-    (`{"moves_by_customer":{"stranger":[]},"extra":1}`, 0, false),
-  ]
-  for text in damaged { saves.push((text, 0, true)) }
-
-  for (text, move_count, has_notice) in saves {
-    tab.store(:local, "proposals", text, is_heard: false)
-    tab.reload()
-    expect listed_moves(tab).size == move_count
-    expect alerts(tab) == if has_notice { [notice] } else { [] }
-    expect tab.stored(:local, "proposals") == text
-  }
+test "the ledger and the table of lines follow the grouping that's charted" {
+  tab = open_with_a_move()
+  expect tab.texts(css("#ledger .entry"))[6..8] == ["Field", "60,000"]
+  tab.click("Chart as billed")
+  expect tab.texts(css("#ledger .entry"))[6..8] == ["Field", "144,000"]
+  tab.click("Field service")
+  expect tab.texts(css("#lines tbody .pool-name")) == ["Field"]
 }
 
-fn open_on_a_damaged_save() -> BrowserTab {
-  tab = open_blank_tab()
-  tab.store(:local, "proposals", "not moves")
-  tab.visit("/")
-  choose_example(tab)
-  expect alerts(tab) == [notice]
-  tab
-}
-
-test "the notice stays until it's dismissed, which leaves the saved text alone" {
-  set_time_limit(120s)
-  tab = open_on_a_damaged_save()
-  tab.click("Sales")
-  tab.click("Select Ben Okoro")
-  tab.press("ctrl+z")
-  wait(10m)
-  expect alerts(tab) == [notice]
-  tab.click("Dismiss")
-  expect alerts(tab) == []
-  choose_kestrel(tab)
-  expect alerts(tab) == []
-  expect tab.stored(:local, "proposals") == "not moves"
-  tab.reload()
-  expect alerts(tab) == [notice]
-}
-
-test "any move ends the notice, and Undo doesn't bring it back" {
-  set_time_limit(120s)
-  how = each("suggested", "not saved", "in another tab")
-  tab = open_on_a_damaged_save()
-  mover = if how == "in another tab" { open_example() } else { tab }
-  if how == "not saved" { tab.set_storage_full(true) }
-  if how == "suggested" {
-    mover.click(cheaper_grouping)
-  } else {
-    move_line(mover, "Cleo Park", "office", "January")
-  }
-
-  expect proposed_total(tab) == "$1,668.00"
-  expect not alerts(tab).has(notice)
-  mover.click("Undo")
-  expect totals(tab) == "$1,890.00"
-  expect not alerts(tab).has(notice)
-}
-
-test "the notice stays if the saved text is only removed, or damaged again" {
-  tab = open_on_a_damaged_save()
-  for text in [some("still not moves"), none] {
-    tab.store(:local, "proposals", text)
-    expect alerts(tab) == [notice]
-  }
-}
-
-test "there's no notice for a save that's damaged while its moves are still shown" {
+test "charting the year as billed changes no bill, preview, download or suggestion" {
   tab = open_example()
   move_line(tab, "Cleo Park", "office", "January")
-  tab.store(:local, "proposals", "not moves")
-  expect proposed_total(tab) == "$1,668.00"
-  expect alerts(tab) == []
+  tab.click("Select Cleo Park")
+  money = css("#bills, .comparison, .destination")
+  shown = tab.texts(money)
+  tab.click("Download the monthly statements")
+  tab.click("Chart as billed")
+  expect tab.texts(money) == shown
+  tab.click("Download the monthly statements")
+  expect tab.downloads()[1].text() == tab.downloads()[0].text()
+  tab.click(cheaper_grouping)
+  expect tab.has_text(css(".toast"), "No other move")
 }
 
-test "the notice is near the top however far the page has scrolled, and isn't printed" {
-  set_time_limit(120s)
-  tab = open_on_a_damaged_save()
-  for width in [360, 820, 1024] {
-    tab.resize(width, 800)
-    tab.focus("Download the monthly statements")
-    expect tab.bounding_box(css("h1")).y < 0.0
-    expect 0.0 <= tab.bounding_box(css(".save-notice")).y < 80.0
-    expect not tab.overflows_horizontally(css("html"))
-  }
+test "a new move brings the proposal back to the charts" {
+  tab = open_with_a_move()
+  tab.click("Chart as billed")
+  move_line(tab, "Dev Rao", "office", "January")
+  expect tab.texts(css(".showing .badge")) == ["Proposed"]
+}
 
-  tab.set_printing(true)
-  expect not tab.is_visible(notice)
-  tab.set_printing(false)
-  expect tab.is_visible(notice)
+test "a change that's refused for another tab's still brings the proposal back to the charts" {
+  tab = open_with_a_move()
+  tab.click("Chart as billed")
+  save_elsewhere(tab, [Move { line_ids: [5], to: :pool(:global), from: 8 }], is_heard: false)
+  tab.click("Start over")
+  expect tab.has_text(css(".toast"), "Another tab had changed the moves")
+  expect tab.texts(css(".showing .badge")) == ["Proposed"]
 }

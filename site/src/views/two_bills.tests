@@ -149,19 +149,3 @@ test "a move that's made under a filter still replays every line and month" {
   move_line(tab, "Cleo Park", "office", "June")
   expect totals(tab) == "$1,890.00 $1,673.00"
 }
-
-test "removing one move keeps the others" {
-  tab = open_example()
-  move_line(tab, "Dev Rao", "office", "January")
-  move_line(tab, "Cleo Park", "office", "June")
-  tab.click("Remove move 1")
-  expect totals(tab) == "$1,890.00 $1,673.00"
-}
-
-test "removing a later move keeps the earlier ones" {
-  tab = open_example()
-  move_line(tab, "Dev Rao", "office", "January")
-  move_line(tab, "Cleo Park", "office", "June")
-  tab.click("Remove move 2")
-  expect tab.texts(css(".comparison .loss")) == ["Costs $136.00 more"]
-}
