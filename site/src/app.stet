@@ -14,10 +14,11 @@ import ./views/top_bar { TopBar }
 import ./views/two_bills { TwoBills }
 import ./views/waste_chart { WasteChart }
 import ./review
+import ./saved_moves
 
 // Only these controls can change the moves or the customer. So no filter does, wherever on the page
 // it's chosen, and nor does playing the year.
-claim never uses proposal.save except [
+claim never uses proposal.make_change except [
   move_bar.Destination,
   suggestion.SuggestButtons,
   two_bills.Moves,
@@ -25,7 +26,8 @@ claim never uses proposal.save except [
   take_step,
 ]
 
-claim never uses Storage.set except [proposal.save]
+claim never uses saved_moves.save except [proposal.make_change]
+claim never uses Storage.set except [saved_moves.save]
 claim never uses review.open except [top_bar.CustomerSelect]
 
 type Step = back | forward

@@ -6,7 +6,7 @@ import ./rules/bills { year_bill }
 import ./rules/calendar { month_name }
 import ./rules/replay { Year }
 import ./rules/tariff { Pool }
-import ./wording { describe_move, dollars }
+import ./wording { dollars }
 
 with test_tabs
 
@@ -73,18 +73,4 @@ test "removing a later move keeps the earlier ones" {
   move_line(tab, "Cleo Park", "office", "June")
   tab.click("Remove move 2")
   expect tab.texts(css(".comparison .loss")) == ["Costs $136.00 more"]
-}
-
-// Saves a whole proposal for the example, as another tab would. A tab that's frozen, or in the
-// back/forward cache, doesn't hear of it.
-pub fn save_elsewhere(tab: BrowserTab, moves: [Move], is_heard: Bool = true) {
-  theirs = Saved { moves_by_customer: Map.of(["worked_example"], name => ("{name}", copy moves)) }
-  tab.store(:local, "proposals", json.encode(theirs), is_heard: is_heard)
-}
-
-// The moves that a reload would bring, as they'd be listed.
-pub fn stored_moves(tab: BrowserTab) -> List<Text> {
-  stored = json.decode<Saved>(tab.stored(:local, "proposals") else panic("a move has been saved"))
-  lines = worked_example.lines()
-  stored.moves_of(:worked_example).map(move => describe_move(move, lines))
 }

@@ -4,7 +4,7 @@ import ./helpers {
   cheaper_grouping, cheaper_plans, choose_example, choose_kestrel, listed_moves, move_line,
   move_makers, open_example, open_with_a_cheaper_grouping, open_with_a_move, proposed_total, totals,
 }
-import ./proposal { stored_moves }
+import ./saved_moves { stored_moves }
 
 with test_tabs
 
@@ -220,7 +220,7 @@ test "that notice is near the top however far the page has scrolled, and isn't p
     tab.resize(width, 800)
     tab.focus("Download the monthly statements")
     expect tab.bounding_box(css("h1")).y < 0.0
-    expect 0.0 <= tab.bounding_box(css(".save-notice")).y < 80.0
+    expect 0.0 <= tab.bounding_box(css(".unreadable-save")).y < 80.0
     expect not tab.overflows_horizontally(css("html"))
   }
 

@@ -1,12 +1,26 @@
-import test_tabs { css, open_tab }
+import test_tabs { BrowserTab, css, open_tab }
+import ./customers/worked_example
 import ./helpers {
   choose_example, choose_kestrel, listed_moves, move_line, move_makers, open_example,
   open_with_a_move, pool_button, totals,
 }
-import ./proposal { save_elsewhere }
-import ./rules/grouping { Move }
+import ./wording { describe_move }
 
 with test_tabs
+
+// Saves a whole proposal for the example, as another tab would. A tab that's frozen, or in the
+// back/forward cache, doesn't hear of it.
+pub fn save_elsewhere(tab: BrowserTab, moves: [Move], is_heard: Bool = true) {
+  theirs = Saved { moves_by_customer: Map.of(["worked_example"], name => ("{name}", copy moves)) }
+  tab.store(:local, "proposals", json.encode(theirs), is_heard: is_heard)
+}
+
+// The moves that a reload would bring, as they'd be listed.
+pub fn stored_moves(tab: BrowserTab) -> List<Text> {
+  stored = json.decode<Saved>(tab.stored(:local, "proposals") else panic("a move has been saved"))
+  lines = worked_example.lines()
+  stored.moves_of(:worked_example).map(move => describe_move(move, lines))
+}
 
 test "each customer has its own moves, and they outlast a reload" {
   tab = open_with_a_move()

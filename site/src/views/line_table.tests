@@ -5,8 +5,8 @@ import ../helpers {
   change_plan, cheaper_plans, choose_example, listed_moves, move_line, open_example,
   open_with_a_move, pool_button, proposed_total, search_lines,
 }
-import ../proposal { save_elsewhere }
 import ../rules/calendar { month_count, month_name }
+import ../saved_moves { save_elsewhere }
 
 with test_tabs
 

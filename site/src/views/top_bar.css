@@ -17,18 +17,18 @@ select { width: auto; max-width: 100%; }
 .comparison { display: flex; flex: 1; align-items: center; justify-content: end; gap: 0.9rem; white-space: nowrap; }
 .tools { display: flex; margin-inline-start: auto; }
 
-.save-notice { display: flex; flex: 1; align-items: center; gap: 0.5rem; margin: 0; padding-block: 0.1rem; padding-inline-end: 0.2rem; }
-.save-notice p { flex: 1; font-size: 0.85rem; line-height: 1.2; }
+.unreadable-save { display: flex; flex: 1; align-items: center; gap: 0.5rem; margin: 0; padding-block: 0.1rem; padding-inline-end: 0.2rem; }
+.unreadable-save p { flex: 1; font-size: 0.85rem; line-height: 1.2; }
 
 @media (max-width: 78rem) {
-  .top-bar:has(.comparison, .save-notice) .product span { display: none; }
+  .top-bar:has(.comparison, .unreadable-save) .product span { display: none; }
 }
 
 @media (max-width: 62rem) {
   .top-bar { gap: 0.4rem 0.5rem; }
   .product span { display: none; }
   select { flex: 1 1 0; min-width: 0; text-overflow: ellipsis; }
-  .comparison, .save-notice { order: 1; flex-basis: 100%; justify-content: space-between; }
+  .comparison, .unreadable-save { order: 1; flex-basis: 100%; justify-content: space-between; }
 }
 
 @media print {

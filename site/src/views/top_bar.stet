@@ -5,6 +5,7 @@ import ../proposal
 import ../review { Customer, Grouping }
 import ../rules/bills { year_bill }
 import ../rules/replay { Year }
+import ../save_notices
 import ../wording { dollars, verdict }
 import ./terms { TermsButton }
 
@@ -14,7 +15,7 @@ pub view TopBar() {
       <Icon name={icons.radio_tower}/><span>"Shared Data Pool Review"</span>
     </span>
     <CustomerSelect/>
-    if proposal.has_unread_notice { <SaveNotice/> }
+    if save_notices.warns_of_unreadable_save { <UnreadableSaveNotice/> }
     if not proposal.moves.is_empty() { <Comparison/> }
     <div class="tools">
       <UndoButtons/>
@@ -53,13 +54,13 @@ view UndoButtons() {
 }
 
 // It's in this bar because a reload leaves the page scrolled to where it was.
-view SaveNotice() {
-  <div class="save-notice alert warning">
+view UnreadableSaveNotice() {
+  <div class="unreadable-save alert warning">
     <p role="alert">"The saved moves couldn't be read, so the year is shown as billed."</p>
     <button
       class="ghost icon small"
       aria-label="Dismiss"
-      on.click={proposal.dismiss_unread_notice()}
+      on.click={save_notices.dismiss_unreadable_save()}
     >
       <Icon name={icons.x}/>
     </button>

@@ -1,7 +1,7 @@
 import test_tabs { css }
 import ../helpers { cheaper_grouping, move_line, open_example, open_with_a_move, totals }
-import ../proposal { save_elsewhere }
 import ../rules/grouping { Move }
+import ../saved_moves { save_elsewhere }
 
 with test_tabs
 
