@@ -112,18 +112,11 @@ pub spec fn Account.has_members_of(self, other: Account, month: Month) -> Bool {
   }
 }
 
-pub proof fn same_members_bring_the_same(a: Account, b: Account, month: Month) {
-  require a.has_members_of(b, month)
-  claim a.granted(month) == b.granted(month) and a.plan_fees(month) == b.plan_fees(month)
-}
-
-pub proof fn same_members_keep_the_same(a: Account, b: Account, months: Int) {
-  require 0 <= months <= month_count and a.pool == b.pool
-  require every month in 0..months { a.has_members_of(b, month) }
-  claim a.kept_after(months) == b.kept_after(months)
-  decreases months
-
-  prove a.grants(months) == b.grants(months)
-
-  if months > 0 { same_members_keep_the_same(a, b, months - 1) }
+// Both accounts are given and asked for the same that month, and charge the same fees.
+pub spec fn Account.has_load_of(self, other: Account, month: Month) -> Bool {
+  @granted(month) == other.granted(month)
+    and @demand(month) == other.demand(month)
+    and @roaming(month) == other.roaming(month)
+    and @plan_fees(month) == other.plan_fees(month)
+    and @pool_fees(month) == other.pool_fees(month)
 }

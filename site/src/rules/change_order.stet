@@ -5,7 +5,7 @@ import ./bills { year_bill }
 import ./calendar { Month, days_before, days_in, month_count }
 import ./grouping { Move, plan_of, plan_under, pool_of, pool_under }
 import ./lines { Department, Line }
-import ./replay { Year }
+import ./replay { Year, same_loads_give_the_same_statement }
 import ./tariff { Plan, Pool }
 
 part proofs/change_order

@@ -58,14 +58,3 @@ pub proof fn each_line_is_in_one_pool(lines: [Line], moves: [Move], month: Month
       + members(lines, moves, :devices, month),
   )
 }
-
-pub proof fn earlier_members_stand(lines: [Line], moves: [Move], pool: Pool, month: Month) {
-  require moves.size > 0 and month < moves[moves.size - 1].from
-
-  spec before = moves[..moves.size - 1]
-  claim identical(members(lines, moves, pool, month), members(lines, before, pool, month))
-
-  if lines.size > 0 {
-    earlier_members_stand(lines[..lines.size - 1], moves, pool, month)
-  }
-}

@@ -1,10 +1,10 @@
 // Replays a year of one grouping, a month at a time.
-import ./accounts { Account, same_members_bring_the_same, same_members_keep_the_same }
+import ./accounts { Account }
 import ./allowance { Balance }
 import ./calendar { Month, month_count }
 import ./grouping { Move, pool_under }
 import ./lines { Line }
-import ./loads { Load, earlier_members_stand, load_of }
+import ./loads { Load, load_of }
 import ./tariff { Megabytes, Pool }
 
 part proofs/replay
@@ -103,31 +103,6 @@ pub fn replay_pool(lines: [Line], moves: [Move], pool: Pool) -> List<Statement> 
   statements
 }
 
-// The latest move leaves every month before its own just as it was.
-pub proof fn earlier_months_stand(
-  lines: [Line],
-  moves: [Move],
-  pool: Pool,
-  month: Month,
-  before: [Statement],
-  after: [Statement],
-) {
-  require moves.size > 0 and month < moves[moves.size - 1].from
-  require identical(before, replay_pool(lines, moves[..moves.size - 1], pool))
-  require identical(after, replay_pool(lines, moves, pool))
-  claim identical(after[month], before[month])
-
-  earlier_members_stand(lines, moves, pool, month)
-  same_members_bring_the_same(
-    Account { lines, moves, pool },
-    Account { lines, moves: moves[..moves.size - 1], pool },
-    month,
-  )
-  if month > 0 {
-    earlier_months_stand(lines, moves, pool, month - 1, before, after)
-  }
-}
-
 // Every pool's statements under one grouping. It holds its `lines`, so that a view needn't pass
 // them beside it, and can't pass just those that a filter shows.
 pub type Year {
@@ -185,15 +160,25 @@ pub fn Year.statement(self, pool: Pool, month: Month) -> read Statement {
   @statements[Int(pool) * month_count + month]
 }
 
-spec fn Statement.has_figures_of(self, other: Statement) -> Bool {
-  @load == other.load
-    and (@used, @overage, @expired) == (other.used, other.overage, other.expired)
-    and @closing.lots.sum() == other.closing.lots.sum()
+// A statement depends only on its pool's loads so far, right down to what's left of each grant.
+pub proof fn same_loads_give_the_same_statement(one: Year, other: Year, pool: Pool, month: Month) {
+  require every so_far in 0..=month { one.account(pool).has_load_of(other.account(pool), so_far) }
+  claim identical(one.statement(pool, month), other.statement(pool, month))
+  decreases month
+
+  if month > 0 {
+    same_loads_give_the_same_statement(one, other, pool, month - 1)
+  }
+
+  (this, that) = (one.statement(pool, month), other.statement(pool, month))
+  grants = one.account(pool).grants(month + 1)
+  prove grants == other.account(pool).grants(month + 1)
+  prove identical(this.opening, that.opening)
+  the_total_decides_the_lots(this.closing, that.closing, grants)
 }
 
-// A month's figures depend only on who has been in the pool so far, and on which plans. So however
-// the moves are changed, every month stands until the first in which the pool has other lines, or
-// one of them has another plan.
+// So however the moves are changed, every month stands until the first in which the pool has other
+// lines, or one of them has another plan.
 pub proof fn a_month_stands_until_its_pool_changes(
   before: Year,
   after: Year,
@@ -204,14 +189,18 @@ pub proof fn a_month_stands_until_its_pool_changes(
     before.account(pool).has_members_of(after.account(pool), so_far)
   }
 
-  claim after.statement(pool, month).has_figures_of(before.statement(pool, month))
+  claim identical(after.statement(pool, month), before.statement(pool, month))
 
-  same_members_bring_the_same(before.account(pool), after.account(pool), month)
-  same_members_keep_the_same(before.account(pool), after.account(pool), month)
-  same_members_keep_the_same(before.account(pool), after.account(pool), month + 1)
+  prove every so_far in 0..=month {
+    before.account(pool).has_load_of(after.account(pool), so_far)
+  } by {
+    same_members_bring_the_same(before.account(pool), after.account(pool), so_far)
+  }
+
+  same_loads_give_the_same_statement(before, after, pool, month)
 }
 
-// A move that's added to the proposal changes no figure of an earlier month, in any pool.
+// A move that's added to the proposal leaves each earlier month's whole statement as it was.
 pub proof fn an_added_move_spares_earlier_months(
   before: Year,
   after: Year,
@@ -224,7 +213,7 @@ pub proof fn an_added_move_spares_earlier_months(
   require month < move.from and identical(after.lines, before.lines)
   require identical(after.moves, before.moves + [move])
 
-  claim after.statement(pool, month).has_figures_of(before.statement(pool, month))
+  claim identical(after.statement(pool, month), before.statement(pool, month))
 
   prove every so_far in 0..=month {
     before.account(pool).has_members_of(after.account(pool), so_far)

@@ -122,14 +122,6 @@ proof fn the_order_sets_up_every_line(order: [Change], lines: [Line], moves: [Mo
   }
 }
 
-spec fn have_the_same_load(a: Account, b: Account, month: Month) -> Bool {
-  a.granted(month) == b.granted(month)
-    and a.demand(month) == b.demand(month)
-    and a.roaming(month) == b.roaming(month)
-    and a.plan_fees(month) == b.plan_fees(month)
-    and a.pool_fees(month) == b.pool_fees(month)
-}
-
 proof fn sum_in_service(
   a: Account,
   b: Account,
@@ -151,7 +143,7 @@ proof fn sum_in_service(
 proof fn loads_go_by_months_in_service(a: Account, b: Account, month: Month) {
   require identical(a.lines, b.lines) and a.pool == b.pool
   require are_alike_in_service(a.lines, a.moves, b.moves)
-  claim have_the_same_load(a, b, month)
+  claim a.has_load_of(b, month)
 
   prove every line in a.lines {
     is_in_service(line, month)
@@ -185,42 +177,17 @@ proof fn loads_go_by_months_in_service(a: Account, b: Account, month: Month) {
   sum_in_service(a, b, month, it => it.roaming(month), it => it.roaming(month))
 }
 
-proof fn same_loads_keep_the_same(a: Account, b: Account, months: Int) {
-  require 0 <= months <= month_count and a.pool == b.pool
-  require every month in 0..month_count { have_the_same_load(a, b, month) }
-  claim a.kept_after(months) == b.kept_after(months)
-  decreases months
-
-  prove a.grants(months) == b.grants(months)
-
-  if months > 0 { same_loads_keep_the_same(a, b, months - 1) }
-}
-
-proof fn statements_go_by_months_in_service(one: Year, other: Year, at: Int) {
-  require identical(one.lines, other.lines) and 0 <= at < one.statements.size
-  require are_alike_in_service(one.lines.value, one.moves, other.moves)
-
-  spec (this, that) = (one.statements[at], other.statements[at])
-  claim this.pool == that.pool and this.load == that.load and this.overage == that.overage
-
-  (a, b) = (one.account(this.pool), other.account(this.pool))
-  prove this.pool == that.pool and this.month == that.month
-  prove every month in 0..month_count { have_the_same_load(a, b, month) } by {
-    loads_go_by_months_in_service(a, b, month)
-  }
-
-  same_loads_keep_the_same(a, b, this.month)
-}
-
 proof fn bills_go_by_months_in_service(one: Year, other: Year) {
   require identical(one.lines, other.lines)
   require are_alike_in_service(one.lines.value, one.moves, other.moves)
   claim year_bill(one) == year_bill(other)
 
-  prove every at, this in one.statements {
-    that = other.statements[at]
-    this.pool == that.pool and this.load == that.load and this.overage == that.overage
-  } by {
-    statements_go_by_months_in_service(one, other, at)
+  prove every at, this in one.statements { identical(this, other.statements[at]) } by {
+    (a, b) = (one.account(this.pool), other.account(this.pool))
+    prove every month in 0..month_count { a.has_load_of(b, month) } by {
+      loads_go_by_months_in_service(a, b, month)
+    }
+
+    same_loads_give_the_same_statement(one, other, this.pool, this.month)
   }
 }

@@ -1,4 +1,4 @@
-// The steps by which a pool's lots agree with its account.
+// The steps by which a pool's lots agree with its account, and depend on nothing else.
 part of replay
 
 proof fn keeps_the_newest(it: Statement, grants: [Int]) {
@@ -18,4 +18,19 @@ proof fn a_month_that_starts_right_ends_right(it: Statement, account: Account) {
   claim it.agrees_with(account)
 
   keeps_the_newest(it, account.grants(it.month + 1))
+}
+
+// The oldest data goes first, so there's only one way to have a given total left.
+proof fn the_total_decides_the_lots(one: Balance, other: Balance, grants: [Int]) {
+  require one.is_left_from(grants) and other.is_left_from(grants)
+  require one.lots.sum() == other.lots.sum()
+  claim identical(one.lots, other.lots)
+
+  prove (every i in 0..grants.size { one.lots[i] <= other.lots[i] })
+    or every i in 0..grants.size { other.lots[i] <= one.lots[i] }
+}
+
+proof fn same_members_bring_the_same(a: Account, b: Account, month: Month) {
+  require a.pool == b.pool and a.has_members_of(b, month)
+  claim a.has_load_of(b, month)
 }
