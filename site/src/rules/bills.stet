@@ -1,9 +1,12 @@
 // Prices a replayed year, and compares the overage charges of two groupings.
 import ./accounts { Account, granted_by, members, overage_under, plan_fee_of, year_cost, year_sum }
 import ./calendar { Month, month_count }
-import ./grouping { Move, only_plan_changes_set_a_plan, plan_changes, plan_under, same_grouping }
-import ./lines { Line }
-import ./replay { Statement, Year }
+import ./grouping {
+  Move, are_alike_in_service, only_plan_changes_set_a_plan, plan_changes, plan_under, pool_under,
+  same_grouping,
+}
+import ./lines { Line, is_in_service }
+import ./replay { Statement, Year, same_loads_give_the_same_statement }
 import ./tariff { Pool, Usd, cents_for, price, roaming_rate }
 
 part proofs/bills
@@ -48,10 +51,6 @@ pub fn year_bill(year: Year) -> Bill {
   proof items_add_up(year)
   proof total_adds_up(year)
   bill_for(year.statements)
-}
-
-pub fn month_bill(year: Year, month: Month) -> Bill {
-  bill_for(year.statements.filter(it => it.month == month))
 }
 
 // How much less the second year's bill is. It's negative if that bill is the larger.
@@ -271,5 +270,21 @@ pub proof fn only_plan_changes_alter_allowance(one: Year, other: Year, month: Mo
   } by {
     only_plan_changes_set_a_plan(line, month, one.moves)
     only_plan_changes_set_a_plan(line, month, other.moves)
+  }
+}
+
+// A line's pool and plan make no difference to the bill in a month when it's out of service.
+pub proof fn bills_go_by_months_in_service(one: Year, other: Year) {
+  require identical(one.lines, other.lines)
+  require are_alike_in_service(one.lines.value, one.moves, other.moves)
+  claim year_bill(one) == year_bill(other)
+
+  prove every at, this in one.statements { identical(this, other.statements[at]) } by {
+    (a, b) = (one.account(this.pool), other.account(this.pool))
+    prove every month in 0..month_count { a.has_load_of(b, month) } by {
+      loads_go_by_months_in_service(a, b, month)
+    }
+
+    same_loads_give_the_same_statement(one, other, this.pool, this.month)
   }
 }

@@ -1,6 +1,10 @@
 import ../customers/worked_example
 import ./grouping { Move }
 
+pub fn month_bill(year: Year, month: Month) -> Bill {
+  bill_for(year.statements.filter(it => it.month == month))
+}
+
 fn year_after(moves: [Move]) -> Year { Year(worked_example.lines(), moves) }
 
 fn outcomes(move: Move) -> List<Text> {

@@ -1,11 +1,10 @@
 // The net result of a proposal, line by line, for whoever enters it at the carrier.
 import fields
-import ./accounts { Account, granted_by, members, plan_fee_of, year_cost }
-import ./bills { year_bill }
-import ./calendar { Month, days_before, days_in, month_count }
-import ./grouping { Move, plan_of, plan_under, pool_of, pool_under }
-import ./lines { Department, Line }
-import ./replay { Year, same_loads_give_the_same_statement }
+import ./bills { bills_go_by_months_in_service, year_bill }
+import ./calendar { Month, days_before, month_count }
+import ./grouping { Move, are_alike_in_service, plan_of, plan_under, pool_of, pool_under }
+import ./lines { Department, Line, is_in_service }
+import ./replay { Year }
 import ./tariff { Plan, Pool }
 
 part proofs/change_order
@@ -27,11 +26,6 @@ pub Change is fields.Fields
 
 spec fn setup_under(line: Line, month: Int, moves: [Move]) -> Setup {
   Setup { pool: pool_under(line, month, moves), plan: plan_under(line, month, moves) }
-}
-
-spec fn is_in_service(line: Line, month: Month) -> Bool {
-  line.service.first < days_before(month) + days_in(month)
-    and days_before(month) <= line.service.last
 }
 
 // What a line had in its previous month of service, or else how it was billed.

@@ -2,7 +2,7 @@
 // billed.
 import json { Json }
 import ./calendar { Month, month_count }
-import ./lines { Line }
+import ./lines { Line, is_in_service }
 import ./tariff { Plan, Pool }
 
 pub type Target = pool(Pool) | plan(Plan)
@@ -132,6 +132,18 @@ pub spec fn same_grouping(lines: [Line], these: [Move], those: [Move]) -> Bool {
     every month in 0..month_count {
       pool_under(line, month, these) == pool_under(line, month, those)
         and plan_under(line, month, these) == plan_under(line, month, those)
+    }
+  }
+}
+
+// The same, for just the months in which each line is in service.
+pub spec fn are_alike_in_service(lines: [Line], these: [Move], those: [Move]) -> Bool {
+  every line in lines {
+    every month in 0..month_count {
+      if is_in_service(line, month) {
+        pool_under(line, month, these) == pool_under(line, month, those)
+          and plan_under(line, month, these) == plan_under(line, month, those)
+      }
     }
   }
 }

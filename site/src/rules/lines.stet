@@ -69,6 +69,12 @@ pub data Line {
   where usage.size == month_count,
     every month in 0..month_count { service.allows(usage[month], month) }
 
+// Whether any of its days in service fall in this month.
+pub spec fn is_in_service(line: Line, month: Month) -> Bool {
+  line.service.first < days_before(month) + days_in(month)
+    and days_before(month) <= line.service.last
+}
+
 // The smallest plan is only for the trackers, which are the lines that were billed on it.
 pub fn Line.may_have(self, plan: Plan) -> Bool { plan != :sensor or @plan == :sensor }
 

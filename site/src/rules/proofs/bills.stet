@@ -1,4 +1,4 @@
-// The steps by which a year's statements add up to its accounts.
+// The steps by which a year's statements add up to its accounts, and go by months in service.
 part of bills
 
 proof fn items_add_up(year: Year) {
@@ -146,4 +146,59 @@ proof fn sum_by_pools(lines: [Line], moves: [Move], month: Month, figure: fn(Lin
       + members(lines, moves, :field, month).sum(figure)
       + members(lines, moves, :global, month).sum(figure)
       + members(lines, moves, :devices, month).sum(figure)
+}
+
+proof fn sum_in_service(
+  a: Account,
+  b: Account,
+  month: Month,
+  of_a: fn(Line) -> Int,
+  of_b: fn(Line) -> Int,
+) {
+  require identical(a.lines, b.lines) and a.pool == b.pool
+  require every line in a.lines {
+    (of_a(line) == 0 and of_b(line) == 0)
+      or (of_a(line) == of_b(line)
+        and pool_under(line, month, a.moves) == pool_under(line, month, b.moves))
+  }
+
+  claim a.members(month).sum(of_a) == b.members(month).sum(of_b)
+}
+
+// A line that's out of service brings nothing, so its pool and plan don't matter then.
+proof fn loads_go_by_months_in_service(a: Account, b: Account, month: Month) {
+  require identical(a.lines, b.lines) and a.pool == b.pool
+  require are_alike_in_service(a.lines, a.moves, b.moves)
+  claim a.has_load_of(b, month)
+
+  prove every line in a.lines {
+    is_in_service(line, month)
+      or (line.service.days_during(month) == 0
+        and line.home(month) == 0
+        and line.roaming(month) == 0)
+  }
+
+  sum_in_service(
+    a,
+    b,
+    month,
+    it => granted_by(it, month, a.moves),
+    it => granted_by(it, month, b.moves),
+  )
+  sum_in_service(
+    a,
+    b,
+    month,
+    it => plan_fee_of(it, month, a.moves),
+    it => plan_fee_of(it, month, b.moves),
+  )
+  sum_in_service(
+    a,
+    b,
+    month,
+    it => it.owed(a.pool.fee, month).units,
+    it => it.owed(b.pool.fee, month).units,
+  )
+  sum_in_service(a, b, month, it => it.home(month), it => it.home(month))
+  sum_in_service(a, b, month, it => it.roaming(month), it => it.roaming(month))
 }

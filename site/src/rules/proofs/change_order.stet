@@ -83,16 +83,6 @@ proof fn the_rows_follow_a_line(order: [Change], line: Line, moves: [Move], mont
   }
 }
 
-spec fn are_alike_in_service(lines: [Line], these: [Move], those: [Move]) -> Bool {
-  every line in lines {
-    every month in 0..month_count {
-      if is_in_service(line, month) {
-        setup_under(line, month, these) == setup_under(line, month, those)
-      }
-    }
-  }
-}
-
 proof fn the_order_sets_up_a_line(order: [Change], line: Line, moves: [Move], month: Month) {
   require has_rows_of(order, line, moves)
   claim if is_in_service(line, month) {
@@ -119,75 +109,5 @@ proof fn the_order_sets_up_every_line(order: [Change], lines: [Line], moves: [Mo
     }
   } by {
     the_order_sets_up_a_line(order, line, moves, month)
-  }
-}
-
-proof fn sum_in_service(
-  a: Account,
-  b: Account,
-  month: Month,
-  of_a: fn(Line) -> Int,
-  of_b: fn(Line) -> Int,
-) {
-  require identical(a.lines, b.lines) and a.pool == b.pool
-  require every line in a.lines {
-    (of_a(line) == 0 and of_b(line) == 0)
-      or (of_a(line) == of_b(line)
-        and pool_under(line, month, a.moves) == pool_under(line, month, b.moves))
-  }
-
-  claim a.members(month).sum(of_a) == b.members(month).sum(of_b)
-}
-
-// A line that's out of service brings nothing, so its pool and plan don't matter then.
-proof fn loads_go_by_months_in_service(a: Account, b: Account, month: Month) {
-  require identical(a.lines, b.lines) and a.pool == b.pool
-  require are_alike_in_service(a.lines, a.moves, b.moves)
-  claim a.has_load_of(b, month)
-
-  prove every line in a.lines {
-    is_in_service(line, month)
-      or (line.service.days_during(month) == 0
-        and line.home(month) == 0
-        and line.roaming(month) == 0)
-  }
-
-  sum_in_service(
-    a,
-    b,
-    month,
-    it => granted_by(it, month, a.moves),
-    it => granted_by(it, month, b.moves),
-  )
-  sum_in_service(
-    a,
-    b,
-    month,
-    it => plan_fee_of(it, month, a.moves),
-    it => plan_fee_of(it, month, b.moves),
-  )
-  sum_in_service(
-    a,
-    b,
-    month,
-    it => it.owed(a.pool.fee, month).units,
-    it => it.owed(b.pool.fee, month).units,
-  )
-  sum_in_service(a, b, month, it => it.home(month), it => it.home(month))
-  sum_in_service(a, b, month, it => it.roaming(month), it => it.roaming(month))
-}
-
-proof fn bills_go_by_months_in_service(one: Year, other: Year) {
-  require identical(one.lines, other.lines)
-  require are_alike_in_service(one.lines.value, one.moves, other.moves)
-  claim year_bill(one) == year_bill(other)
-
-  prove every at, this in one.statements { identical(this, other.statements[at]) } by {
-    (a, b) = (one.account(this.pool), other.account(this.pool))
-    prove every month in 0..month_count { a.has_load_of(b, month) } by {
-      loads_go_by_months_in_service(a, b, month)
-    }
-
-    same_loads_give_the_same_statement(one, other, this.pool, this.month)
   }
 }
