@@ -1,19 +1,16 @@
 // The rows of the table of lines.
 import fields
-import ./rules/accounts { granted_by }
+import ./rules/accounts { drawn_by, granted_by }
 import ./rules/bands { band_by_pace, band_of }
 import ./rules/calendar { Month, day_name, month_count }
 import ./rules/change_order { Departure, are_departures_of, departures }
 import ./rules/filter { Filter }
 import ./rules/grouping { Move, plan_of, plan_under, pool_of, pool_under }
 import ./rules/lines { Line, Service }
-import ./rules/shares { Amounts, Share, drawn_by }
+import ./rules/loads { LineMonth, line_month }
+import ./rules/shares { Amounts, Share }
 import ./rules/tariff { Plan, Pool, Usd }
 import ./wording { plan_name }
-
-// `drawn` is what the line asked of its pool, which leaves out any roaming that's billed apart.
-pub data MonthUse { granted: Int, drawn: Int }
-pub MonthUse is fields.Fields
 
 // `pool` and `plan` are the line's at the end of the period that's shown, and `departures` are
 // for the whole year. `plan_words` isn't drawn, and is only for plan_search.stet.
@@ -24,7 +21,7 @@ pub data LineRow {
   pool: Pool,
   plan: Plan,
   departures: List<Departure>,
-  months: List<MonthUse>,
+  months: List<LineMonth>,
   granted: Int,
   used: Int,
   expired: Int,
@@ -55,7 +52,7 @@ spec fn LineRow.is_true_of(
 }
 
 // Each month has what the line put into the pool that it was then in, and what it asked of it.
-spec fn are_months_of(months: [MonthUse], line: Line, moves: [Move]) -> Bool {
+spec fn are_months_of(months: [LineMonth], line: Line, moves: [Move]) -> Bool {
   months.size == month_count and every month in 0..month_count {
     months[month].granted == granted_by(line, month, moves)
       and months[month].drawn == drawn_by(line, pool_under(line, month, moves), month)
@@ -128,13 +125,10 @@ fn row_for(line: Line, moves: [Move], last_month: Month, amounts: Amounts) -> Li
   }
 }
 
-fn months_of(line: Line, moves: [Move]) -> List<MonthUse> {
+fn months_of(line: Line, moves: [Move]) -> List<LineMonth> {
   claim are_months_of(result, line, moves)
 
-  List.filled_by(month_count, month => MonthUse {
-    granted: line.granted(plan_of(line, month, moves), month),
-    drawn: line.usage[month].total.drawn_from(pool_of(line, month, moves)),
-  })
+  List.filled_by(month_count, month => line_month(line, pool_of(line, month, moves), month, moves))
 }
 
 fn plan_note(plan: Plan, billed: Plan) -> Text {

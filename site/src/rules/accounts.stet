@@ -14,7 +14,12 @@ pub spec fn granted_by(line: Line, month: Month, moves: [Move]) -> Int {
   line.granted(plan_under(line, month, moves), month)
 }
 
-// What it pays for that plan, in cents.
+// What it asks of a pool that it's in.
+pub spec fn drawn_by(line: Line, pool: Pool, month: Month) -> Int {
+  line.home(month) + if pool.covers_roaming { line.roaming(month) } else { 0 }
+}
+
+// What it pays for its plan, in cents.
 pub spec fn plan_fee_of(line: Line, month: Month, moves: [Move]) -> Int {
   line.owed(plan_under(line, month, moves).fee, month).units
 }

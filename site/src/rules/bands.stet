@@ -34,7 +34,6 @@ pub spec fn band_by_pace(line: Line) -> Band {
 pub fn band_of(line: Line) -> Band {
   claim result == band_by_pace(line)
 
-  used = line.usage.sum(it => it.total.home + it.total.roaming)
   days = line.service.last - line.service.first + 1
-  band_for(used * 365 / (days * month_count))
+  band_for(line.year_use() * 365 / (days * month_count))
 }

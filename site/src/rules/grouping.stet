@@ -87,9 +87,11 @@ pub spec fn plan_under(line: Line, month: Int, moves: [Move]) -> Plan {
   plan_under(line, month, moves[..moves.size - 1])
 }
 
+// This spells out who may have the trackers' plan, so that the claims would notice a slip in
+// `may_have`.
 spec fn Move.sets_plan(self, line: Line, month: Int) -> Bool {
   :plan(plan) = @to else return false
-  @from <= month and @line_ids.has(line.id) and (plan.allowance != 1000 or plan == line.plan)
+  @from <= month and @line_ids.has(line.id) and (plan != :sensor or line.plan == :sensor)
 }
 
 pub fn plan_of(line: Line, month: Month, moves: [Move]) -> Plan {
@@ -106,7 +108,8 @@ pub fn plan_of(line: Line, month: Month, moves: [Move]) -> Plan {
     if move.sets_plan(line, month) and is_last_to_name_it { move.to == :plan(result) }
   }
 
-  // No line is ever on the 1 GB plan, unless it was billed on it.
+  // No line is ever on the 1 GB plan, unless it was billed on it. This claim alone goes by the size
+  // that a customer sees, so it would fail if `:sensor` weren't the only plan that small.
   claim result.allowance > 1000 or line.plan.allowance == 1000
   decreases moves.size
 

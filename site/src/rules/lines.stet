@@ -100,6 +100,8 @@ pub fn Line.roaming(self, month: Month) -> Megabytes { @usage[month].total.roami
 // All the data that it used in a month, at home and abroad.
 pub fn Line.used(self, month: Month) -> Megabytes { @home(month) + @roaming(month) }
 
+pub fn Line.year_use(self) -> Int { @usage.sum(it => it.total.home + it.total.roaming) }
+
 // Nobody pays for a line in a month that it had no service in, and it neither adds to a pool nor
 // takes from one.
 pub proof fn an_absent_line_costs_nothing(line: Line, plan: Plan, month: Month, fee: Usd) {

@@ -17,7 +17,7 @@ pub fn suggest_plans(year: Year) -> List<Move> {
   claim result.is_empty() or is_better(year.lines.value, year.moves, year.moves + result)
 
   var choices = List<Choice>(), so_far = copy year
-  for line in year.lines.sorted_by(line => (year_use(line), line.name[..])) {
+  for line in year.lines.sorted_by(line => (line.year_use(), line.name[..])) {
     invariant identical(so_far.lines, year.lines) and adds_plans(so_far.moves, year.moves)
     invariant so_far.moves.size == year.moves.size
       or is_better(year.lines.value, year.moves, so_far.moves)
@@ -49,8 +49,6 @@ spec fn are_in_plan_order(moves: [Move]) -> Bool {
 spec fn adds_plans(moves: [Move], made: [Move]) -> Bool {
   made.is_prefix_of(moves) and are_in_plan_order(moves[made.size..])
 }
-
-fn year_use(line: Line) -> Int { line.usage.sum(it => it.total.home + it.total.roaming) }
 
 // `so_far` is the year after the moves that were `made` and the choices. It returns the plan that
 // saves most, and the year with that choice too.

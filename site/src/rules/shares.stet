@@ -1,11 +1,12 @@
 // Overage and expiry happen to a pool. To filter by department or band, they're shared out here
 // among its lines, in whole megabytes and cents.
-import ./accounts { Account, granted_by }
+import ./accounts { Account, drawn_by, granted_by }
 import ./bands { Band, band_by_pace, band_of }
 import ./bills { overage_charge }
 import ./calendar { Month, month_count }
-import ./grouping { Move, plan_of, pool_of, pool_under }
+import ./grouping { Move, pool_of, pool_under }
 import ./lines { Department, Line }
+import ./loads { line_month }
 import ./replay { Statement, Year, only_the_oldest_grant_expires }
 import ./tariff { Pool, Usd, cents_for }
 
@@ -117,10 +118,6 @@ spec fn Share.belongs_to(self, line: Line, statement: Statement) -> Bool {
     and (@pool, @month) == (statement.pool, statement.month)
 }
 
-pub spec fn drawn_by(line: Line, pool: Pool, month: Month) -> Int {
-  line.home(month) + if pool.covers_roaming { line.roaming(month) } else { 0 }
-}
-
 spec fn excess_of(line: Line, account: Account, month: Month) -> Int {
   max(0, drawn_by(line, account.pool, month) - granted_by(line, month, account.moves))
 }
@@ -165,12 +162,6 @@ fn lines_in(lines: [Line], moves: [Move], pool: Pool, month: Month) -> List<Line
   lines.filter(line => pool_of(line, month, moves) == pool)
 }
 
-fn grant_of(line: Line, month: Month, moves: [Move]) -> Int {
-  claim result == granted_by(line, month, moves)
-
-  line.granted(plan_of(line, month, moves), month)
-}
-
 // Overage falls on the lines that drew more than they put in, in proportion to how much more.
 fn usage_shares(lines: [Line], moves: [Move], statement: Statement) -> List<Share> {
   spec account = Account { lines, moves, pool: statement.pool }
@@ -189,9 +180,8 @@ fn usage_shares(lines: [Line], moves: [Move], statement: Statement) -> List<Shar
 
   (pool, month) = (statement.pool, statement.month)
   members = lines_in(lines, moves, pool, month)
-  excess = members.map(
-    line => max(0, line.usage[month].total.drawn_from(pool) - grant_of(line, month, moves))
-  )
+  months = members.map(line => line_month(line, pool, month, moves))
+  excess = months.map(it => max(0, it.drawn - it.granted))
   prove excess == members.map(it => excess_of(it, account, month))
   prove excess.sum() == account.members(month).sum(it => excess_of(it, account, month))
   proof excess_covers_the_overage(statement, account, excess)
@@ -200,7 +190,7 @@ fn usage_shares(lines: [Line], moves: [Move], statement: Statement) -> List<Shar
   shares = List.filled_by(members.size, i => {
     line = members[i]
     amounts = Amounts {
-      granted: grant_of(line, month, moves),
+      granted: months[i].granted,
       used: line.used(month),
       overage: overage[i],
       charge: Usd.units(cents[i]),
@@ -236,7 +226,8 @@ fn expiry_shares(lines: [Line], moves: [Move], statement: Statement) -> List<Sha
   proof only_the_oldest_grant_expires(statement, account)
   granted_in: Month = statement.month - statement.pool.rollover
   givers = lines_in(lines, moves, statement.pool, granted_in)
-  expired = apportion(statement.expired, givers.map(line => grant_of(line, granted_in, moves)))
+  grants = givers.map(line => Int(line_month(line, statement.pool, granted_in, moves).granted))
+  expired = apportion(statement.expired, grants)
   List.filled_by(givers.size, i => share(givers[i], statement, Amounts { expired: expired[i] }))
 }
 

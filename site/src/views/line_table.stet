@@ -1,9 +1,10 @@
 // The table of lines, from which they're selected and moved.
 import extra/data_table { Query, column }
 import ../filtering
-import ../line_rows { LineRow, MonthUse, line_rows }
+import ../line_rows { LineRow, line_rows }
 import ../plan_search { on_named_plan }
 import ../review
+import ../rules/loads { LineMonth }
 import ../wording { describe_departures, dollars, percent, volume }
 import ./move_bar { MoveBar }
 import ./parts { Panel, PoolName }
@@ -79,7 +80,7 @@ view Cell(row: LineRow, field: Str) {
 }
 
 // Each month's allowance is a pale bar, with what was drawn in front. Any excess is red.
-view Sparkline(months: [MonthUse]) {
+view Sparkline(months: [LineMonth]) {
   most = months.map(it => max(it.granted, it.drawn)).max() else 0
 
   <svg
