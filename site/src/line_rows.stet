@@ -13,7 +13,7 @@ import ./rules/tariff { Plan, Pool, Usd }
 import ./wording { plan_name }
 
 // `pool` and `plan` are the line's at the end of the period that's shown, and `departures` are
-// for the whole year. `plan_words` isn't drawn, and is only for plan_search.stet.
+// for the whole year.
 pub data LineRow {
   id: Int,
   name: Text,
@@ -26,7 +26,6 @@ pub data LineRow {
   used: Int,
   expired: Int,
   charge: Usd,
-  plan_words: Text = "",
 }
 
 pub LineRow is fields.Fields

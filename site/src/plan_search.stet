@@ -3,15 +3,16 @@ import text_search
 import ./line_rows { LineRow }
 import ./rules/tariff { mb_per_gb }
 
-// `gigabytes` is none for a number that's too large to read, which is no plan's either.
-data NamedPlan { gigabytes: Int?, words: Text }
+// `gigabytes` is none for a number that's too large to read, which is no plan's either. `words` are
+// the ones that named it, run together.
+pub data NamedPlan { gigabytes: Int?, words: Text }
 
 const digits = ascii_set("0123456789")
 const punctuation = ascii_set(".,;:)")
 
 // "GB" may be in the number's own word, or the next. So the table's `search_words` won't do, since
 // it drops repeats.
-fn named_plans(search: Str) -> List<NamedPlan> {
+pub fn named_plans(search: Str) -> List<NamedPlan> {
   folded = text_search.fold(search)
   words = folded.words().list()
   var named = List<NamedPlan>()
@@ -27,20 +28,14 @@ fn named_plans(search: Str) -> List<NamedPlan> {
   named
 }
 
-// The rows that are on the plan that a search names, or all of them if it names none. The table
-// then looks for every word in each row, so these rows get the plan's words as they were typed.
+// The rows that are on the plan that a search names, or all of them if it names none.
 pub fn on_named_plan(rows: [LineRow], search: Str) -> List<LineRow> {
   spec wanted = rows.filter(row => every it in named_plans(search) {
     it.gigabytes is some(count) and row.plan.allowance == count * 1000
   })
 
-  claim result.size == wanted.size
-  claim every at, row in result {
-    identical(row, LineRow { ..wanted[at], plan_words: row.plan_words })
-  }
+  claim identical(result, wanted)
 
   named = named_plans(search)
-  plan_words = named.map(it => it.words).join(" ")
-  found = rows.filter(row => named.all(it => it.gigabytes == row.plan.allowance / mb_per_gb))
-  found.map(row => LineRow { ..row, plan_words })
+  rows.filter(row => named.all(it => it.gigabytes == row.plan.allowance / mb_per_gb))
 }
