@@ -1,13 +1,13 @@
 // Looks for plans that lower the bill, a line at a time. The search is greedy, so it may miss the
 // best plans.
 import ./accounts { overage_under, year_cost }
-import ./advice { worth_per_line }
 import ./bills { raises_overage, saving_between }
 import ./calendar { month_count }
 import ./grouping { Move }
 import ./lines { Line }
 import ./replay { Year }
 import ./tariff { Plan }
+import ./worth { worth_per_line }
 
 data Choice { line_id: Int, plan: Plan }
 

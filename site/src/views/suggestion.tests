@@ -46,7 +46,7 @@ test "every move that the search finds is proposed, in order" {
   set_time_limit(120s)
   lines = kestrel.lines()
   tab = open_with_a_cheaper_grouping()
-  expect listed_moves(tab) == suggest_moves(Year(lines, [])).map(move => describe_move(move, lines))
+  expect listed_moves(tab) == suggest_pools(Year(lines, [])).map(move => describe_move(move, lines))
 }
 
 test "asking twice for plans proposes them once, and adds no second step of Undo" {

@@ -1,8 +1,8 @@
 // The dialog that explains the tariff.
 import icons { Icon }
 import widgets/dialog
-import ../rules/advice { worth_per_line }
 import ../rules/tariff { Plan, Pool, roaming_rate }
+import ../rules/worth { worth_per_line }
 import ../wording { dollars, plan_name }
 import ./parts { PoolName }
 

@@ -1,5 +1,5 @@
-// Looks for a few moves that lower the bill. The search is greedy, so it may miss the best
-// grouping.
+// Looks for a few moves between pools that lower the bill. The search is greedy, so it may miss the
+// best grouping.
 import ./accounts { year_cost }
 import ./bands { Band, band_of }
 import ./bills { saving_from }
@@ -7,14 +7,12 @@ import ./grouping { Move }
 import ./lines { Department, Line }
 import ./replay { Year }
 import ./tariff { Pool, Usd }
+import ./worth { worth_per_line }
 
 const most_moves = 5
 
-// Moving a line is a nuisance, so a move has to save more than this for each line that it takes.
-pub const worth_per_line: Usd = 25.00
-
 // Returns moves to make after those that have been made already.
-pub fn suggest_moves(year: Year) -> List<Move> {
+pub fn suggest_pools(year: Year) -> List<Move> {
   spec lines = year.lines.value
   claim result.size <= 5
   claim every move in result { move.to is :pool(_) }

@@ -3,15 +3,15 @@ import ./samples { Sample }
 
 test "it moves the one line that matters, and leaves savings that aren't worth the trouble" {
   lines = worked_example.lines()
-  suggested = suggest_moves(Year(lines, []))
+  suggested = suggest_pools(Year(lines, []))
   expect suggested == [Move { line_ids: [3], to: :pool(:office), from: 0 }]
-  expect suggest_moves(Year(lines, suggested)).is_empty()
+  expect suggest_pools(Year(lines, suggested)).is_empty()
 }
 
 test "every suggested move lowers the bill, whatever came before it" (drawn: ExampleMoves) {
   lines = worked_example.lines()
   var moves = drawn.list()
-  for move in suggest_moves(Year(lines, moves)) {
+  for move in suggest_pools(Year(lines, moves)) {
     expect saving_from(move, Year(lines, moves)) > 25.00
     moves.push(move)
   }
@@ -45,7 +45,7 @@ test "each suggestion is the best on offer, and it stops early only when none is
 ) {
   set_time_limit(120s)
   var year = sample.year()
-  suggested = suggest_moves(year)
+  suggested = suggest_pools(year)
   for move in suggested {
     expect gains(year).max() == gain_from(move, year)
     year = year.regrouped(year.moves + [move])
