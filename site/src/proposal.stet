@@ -19,7 +19,7 @@ pub fn add(wanted: [Move]) {
   // A move takes the lines and months that it names, whatever is being shown.
   claim never uses filtering.chosen
   claim never uses filtering.is_stepping
-  claim never uses review.grouping
+  claim never uses review.charted
 
   change_to(@moves + copy wanted)
 }
@@ -55,5 +55,5 @@ fn make_change(next: List<Move>, steps: History) {
     save_notices.tell_of_clash()
   }
 
-  review.show(:proposed)
+  review.chart(:proposed)
 }

@@ -1,4 +1,4 @@
-// The review that's open: whose it is, which grouping the charts show, and how its change order is
+// The review that's open: whose it is, which year the charts show, and how its change order is
 // arranged.
 import ./customers/kestrel
 import ./customers/worked_example
@@ -21,7 +21,8 @@ fn Customer.lines(self) -> List<Line> {
   }
 }
 
-pub table Grouping | label: Str {
+// The year that the charts, the table of lines and the ledger show.
+pub table Charted | label: Str {
   billed           | "As billed"
   proposed         | "Proposed"
 }
@@ -33,16 +34,15 @@ pub table Arrangement | label: Str {
 
 pub var customer = Customer.kestrel
 pub var arrangement = Arrangement.month
-var chosen_grouping = Grouping.proposed
+var chosen_to_chart = Charted.proposed
 
 pub live lines = @customer.lines()
 pub live billed = Year(@lines, [])
 pub live proposed = @billed.regrouped(proposal.moves)
 pub live saving = saving_between(@billed, @proposed)
 
-// What the charts show.
-pub live grouping = if proposal.moves.is_empty() { Grouping.billed } else { @chosen_grouping }
-pub live year = if @grouping == :billed { @billed } else { @proposed }
+pub live charted = if proposal.moves.is_empty() { Charted.billed } else { @chosen_to_chart }
+pub live year = if @charted == :billed { @billed } else { @proposed }
 pub live shares = share_out(@year)
 
 pub fn open(chosen: Customer) {
@@ -51,6 +51,6 @@ pub fn open(chosen: Customer) {
   filtering.clear_filters()
 }
 
-pub fn show(wanted: Grouping) { @chosen_grouping = wanted }
+pub fn chart(wanted: Charted) { @chosen_to_chart = wanted }
 
 pub fn arrange_by(wanted: Arrangement) { @arrangement = wanted }

@@ -17,7 +17,7 @@ fn charge_rows() -> List<ChargeRow> {
   // No filter changes a charge, or leaves one out.
   claim never uses filtering.chosen
   claim never uses filtering.is_stepping
-  claim never uses review.grouping
+  claim never uses review.charted
 
   compare_charges(review.billed, review.proposed).map(it => ChargeRow {
     month: it.month,

@@ -30,7 +30,7 @@ pub view Ledger() {
   <Panel
     id="ledger"
     title="Every megabyte, accounted for"
-    hint="{review.grouping.label}, for whole pools, from the start of the year to the end of {month_name(@month)}."
+    hint="{review.charted.label}, for whole pools, from the start of the year to the end of {month_name(@month)}."
   >
     <div class="equation">
       <Term label="granted" megabytes={@rows.sum(it => it.granted)}/>
@@ -86,7 +86,7 @@ fn download() {
   // The file has every statement, whatever is being shown.
   claim never uses filtering.chosen
   claim never uses filtering.is_stepping
-  claim never uses review.grouping
+  claim never uses review.charted
 
   text = statements_csv(review.billed, review.proposed)
   Files.download(File([text], "{review.customer.name}-statements.csv"))

@@ -55,7 +55,7 @@ pub view LineTable() {
         "Select all {@table.total else 0}"
       </button>
     </div>
-    if review.grouping == :billed and not review.proposed.moves.is_empty() {
+    if review.charted == :billed and not review.proposed.moves.is_empty() {
       <p class="alert">
         "The table shows the lines as billed. A new move is added to your proposal."
       </p>

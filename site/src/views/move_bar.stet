@@ -38,7 +38,7 @@ fn saving_of(move: Move) -> Usd? {
   // A filter helps to select lines, but has no part in pricing their move.
   claim never uses filtering.chosen
   claim never uses filtering.is_stepping
-  claim never uses review.grouping
+  claim never uses review.charted
 
   preview(move, review.proposed)
 }

@@ -16,7 +16,7 @@ fn whole_order() -> List<Change> {
   // The order has every line and month of the proposal, whatever is being shown.
   claim never uses filtering.chosen
   claim never uses filtering.is_stepping
-  claim never uses review.grouping
+  claim never uses review.charted
 
   change_order(review.lines, proposal.moves)
 }

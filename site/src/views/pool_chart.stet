@@ -23,7 +23,7 @@ pub view PoolChart() {
       <Key class="rolled">"Rollover, spent first"</Key>
       <Key class="expired">"Expired (GB)"</Key>
       <Key class="overage">"Overage, from the day it ran dry"</Key>
-      if review.grouping == :proposed { <Key class="spared">"No longer runs dry"</Key> }
+      if review.charted == :proposed { <Key class="spared">"No longer runs dry"</Key> }
       if filtering.filter().narrows_lines() {
         <Key class="drawn">"Used so far by the chosen lines"</Key>
       }

@@ -27,7 +27,7 @@ fn find(search: Search) {
   // A search covers every line and month, whatever is being shown.
   claim never uses filtering.chosen
   claim never uses filtering.is_stepping
-  claim never uses review.grouping
+  claim never uses review.charted
 
   moves = match search {
     :pools => suggest_pools(review.proposed)

@@ -12,7 +12,7 @@ pub view Headline() {
   // It's the whole year as billed, whatever is being shown.
   claim never uses filtering.chosen
   claim never uses filtering.is_stepping
-  claim never uses review.grouping
+  claim never uses review.charted
 
   live charged = year_bill(review.billed).overage
   live expired = review.billed.statements.sum(it => it.expired)
@@ -29,7 +29,7 @@ pub view Headline() {
 
 pub view Showing() {
   <div class="showing">
-    <span class="badge" class.primary={review.grouping == :proposed}>{review.grouping.label}</span>
+    <span class="badge" class.primary={review.charted == :proposed}>{review.charted.label}</span>
     <p>"{lines_shown(filtering.filter())} · {period_shown(filtering.filter())}"</p>
     if filtering.filter() != Filter {} {
       <button class="ghost small" on.click={filtering.clear_filters()}>

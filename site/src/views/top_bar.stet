@@ -2,7 +2,7 @@
 import icons { Icon }
 import ../filtering
 import ../proposal
-import ../review { Customer, Grouping }
+import ../review { Charted, Customer }
 import ../rules/bills { year_bill }
 import ../rules/replay { Year }
 import ../save_notices
@@ -74,8 +74,8 @@ view Comparison() {
 
   <div class="comparison">
     <div class="segmented" role="group" aria-label="Grouping to chart">
-      <GroupingButton grouping={:billed} year={review.billed}/>
-      <GroupingButton grouping={:proposed} year={review.proposed}/>
+      <ChartButton choice={:billed} year={review.billed}/>
+      <ChartButton choice={:proposed} year={review.proposed}/>
     </div>
     <strong role="status" class.saving={review.saving > 0} class.loss={review.saving < 0}>
       {verdict(review.saving)}
@@ -83,13 +83,13 @@ view Comparison() {
   </div>
 }
 
-view GroupingButton(grouping: Grouping, year: Year) {
+view ChartButton(choice: Charted, year: Year) {
   <button
-    aria-label="Chart {grouping.label.lower_ascii()}"
-    aria-pressed={review.grouping == grouping}
-    on.click={review.show(grouping)}
+    aria-label="Chart {choice.label.lower_ascii()}"
+    aria-pressed={review.charted == choice}
+    on.click={review.chart(choice)}
   >
-    {grouping.label}
+    {choice.label}
     <b class="wide-only">{dollars(year_bill(year).total())}</b>
   </button>
 }

@@ -15,7 +15,7 @@ fn both_bills() -> (Bill, Bill) {
   // Neither bill depends on what's being shown.
   claim never uses filtering.chosen
   claim never uses filtering.is_stepping
-  claim never uses review.grouping
+  claim never uses review.charted
 
   (year_bill(review.billed), year_bill(review.proposed))
 }
