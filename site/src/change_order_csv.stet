@@ -1,6 +1,6 @@
 // Writes the change order as a spreadsheet.
 import csv
-import ./rules/batches { Batch }
+import ./arranged_order { ArrangedOrder }
 import ./rules/calendar { month_name }
 import ./rules/change_order { Change }
 import ./wording { plan_name }
@@ -9,18 +9,16 @@ const headings: List<Text> = [
   "Month", "Line", "Department", "Old pool", "New pool", "Old plan", "New plan",
 ]
 
-pub fn change_order_csv(order: [Change]) -> Text {
+// If the rows come under numbered headings, each starts with its number.
+pub fn change_order_csv(order: ArrangedOrder) -> Text {
   var sheet = csv.Writer.for_people(',')
-  sheet.write_row(headings)
-  for row in order { sheet.write_row(cells(row)) }
-  sheet.take_text()
-}
-
-pub fn batches_csv(batches: [Batch]) -> Text {
-  var sheet = csv.Writer.for_people(',')
-  sheet.write_row(["Batch"] + headings)
-  for at, batch in batches {
-    for row in batch.rows { sheet.write_row(["{at + 1}"] + cells(row)) }
+  is_numbered = order.sections.any(it => it.heading is not none)
+  sheet.write_row(if is_numbered { ["Batch"] + headings } else { headings })
+  for section in order.sections {
+    for row in order.rows[section.start..section.end] {
+      number: List<Text> = if section.heading is some(it) { ["{it.number}"] } else { [] }
+      sheet.write_row(number + cells(row))
+    }
   }
 
   sheet.take_text()

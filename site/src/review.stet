@@ -1,5 +1,6 @@
 // The review that's open: whose it is, which year the charts show, and how its change order is
 // arranged.
+import ./arranged_order { Arrangement }
 import ./customers/kestrel
 import ./customers/worked_example
 import ./filtering
@@ -25,11 +26,6 @@ fn Customer.lines(self) -> List<Line> {
 pub table Charted | label: Str {
   billed           | "As billed"
   proposed         | "Proposed"
-}
-
-pub table Arrangement | label: Str {
-  month               | "Month"
-  batch               | "Batch"
 }
 
 pub var customer = Customer.kestrel

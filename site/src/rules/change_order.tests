@@ -1,3 +1,4 @@
+import ../arranged_order { arrange }
 import ../change_order_csv { change_order_csv }
 import ../customers/kestrel
 import ../customers/worked_example
@@ -5,7 +6,7 @@ import ./bills { month_bill }
 import ./samples { Sample }
 
 fn rows(moves: [Move], lines: [Line] = worked_example.lines()) -> List<Text> {
-  change_order_csv(change_order(lines, moves)).lines()[1..].map(row => "{row}")
+  change_order_csv(arrange(change_order(lines, moves), :month)).lines()[1..].map(row => "{row}")
 }
 
 test "the order gives the net result, with a pool and a plan in one row" {

@@ -2,11 +2,11 @@
 import browser
 import icons { Icon }
 import extra/data_table { Query, column }
-import ../change_order_csv { batches_csv, change_order_csv }
+import ../arranged_order { ArrangedOrder, Arrangement, arrange }
+import ../change_order_csv { change_order_csv }
 import ../filtering
 import ../proposal
-import ../review { Arrangement }
-import ../rules/batches { Batch, in_batches, is_any_split, must_go_in_order, rows_in }
+import ../review
 import ../rules/calendar { month_name }
 import ../rules/change_order { Change, change_order }
 import ../wording { plan_name }
@@ -32,29 +32,20 @@ pub view OrderPanel() {
     if @order.is_empty() {
       <p class="count">"Nothing to order"</p>
     } else {
-      <Order order={@order}/>
+      <Order order={arrange(@order, review.arrangement)}/>
     }
   </Panel>
 }
 
-fn download() {
-  text = match review.arrangement {
-    :month => change_order_csv(whole_order())
-    :batch => batches_csv(in_batches(whole_order()))
-  }
-
-  Files.download(File([text], "{review.customer.name}-change-order.csv"))
+fn download(order: ArrangedOrder) {
+  Files.download(File([change_order_csv(order)], "{review.customer.name}-change-order.csv"))
 }
 
-view Order(order: List<Change>) {
+view Order(order: ArrangedOrder) {
   var query = Query { page_size: 10 }
-  live batches: List<Batch>? = if review.arrangement == :batch { in_batches(order) } else { none }
 
   <div class="row">
-    <p class="count">
-      {order.size.with_noun("row", "rows")}
-      if @batches is some(batches) { " in {batches.size.with_noun("batch", "batches")}" }
-    </p>
+    <p class="count">{order.summary}</p>
     <label class="arrange">
       "Arrange by"
       <select
@@ -67,23 +58,15 @@ view Order(order: List<Change>) {
         for choice in Arrangement.all { <option value={choice.name}>{choice.label}</option> }
       </select>
     </label>
-    <button class="end" on.click={download()}>
+    <button class="end" on.click={download(order)}>
       <Icon name={icons.download}/>"Download the change order"
     </button>
   </div>
-  if @batches is some(batches) and must_go_in_order(batches) {
-    <p class="hint sequence-note">
-      "Enter the batches in order. A line has more than one row, and the last change entered wins."
-      if is_any_split(batches) {
-        " A pool and plan come up again where a line's later change has to follow its earlier one."
-      }
-    </p>
-  }
-  <OrderTable order={order} batches={@batches} query={edit @query}/>
+  if order.note is some(note) { <p class="hint sequence-note">{note}</p> }
+  <OrderTable order={order} query={edit @query}/>
 }
 
-view OrderTable(order: List<Change>, batches: List<Batch>?, edit query: Query) {
-  live rows = batches.map(it => rows_in(it)) else order
+view OrderTable(order: ArrangedOrder, edit query: Query) {
   live columns = [
     column("month", "Month", sortable: false),
     column("name", "Line", sortable: false),
@@ -91,7 +74,7 @@ view OrderTable(order: List<Change>, batches: List<Batch>?, edit query: Query) {
     column("plan", "Plan", has_data: false),
   ]
   live table = data_table.table(
-    @rows,
+    order.rows,
     it => "{it.month} {it.line_id}",
     @columns,
     @query,
@@ -102,26 +85,18 @@ view OrderTable(order: List<Change>, batches: List<Batch>?, edit query: Query) {
     // The other pages' rows and headings are drawn too, but only a printout shows them. So each
     // heading is drawn once, and shows on every page that has some of its rows.
     view body() {
-      if batches is some(listed) {
-        for at, batch in listed key at {
-          start = listed[..at].sum(it => it.rows.size)
-          end = start + batch.rows.size
+      for at, section in order.sections key at {
+        (start, end) = (section.start, section.end)
+        if section.heading is some(heading) {
           <tr class="batch" class.other-page={not @table.positions.any(it => start <= it < end)}>
-            <td colspan={@columns.size}><h3>{heading(at + 1, batch)}</h3></td>
+            <td colspan={@columns.size}><h3>{heading.text}</h3></td>
           </tr>
-          <Rows table={@table} start={start} end={end}/>
         }
-      } else {
-        <Rows table={@table} start={0} end={order.size}/>
+        <Rows table={@table} start={start} end={end}/>
       }
     }
   </data_table.Table>
   <data_table.Footer table={@table} label="Pages of the change order" class="paging"/>
-}
-
-fn heading(number: Int, batch: Batch) -> Text {
-  size = batch.rows.size.with_noun("row", "rows")
-  "Batch {number}: {batch.setup.pool.label}, {plan_name(batch.setup.plan)} ({size})"
 }
 
 view Rows(table: data_table.table<Change>, start: Int, end: Int) {
