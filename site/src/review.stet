@@ -24,8 +24,8 @@ fn Customer.lines(self) -> List<Line> {
 
 // The year that the charts, the table of lines and the ledger show.
 pub table Charted | label: Str {
-  billed           | "As billed"
-  proposed         | "Proposed"
+  billed          | "As billed"
+  proposed        | "Proposed"
 }
 
 pub var customer = Customer.kestrel
