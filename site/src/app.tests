@@ -1,7 +1,32 @@
 import test_tabs { css, open_blank_tab, open_tab }
-import ./helpers { cheaper_grouping, open_with_a_cheaper_grouping }
+import ./helpers {
+  cheaper_grouping, cheaper_plans, listed_moves, open_example, open_with_a_cheaper_grouping,
+  proposed_total, totals,
+}
 
 with test_tabs
+
+test "the review in README.md runs as it's shown" {
+  set_time_limit(120s)
+  tab = open_example()
+  expect totals(tab) == "$1,890.00" and tab.has_text(css("h1"), "$228.00 in overage")
+  tab.click("Field service")
+  expect tab.texts(css(".lane:not(.unused) .note")) == ["Jul 23", "Aug 22"]
+  tab.click("Field service")
+  tab.click(cheaper_grouping)
+  expect proposed_total(tab) == "$1,668.00"
+  tab.click(cheaper_plans)
+  expect proposed_total(tab) == "$1,452.00"
+  expect listed_moves(tab) == [
+    "Cleo Park to Office, from January",
+    "Ada Moss and Ben Okoro to the 3 GB plan, from January",
+  ]
+  tab.type("Arrange by", "Batch")
+  expect tab.texts(css("#order h3"))
+    == ["Batch 1: Office, 3 GB (2 rows)", "Batch 2: Office, 12 GB (1 row)"]
+  tab.click("Download the change order")
+  expect tab.downloads()[0].text().lines().size == 1 + 3
+}
 
 test "the tariff can be read, and put away" {
   tab = open_tab("/")
