@@ -26,6 +26,7 @@ pub fn suggest_pools(year: Year) -> List<Move> {
   for _ in 0..most_moves {
     invariant year.moves.is_prefix_of(moves)
 
+    // Each move saves something, so any number of them do.
     invariant moves.size == year.moves.size
       or year_cost(lines, moves) < year_cost(lines, year.moves)
 

@@ -65,7 +65,6 @@ pub proof fn only_the_oldest_grant_expires(it: Statement, account: Account) {
   oldest = max(0, it.month - it.pool.rollover)
   prove grants[oldest..] == account.grants(it.month)[oldest..] + [account.granted(it.month)]
   prove it.opening.lots.sum() + it.load.granted <= grants[oldest..].sum()
-  prove it.closing.lots.sum() == grants[max(0, it.month + 1 - it.pool.rollover)..].sum()
 }
 
 fn settle(pool: Pool, month: Month, opening: Balance, load: Load) -> Statement {

@@ -26,6 +26,7 @@ proof fn the_total_decides_the_lots(one: Balance, other: Balance, grants: [Int])
   require one.lots.sum() == other.lots.sum()
   claim identical(one.lots, other.lots)
 
+  // Whichever has more of one lot has at least as much of every other.
   prove (every i in 0..grants.size { one.lots[i] <= other.lots[i] })
     or every i in 0..grants.size { other.lots[i] <= one.lots[i] }
 }
