@@ -227,8 +227,13 @@ fn expiry_shares(lines: [Line], moves: [Move], statement: Statement) -> List<Sha
   granted_in: Month = statement.month - statement.pool.rollover
   givers = lines_in(lines, moves, statement.pool, granted_in)
   grants = givers.map(line => Int(line_month(line, statement.pool, granted_in, moves).granted))
+  prove grants.sum() == account.granted(granted_in)
   expired = apportion(statement.expired, grants)
-  List.filled_by(givers.size, i => share(givers[i], statement, Amounts { expired: expired[i] }))
+  shares =
+    List.filled_by(givers.size, i => share(givers[i], statement, Amounts { expired: expired[i] }))
+  prove every i, it in shares { it.is_expiry_of(givers[i], account, statement) }
+  prove shares.map(it => it.amounts.expired) == expired
+  shares
 }
 
 spec fn Share.is_fair(self, year: Year, statement: Statement) -> Bool {
